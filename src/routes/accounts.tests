@@ -1,0 +1,15 @@
+import server/scenarios { anonymous }
+import ../scenes { admin, with_server }
+
+with scenarios
+
+test "only an admin hands out tokens, and a new token ends the last one" {
+  with_server(() => {
+    (lea, id) = scenes.add_account("lea", "lead")
+    expect anonymous().post("/accounts/{id}/token", "").status() == 401
+    expect lea.post("/accounts/{id}/token", "").status() == 403
+    expect lea.post("/accounts", `{"name":"eve","role":"admin"}`).status() == 403
+    expect admin().post("/accounts/{id}/token", "").status() == 201
+    expect lea.post("/accounts/{id}/token", "").status() == 401
+  })
+}

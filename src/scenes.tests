@@ -1,0 +1,37 @@
+// Helpers for tests that run the real server beside an empty database, on a simulated network and
+// clock. The clock starts on Monday 2027-03-01.
+import json
+import keys { FakeKeys }
+import server/db { Schema }
+import server/scenarios { Reply, TestClient, as_user }
+import server/test_db
+import ./database
+import ./main
+
+const admin_token: Str = "the admin's token for tests"
+
+// The test database accepts any client, so its password is empty.
+pub fn with_server(scene: fn()) {
+  secrets = FakeKeys.with_keys([("DATABASE_URL", "".bytes), ("ADMIN_TOKEN", admin_token.bytes)])
+  with Keys, KeyChecks = take secrets { test_db.run(main.main, database.Migrations.steps, scene) }
+}
+
+fn with_token(name: Str, token: Str) -> TestClient {
+  as_user(name).with_header("authorization", "Bearer {token}")
+}
+
+pub fn admin() -> TestClient { with_token("admin", admin_token) }
+
+// Returns a client who is signed in, and their account's id.
+pub fn add_account(name: Str, role: Str) -> (TestClient, Int) {
+  body = json.object().put("name", name).put("role", role).finish()
+  id = created(admin().post("/accounts", body))
+  (with_token(name, admin().post("/accounts/{id}/token", "").text_at("token")), id)
+}
+
+pub fn add_lead(name: Str = "lea") -> TestClient { add_account(name, "lead").0 }
+
+fn created(reply: Reply) -> Int {
+  expect reply.status() == 201
+  reply.int_at("id")
+}
