@@ -15,3 +15,13 @@ pub proof fn rank_keeps_order(calendar: Calendar, a: Int, b: Int) {
     rank_keeps_order(calendar, a, b - 1)
   }
 }
+
+// The same, for every two days at once.
+pub proof fn ranks_are_in_order(calendar: Calendar) {
+  claim every a: Int, b: Int {
+    (a > b or calendar.rank(a) <= calendar.rank(b))
+      and (a >= b or not calendar.works(a) or calendar.rank(a) < calendar.rank(b))
+  } by {
+    rank_keeps_order(calendar, a, b)
+  }
+}

@@ -1,0 +1,119 @@
+// One task: the days that it could take, and the earliest and the latest of those.
+import ./calendar { Calendar, Day }
+
+// A task's first and last days. A milestone's are the same day.
+pub data Span { start: Day, finish: Day }
+
+pub type End = start | finish
+
+pub fn Span.at(self, end: End) -> Day {
+  match end {
+    :start => @start
+    :finish => @finish
+  }
+}
+
+// Whether neither end is later than the other span's.
+pub fn Span.is_by(self, other: Span) -> Bool { @start <= other.start and @finish <= other.finish }
+
+// A number of working days. A task that takes none is a milestone.
+pub type WorkDays = Int where 0 <= it <= 10_000
+
+// The work that's left begins on `counted_from`, and goes on whether or not anyone reports again.
+pub data Underway { started_on: Day, counted_from: Day, days_left: WorkDays }
+
+pub type Progress = unstarted | underway(Underway) | finished(Span)
+
+pub data Task {
+  calendar: Frozen<Calendar>,
+  duration: WorkDays,
+  not_before: Day,
+  progress: Progress = :unstarted,
+}
+
+pub fn Task.is_milestone(self) -> Bool { @duration == 0 }
+
+// Whether this end is a forecast, and not an actual date.
+pub fn Task.can_move(self, end: End) -> Bool {
+  match @progress {
+    :unstarted => true
+    :underway(_) => end is :finish
+    :finished(_) => false
+  }
+}
+
+// Whether the task could take these days, leaving its links aside.
+pub spec fn Task.fits(self, span: Span, today: Int) -> Bool {
+  match @progress {
+    :unstarted => span.start >= max(today, @not_before)
+      and @calendar.works(span.start)
+      and @calendar.works(span.finish)
+      and @calendar.rank(span.finish) - @calendar.rank(span.start) + 1 == max(@duration, 1)
+    :underway(work) => span.start == work.started_on
+      and span.finish >= today
+      and @calendar.works(span.finish)
+      and @calendar.rank(span.finish) - @calendar.rank(work.counted_from) + 1
+        >= max(work.days_left, 1)
+    :finished(actual) => span == actual
+  }
+}
+
+// Whether, at each end that can move, `first` is no later than `second`.
+pub spec fn Task.in_order(self, first: Span, second: Span) -> Bool {
+  (not @can_move(:start) or first.start <= second.start)
+    and (not @can_move(:finish) or first.finish <= second.finish)
+}
+
+// Returns the earliest days that the task could take with neither end before `floor`'s.
+pub fn Task.earliest(self, floor: Span, today: Day) -> Span {
+  claim @fits(result, today) and @in_order(floor, result)
+  claim every other: Span {
+    if @fits(other, today) and @in_order(floor, other) { result.is_by(other) }
+  }
+
+  proof calendar.ranks_are_in_order(@calendar)
+  match @progress {
+    :unstarted => {
+      by_start = @last_number(max(floor.start, max(today, @not_before)), @duration)
+      @ending_on(max(by_start, @calendar.number_of(floor.finish)))
+    }
+    :underway(work) => {
+      by_work = @last_number(work.counted_from, work.days_left)
+      @ending_on(max(by_work, @calendar.number_of(max(floor.finish, today))))
+    }
+    :finished(actual) => actual
+  }
+}
+
+// Returns the latest days that the task could take with neither end after `ceiling`'s.
+pub fn Task.latest(self, ceiling: Span) -> Span {
+  claim every other: Span, today: Int {
+    if @fits(other, today) and @in_order(other, ceiling) {
+      other.is_by(result) and @fits(result, today) and @in_order(result, ceiling)
+    }
+  }
+
+  proof calendar.ranks_are_in_order(@calendar)
+  by_finish = @calendar.number_of(ceiling.finish + 1) - 1
+  if not @can_move(:start) { return @ending_on(by_finish) }
+
+  last_start = @calendar.number_of(ceiling.start + 1) - 1
+  @ending_on(min(by_finish, last_start + max(@duration, 1) - 1))
+}
+
+// Returns the number of the working day on which work ends, if it begins as soon as `from`.
+fn Task.last_number(self, from: Day, days: WorkDays) -> Int {
+  @calendar.number_of(from) + max(days, 1) - 1
+}
+
+// Returns the task's days if it ends on the working day with this number. Actual dates stay put.
+fn Task.ending_on(self, number: Int) -> Span {
+  match @progress {
+    :unstarted => Span {
+      start: @calendar.working_day(number - max(@duration, 1) + 1),
+      finish: @calendar.working_day(number),
+    }
+    :underway(work) => Span { start: work.started_on, finish: @calendar.working_day(number) }
+    :finished(actual) => actual
+  }
+}
