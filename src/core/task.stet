@@ -21,8 +21,11 @@ pub type WorkDays = Int where 0 <= it <= 10_000
 
 // The work that's left begins on `counted_from`, and goes on whether or not anyone reports again.
 pub data Underway { started_on: Day, counted_from: Day, days_left: WorkDays }
+  where started_on <= counted_from
 
-pub type Progress = unstarted | underway(Underway) | finished(Span)
+pub type Actual = Span where it.start <= it.finish
+
+pub type Progress = unstarted | underway(Underway) | finished(Actual)
 
 pub data Task {
   calendar: Frozen<Calendar>,
@@ -56,6 +59,14 @@ pub spec fn Task.fits(self, span: Span, today: Int) -> Bool {
         >= max(work.days_left, 1)
     :finished(actual) => span == actual
   }
+}
+
+pub proof fn never_finishes_before_it_starts(task: Task) {
+  claim every span: Span, today: Int {
+    if task.fits(span, today) { span.start <= span.finish }
+  }
+
+  calendar.ranks_are_in_order(task.calendar)
 }
 
 // Whether, at each end that can move, `first` is no later than `second`.
