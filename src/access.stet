@@ -54,8 +54,7 @@ pub Editor is verbs.Caller<Text> {
   fn admit(take by: SignedIn<Text>, _given: (), edit tx: Tx) -> Editor {
     _ = row.required(tx.one<Int>("select id from {Turn.rows()} for update"))
     id = by.id.to_int() else panic("sign_in gives an account's id")
-    person = row.required(tx.find<Person>(Accounts.rows(), id))
-    Editor { id, role: person.role }
+    Editor { id, role: row.required(role_of(edit tx, id)) }
   }
 }
 
@@ -78,6 +77,16 @@ pub Projects is row_ids.Table {
   fn column() -> row_ids.Column { Projects.whole().ids_in("id") }
 }
 
+// ## Reading
+
+pub fn accounts() -> sql.Rows<Accounts> { Accounts.rows().read_only() }
+pub fn projects() -> sql.Rows<Projects> { Projects.rows().read_only() }
+
+// Returns none if there's no such account.
+pub fn role_of(edit tx: Tx, account_id: Int) -> Role? {
+  tx.one<Role>("select role from {accounts()} where id = {account_id}")
+}
+
 // ## Changing
 
 pub fn accounts_for_admin(_: Staff<Text>) -> sql.Writable<Accounts, sql.Everyone> {
@@ -88,4 +97,25 @@ pub fn accounts_for_admin(_: Staff<Text>) -> sql.Writable<Accounts, sql.Everyone
 pub fn own_projects(editor: Editor) -> sql.Writable<Projects, sql.Everyone> {
   if not editor.role.can_lead() { fail error.forbidden("only a lead can start a project") }
   Projects.rows().restrict_to("lead_id = {editor.id}")
+}
+
+fn Editor.can_act_as(self, account_id: Int) -> Bool { @id == account_id or @role is :admin }
+
+// The right to change one project's plan.
+pub check Lead { pub readonly project_id: Int }
+
+pub fn Editor.as_lead(self, edit tx: Tx, project_id: Int) -> Lead {
+  if not @can_act_as(lead_of(edit tx, project_id)) {
+    fail error.forbidden("only the project's lead can do that")
+  }
+
+  Lead { project_id }
+}
+
+fn lead_of(edit tx: Tx, project_id: Int) -> Int {
+  error.found(tx.one<Int>("select lead_id from {projects()} where id = {project_id}"))
+}
+
+pub fn Lead.project(self) -> sql.Writable<Projects, sql.Everyone> {
+  Projects.rows().restrict_to("id = {@project_id}")
 }

@@ -35,3 +35,9 @@ fn created(reply: Reply) -> Int {
   expect reply.status() == 201
   reply.int_at("id")
 }
+
+pub fn start_project(lead: TestClient, name: Str = "Bridge", starts_on: Str = "2027-03-01") -> Int {
+  created(
+    lead.post("/projects", json.object().put("name", name).put("starts_on", starts_on).finish())
+  )
+}

@@ -2,15 +2,16 @@
 import json { Json }
 import sql { Row }
 import server/auth
-import server/db { Tx }
-import server/http { Created, Staff }
+import server/db { Page, Tx }
+import server/http { Created, SignedIn, Staff }
 import server/row
 import server/verbs { Verbs }
 import ../access { Role }
-import ../fields { Name }
+import ../fields { Name, Paging }
 
 pub fn add_routes(edit router: http.Router<Text>) {
   router.change("POST /accounts", add_account)
+  router.read("GET /accounts", list_accounts)
 
   // A token is never stored, so a retry can't be sent the same one. It gets a new one.
   router.change("POST /accounts/:id/token", replace_token, key: :ignored)
@@ -33,4 +34,10 @@ fn replace_token(admin: Staff<Text>, edit tx: Tx, id: Int) -> http.Response {
     "update {access.accounts_for_admin(admin)} set token_hash = {token.hash} where id = {id}"
   )
   http.json_with_token(201, "token", token)
+}
+
+data Account is Json, Row { id: Int, name: Text, role: Role }
+
+fn list_accounts(_: SignedIn<Text>, paging: Paging) -> Page<Account> {
+  db.page<Account>(access.accounts(), "id", paging.page())
 }

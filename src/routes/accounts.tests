@@ -13,3 +13,11 @@ test "only an admin hands out tokens, and a new token ends the last one" {
     expect lea.post("/accounts/{id}/token", "").status() == 401
   })
 }
+
+test "anyone who is signed in can see who there is, but not their tokens" {
+  with_server(() => {
+    (sam, id) = scenes.add_account("sam", "sponsor")
+    expect sam.get("/accounts").json_at("items.1") == `{"id":2,"name":"sam","role":"sponsor"}`
+    expect id == 2 and anonymous().get("/accounts").status() == 401
+  })
+}

@@ -1,16 +1,22 @@
-// Leads start projects.
+// Leads start projects, change them and hand them over.
+import error
 import json { Json }
 import sql { Row }
 import time { Date }
-import server/db { Tx }
-import server/http { Created }
+import server/db { Page, Tx }
+import server/http { Created, SignedIn }
 import server/row
 import server/row_ids { Id }
 import server/verbs { Verbs }
 import ../access { Editor, Projects }
-import ../fields { Name, PlanDate }
+import ../fields { Name, Paging, PlanDate }
 
-pub fn add_routes(edit router: http.Router<Text>) { router.change("POST /projects", add_project) }
+pub fn add_routes(edit router: http.Router<Text>) {
+  router.change("POST /projects", add_project)
+  router.read("GET /projects", list_projects)
+  router.read("GET /projects/:id", show_project)
+  router.change("PATCH /projects/:id", change_project)
+}
 
 data Project is Json, Row { id: Id<Projects>, name: Text, lead_id: Int, starts_on: Date }
 data NewProject is Json { name: Name, starts_on: PlanDate }
@@ -20,4 +26,26 @@ fn add_project(editor: Editor, edit tx: Tx, new: NewProject) -> Created<Project>
     insert into {access.own_projects(editor)} (name, lead_id, starts_on)
     values ({new.name}, {editor.id}, {new.starts_on}) returning *
     """)))
+}
+
+fn list_projects(_: SignedIn<Text>, paging: Paging) -> Page<Project> {
+  db.page<Project>(access.projects(), "id", paging.page())
+}
+
+fn show_project(_: SignedIn<Text>, id: Int) -> Project {
+  error.found(db.find<Project>(access.projects(), id))
+}
+
+data Details is Json, Row { name: Name, lead_id: Int, starts_on: PlanDate }
+data Editable is Row { id: Int, details: Details }
+
+fn change_project(editor: Editor, edit tx: Tx, id: Int, patch: http.Patch<Details>) {
+  lead = editor.as_lead(edit tx, id)
+  saved = row.required(tx.find<Editable>(access.projects(), id))
+  details = patch.applied_to(saved.details)
+  if not (access.role_of(edit tx, details.lead_id) is some(role) and role.can_lead()) {
+    fail error.with_field(error.bad_request("must be a lead's or an admin's account"), "lead_id")
+  }
+
+  tx.save(lead.project(), saved, Editable { id, details })
 }

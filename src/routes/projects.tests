@@ -1,5 +1,5 @@
 import server/scenarios
-import ../scenes { add_account, add_lead, with_server }
+import ../scenes { add_account, add_lead, start_project, with_server }
 
 with scenarios
 
@@ -21,5 +21,24 @@ test "a start has to be a real date in range" {
     for date in ["2027-02-29", "1899-12-31", "3000-01-01", "soon"] {
       expect lea.post("/projects", bridge.replace("2027-03-01", date)).status() == 400
     }
+  })
+}
+
+test "a lead hands a project to another lead, and then can't change it" {
+  with_server(() => {
+    (lea, (max, max_id), (mo, mo_id)) =
+      (add_lead(), add_account("max", "lead"), add_account("mo", "member"))
+    path = "/projects/{start_project(lea)}"
+    expect max.patch(path, `{"name":"Mine"}`).status() == 403
+    expect lea.patch("/projects/99", `{"name":"Mine"}`).status() == 404
+    for id in [mo_id, 99] {
+      expect lea.patch(path, "\{\"lead_id\":{id}}").status() == 400
+    }
+
+    expect lea.patch(path, "\{\"lead_id\":{max_id}}").status() == 204
+    expect lea.patch(path, `{"name":"Mine"}`).status() == 403
+    expect max.patch(path, `{"name":"Tunnel"}`).status() == 204
+    expect mo.get(path).text_at("name") == "Tunnel"
+    expect mo.get("/projects").int_at("items.0.lead_id") == max_id
   })
 }
