@@ -12,6 +12,7 @@ import server/row
 import server/row_ids { Id }
 import server/tables
 import server/verbs
+import ./working_days { WorkingDays }
 
 // ## Callers
 
@@ -100,6 +101,11 @@ pub fn own_projects(editor: Editor) -> sql.Writable<Projects, sql.Everyone> {
 }
 
 fn Editor.can_act_as(self, account_id: Int) -> Bool { @id == account_id or @role is :admin }
+
+pub fn Editor.set_calendar(self, account_id: Int, days: WorkingDays) -> sql.Statement {
+  if not @can_act_as(account_id) { fail error.forbidden("that's someone else's calendar") }
+  "update {Accounts.rows()} set {days.columns<Accounts>()} where id = {account_id}"
+}
 
 // The right to change one project's plan.
 pub check Lead { pub readonly project_id: Int }

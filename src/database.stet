@@ -35,5 +35,16 @@ pub Migrations is db.Schema {
       "create_turn",
       "create table turn (id bigint primary key); insert into turn values (1)",
     ),
+    db.step(
+      "add_calendars",
+      """
+        alter table account
+          add weekdays text[] not null default array['mon', 'tue', 'wed', 'thu', 'fri'],
+          add days_off date[] not null default array[]::date[];
+        alter table project
+          add weekdays text[] not null default array['mon', 'tue', 'wed', 'thu', 'fri'],
+          add days_off date[] not null default array[]::date[]
+        """,
+    ),
   ]
 }

@@ -12,10 +12,12 @@ import ./access { Role }
 import ./database
 import ./routes/accounts
 import ./routes/projects
+import ./routes/calendars
 
 fn add_routes(edit router: http.Router<Text>) {
   accounts.add_routes(edit router)
   projects.add_routes(edit router)
+  calendars.add_routes(edit router)
   router.health("/healthz", () => true)
 }
 

@@ -1,0 +1,21 @@
+// A person's or a project's calendar, as it's sent and stored.
+import json { Json }
+import sql { Row }
+import ./fields { PlanDate }
+
+pub type Weekday = mon | tue | wed | thu | fri | sat | sun
+pub Weekday is Json
+pub Weekday is Row
+
+pub type Weekdays = List<Weekday> where not it.is_empty(), "needs at least one day"
+pub type DaysOff = List<PlanDate> where it.size <= 1_000, "can have at most 1000 days"
+
+pub data WorkingDays is Json, Row { weekdays: Weekdays, days_off: DaysOff }
+
+// Each list is stored in order, and without repeats.
+pub fn WorkingDays.columns<T: sql.Named>(self) -> sql.Assign<T, sql.Everyone> {
+  weekdays = Weekday.all.filter(day => @weekdays.has(day))
+  var days_off = @days_off.sorted()
+  days_off.dedup()
+  "weekdays = {weekdays}::text[], days_off = {days_off}::date[]"
+}
