@@ -78,10 +78,26 @@ pub Projects is row_ids.Table {
   fn column() -> row_ids.Column { Projects.whole().ids_in("id") }
 }
 
+pub type Tasks {}
+
+Tasks is tables.Shared {
+  name = "task"
+  fixed = ["project_id"]
+}
+
 // ## Reading
 
 pub fn accounts() -> sql.Rows<Accounts> { Accounts.rows().read_only() }
 pub fn projects() -> sql.Rows<Projects> { Projects.rows().read_only() }
+pub fn tasks() -> sql.Rows<Tasks> { Tasks.rows().read_only() }
+
+// Fails with 404 if there's no such project.
+pub fn check_project(edit tx: Tx, project_id: Int) { _ = lead_of(edit tx, project_id) }
+
+// Returns none if there's no such task.
+pub fn project_of(edit tx: Tx, task_id: Int) -> Int? {
+  tx.one<Int>("select project_id from {tasks()} where id = {task_id}")
+}
 
 // Returns none if there's no such account.
 pub fn role_of(edit tx: Tx, account_id: Int) -> Role? {
@@ -124,4 +140,8 @@ fn lead_of(edit tx: Tx, project_id: Int) -> Int {
 
 pub fn Lead.project(self) -> sql.Writable<Projects, sql.Everyone> {
   Projects.rows().restrict_to("id = {@project_id}")
+}
+
+pub fn Lead.tasks(self) -> sql.Writable<Tasks, sql.Everyone> {
+  Tasks.rows().restrict_to("project_id = {@project_id}")
 }

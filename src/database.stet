@@ -46,5 +46,19 @@ pub Migrations is db.Schema {
           add days_off date[] not null default array[]::date[]
         """,
     ),
+    db.step(
+      "create_task",
+      """
+        create table task (
+          id bigserial primary key,
+          project_id bigint not null references project,
+          name text not null,
+          duration_days bigint not null,
+          assignee_id bigint references account,
+          not_before date,
+          unique (project_id, id));
+        create index task_by_assignee on task (assignee_id, project_id)
+        """,
+    ),
   ]
 }

@@ -5,6 +5,7 @@ import cores
 import keys
 import settings
 import system
+import tzdata
 import server/config
 import server/db { Db, Tx }
 import server/http
@@ -12,12 +13,16 @@ import ./access { Role }
 import ./database
 import ./routes/accounts
 import ./routes/projects
+import ./routes/schedules
+import ./routes/work
 import ./routes/calendars
 
 fn add_routes(edit router: http.Router<Text>) {
   accounts.add_routes(edit router)
   projects.add_routes(edit router)
   calendars.add_routes(edit router)
+  work.add_routes(edit router)
+  schedules.add_routes(edit router)
   router.health("/healthz", () => true)
 }
 
@@ -30,6 +35,9 @@ pub fn main() {
   if not keys.has_min_size(admin_token, 16) {
     fail config.invalid("ADMIN_TOKEN", "it's under 16 bytes, so it could be guessed")
   }
+
+  time_zone = tzdata.load(settings.text("TIME_ZONE") else "UTC")
+    else fail config.invalid("TIME_ZONE", "it isn't the name of a zone, such as Europe/Berlin")
 
   http_config = http.Config { max_body: 65_536, staff_role: Int(Role.admin) }
 
@@ -45,7 +53,7 @@ pub fn main() {
   // connections. Each has its own copy of anything that's created inside this call
   // (`stet doc SERVICE.cores`).
   cores.each(config.core_count(port), _ => {
-    with Db = opened {
+    with Db = opened, settings.Given = settings.give(time_zone) {
       http.serve(
         host,
         port,

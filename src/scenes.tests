@@ -11,9 +11,11 @@ import ./main
 const admin_token: Str = "the admin's token for tests"
 
 // The test database accepts any client, so its password is empty.
-pub fn with_server(scene: fn()) {
+pub fn with_server(settings: [Str] = [], scene: fn()) {
   secrets = FakeKeys.with_keys([("DATABASE_URL", "".bytes), ("ADMIN_TOKEN", admin_token.bytes)])
-  with Keys, KeyChecks = take secrets { test_db.run(main.main, database.Migrations.steps, scene) }
+  with Keys, KeyChecks = take secrets {
+    test_db.run(main.main, database.Migrations.steps, settings: settings, scene)
+  }
 }
 
 fn with_token(name: Str, token: Str) -> TestClient {
@@ -40,4 +42,16 @@ pub fn start_project(lead: TestClient, name: Str = "Bridge", starts_on: Str = "2
   created(
     lead.post("/projects", json.object().put("name", name).put("starts_on", starts_on).finish())
   )
+}
+
+pub fn enter_task(lead: TestClient, project: Int, days: Int, assignee: Int? = none) -> Int {
+  body = json.object().put("name", "{days} days").put("duration_days", days)
+  created(lead.post("/projects/{project}/tasks", body.put("assignee_id", assignee).finish()))
+}
+
+// Returns a task's earliest dates in 2027 and its slack, as in "03-01 to 03-02, slack 0".
+pub fn dates_of(client: TestClient, id: Int) -> Text {
+  task = client.get("/tasks/{id}")
+  (start, finish) = (task.text_at("earliest_start"), task.text_at("earliest_finish"))
+  "{start} to {finish}, slack {task.json_at("slack_days")}".replace("2027-", "")
 }

@@ -1,6 +1,8 @@
 // A person's or a project's calendar, as it's sent and stored.
+import arrays
 import json { Json }
 import sql { Row }
+import ./core/calendar { Calendar, day_of }
 import ./fields { PlanDate }
 
 pub type Weekday = mon | tue | wed | thu | fri | sat | sun
@@ -18,4 +20,9 @@ pub fn WorkingDays.columns<T: sql.Named>(self) -> sql.Assign<T, sql.Everyone> {
   var days_off = @days_off.sorted()
   days_off.dedup()
   "weekdays = {weekdays}::text[], days_off = {days_off}::date[]"
+}
+
+pub fn WorkingDays.calendar(self) -> Calendar {
+  week = arrays.map(Weekday.all, day => @weekdays.has(day))
+  Calendar.of(week, @days_off.map(date => day_of(date))) else panic("a week has a working day")
 }

@@ -1,0 +1,74 @@
+// The results: dates and slack, for a project or for one task.
+import error
+import json { Json }
+import time { Date }
+import server/db { Tx }
+import server/http { SignedIn }
+import server/verbs { Verbs }
+import ../access
+import ../core/slack
+import ../dates
+import ../forecast { Forecast }
+
+pub fn add_routes(edit router: http.Router<Text>) {
+  router.query("GET /projects/:id/schedule", show_schedule)
+  router.query("GET /tasks/:id", show_task)
+}
+
+data TaskView {
+  id: Int,
+  project_id: Int,
+  name: Text,
+  duration_days: Int,
+  assignee_id: Int?,
+  not_before: Date?,
+  earliest_start: Date,
+  earliest_finish: Date,
+  latest_start: Date,
+  latest_finish: Date,
+  slack_days: Int?,
+}
+
+TaskView is Json { writes_null = true }
+
+data ScheduleView { today: Date, finish: Date?, tasks: List<TaskView> }
+ScheduleView is Json { writes_null = true }
+
+fn show_schedule(_: SignedIn<Text>, edit tx: Tx, id: Int) -> ScheduleView {
+  access.check_project(edit tx, id)
+  found = forecast.load(edit tx, id)
+  var views = List<TaskView>()
+  for at, row in found.rows {
+    if row.project_id == id { views.push(view(found, at)) }
+  }
+
+  views.sort_by(each => (each.earliest_start, each.id))
+  ScheduleView {
+    today: dates.shown(found.plan.today),
+    finish: found.schedule.finishes.get(id).map(day => dates.shown(day)),
+    tasks: views,
+  }
+}
+
+fn show_task(_: SignedIn<Text>, edit tx: Tx, id: Int) -> TaskView {
+  found = forecast.load(edit tx, error.found(access.project_of(edit tx, id)))
+  view(found, found.position_of(id))
+}
+
+fn view(found: Forecast, at: Size) -> TaskView {
+  row = found.rows[at]
+  (earliest, latest) = (found.schedule.earliest[at], found.schedule.latest[at])
+  TaskView {
+    id: row.id,
+    project_id: row.project_id,
+    name: row.name,
+    duration_days: row.duration_days,
+    assignee_id: row.assignee_id,
+    not_before: row.not_before,
+    earliest_start: dates.shown(earliest.start),
+    earliest_finish: dates.shown(earliest.finish),
+    latest_start: dates.shown(latest.start),
+    latest_finish: dates.shown(latest.finish),
+    slack_days: slack.days_of_slack(found.plan.nodes[at], earliest, latest),
+  }
+}

@@ -1,0 +1,60 @@
+// Leads add, change and delete their projects' tasks.
+import error
+import json { Json }
+import sql { Row }
+import server/db { Tx }
+import server/http { Created }
+import server/row
+import server/verbs { Verbs }
+import ../access { Editor }
+import ../core/task { WorkDays }
+import ../fields { Name, PlanDate }
+
+pub fn add_routes(edit router: http.Router<Text>) {
+  router.change("POST /projects/:id/tasks", add_task)
+  router.change("PATCH /tasks/:id", change_task)
+  router.change("DELETE /tasks/:id", delete_task)
+}
+
+data Details is Json, Row {
+  name: Name,
+  duration_days: WorkDays,
+  assignee_id: Int? = none,
+  not_before: PlanDate? = none,
+}
+
+data Editable is Row { id: Int, project_id: Int, details: Details }
+data Added is Json, Row { id: Int }
+
+fn add_task(editor: Editor, edit tx: Tx, id: Int, new: Details) -> Created<Added> {
+  lead = editor.as_lead(edit tx, id)
+  check_assignee(edit tx, new)
+  Created(row.required(tx.execute_one<Added>("""
+    insert into {lead.tasks()} (project_id, name, duration_days, assignee_id, not_before)
+    values ({id}, {new.name}, {new.duration_days}, {new.assignee_id}, {new.not_before})
+    returning id
+    """)))
+}
+
+fn change_task(editor: Editor, edit tx: Tx, id: Int, patch: http.Patch<Details>) {
+  saved = error.found(tx.find<Editable>(access.tasks(), id))
+  lead = editor.as_lead(edit tx, saved.project_id)
+  details = patch.applied_to(saved.details)
+  check_assignee(edit tx, details)
+  tx.save(lead.tasks(), saved, Editable { id, project_id: saved.project_id, details })
+}
+
+fn delete_task(editor: Editor, edit tx: Tx, id: Int) {
+  lead = editor.as_lead(edit tx, error.found(access.project_of(edit tx, id)))
+  tx.must_change("delete from {lead.tasks()} where id = {id}")
+}
+
+fn check_assignee(edit tx: Tx, details: Details) {
+  id = details.assignee_id else return
+  if access.role_of(edit tx, id) is none | some(:sponsor) {
+    fail error.with_field(
+      error.bad_request("must be an account that isn't a sponsor's"),
+      "assignee_id",
+    )
+  }
+}

@@ -1,0 +1,56 @@
+import server/scenarios
+import ../scenes { add_account, add_lead, dates_of, enter_task, start_project, with_server }
+
+with scenarios
+
+test "only a project's lead adds, changes and deletes its tasks" {
+  with_server(() => {
+    lea = add_lead()
+    project = start_project(lea)
+    id = enter_task(lea, project, 2)
+    for role in ["lead", "member", "sponsor"] {
+      (other, _) = add_account(role, role)
+      expect other.post("/projects/{project}/tasks", `{"name":"x","duration_days":1}`).status()
+        == 403
+      expect other.patch("/tasks/{id}", `{"duration_days":9}`).status() == 403
+      expect other.delete("/tasks/{id}").status() == 403
+      expect dates_of(other, id) == "03-01 to 03-02, slack 0"
+    }
+
+    expect scenes.admin().patch("/tasks/{id}", `{"duration_days":3}`).status() == 204
+    expect dates_of(lea, id) == "03-01 to 03-03, slack 0"
+    expect lea.delete("/tasks/{id}").status() == 204
+    expect lea.get("/tasks/{id}").status() == 404
+  })
+}
+
+test "a task's fields are checked" {
+  with_server(() => {
+    (lea, _) = (add_lead(), add_account("sam", "sponsor"))
+    id = enter_task(lea, start_project(lea), 2)
+    for bad in [
+      `{"duration_days":-1}`,
+      `{"duration_days":10001}`,
+      `{"duration_days":1.5}`,
+      `{"name":""}`,
+      `{"assignee_id":3}`,
+      `{"assignee_id":99}`,
+      `{"not_before":"3000-01-01"}`,
+      `{"project_id":2}`,
+    ] {
+      expect lea.patch("/tasks/{id}", bad).status() == 400
+    }
+  })
+}
+
+test "a retry doesn't add a task twice, even if a reply is lost" {
+  with_server(() => {
+    lea = add_lead()
+    path = "/projects/{start_project(lea)}"
+    retrying = lea.with_header("idempotency-key", "k")
+    body = `{"name":"Dig","duration_days":1}`
+    _ = simulate(only: [:lost_reply], () => retrying.post("{path}/tasks", body))
+    expect retrying.post("{path}/tasks", body).status() == 201
+    expect lea.get("{path}/schedule").int_at("tasks.size") == 1
+  })
+}
