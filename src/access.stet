@@ -85,11 +85,15 @@ Tasks is tables.Shared {
   fixed = ["project_id"]
 }
 
+pub type Links {}
+Links is tables.Shared { name = "link" }
+
 // ## Reading
 
 pub fn accounts() -> sql.Rows<Accounts> { Accounts.rows().read_only() }
 pub fn projects() -> sql.Rows<Projects> { Projects.rows().read_only() }
 pub fn tasks() -> sql.Rows<Tasks> { Tasks.rows().read_only() }
+pub fn links() -> sql.Rows<Links> { Links.rows().read_only() }
 
 // Fails with 404 if there's no such project.
 pub fn check_project(edit tx: Tx, project_id: Int) { _ = lead_of(edit tx, project_id) }
@@ -144,4 +148,9 @@ pub fn Lead.project(self) -> sql.Writable<Projects, sql.Everyone> {
 
 pub fn Lead.tasks(self) -> sql.Writable<Tasks, sql.Everyone> {
   Tasks.rows().restrict_to("project_id = {@project_id}")
+}
+
+// The links that the project's tasks wait on.
+pub fn Lead.links(self) -> sql.Writable<Links, sql.Everyone> {
+  Links.rows().restrict_to("to_project_id = {@project_id}")
 }

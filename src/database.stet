@@ -60,5 +60,25 @@ pub Migrations is db.Schema {
         create index task_by_assignee on task (assignee_id, project_id)
         """,
     ),
+    db.step(
+      "create_link",
+      """
+        create table link (
+          id bigserial primary key,
+          from_project_id bigint not null,
+          from_task_id bigint not null,
+          to_project_id bigint not null,
+          to_task_id bigint not null,
+          kind text not null,
+          foreign key (from_project_id, from_task_id) references task (project_id, id)
+            on delete cascade,
+          foreign key (to_project_id, to_task_id) references task (project_id, id)
+            on delete cascade,
+          unique (to_task_id, from_task_id, kind));
+        create index link_by_from_task on link (from_task_id);
+        create index link_by_from_project on link (from_project_id, to_project_id);
+        create index link_by_to_project on link (to_project_id, from_project_id)
+        """,
+    ),
   ]
 }

@@ -1,8 +1,10 @@
 // Reads all that some projects' dates depend on.
+import json { Json }
 import sql { Row }
 import time { Date }
 import server/db { Tx }
 import ./access
+import ./core/plan { Kind }
 import ./core/task { WorkDays }
 import ./working_days { WorkingDays }
 
@@ -18,13 +20,28 @@ pub data TaskRow is Row {
   not_before: Date?,
 }
 
-// `people` are the tasks' assignees.
-pub data Linked { projects: List<ProjectRow>, people: List<PersonRow>, tasks: List<TaskRow> }
+pub data LinkRow is Json, Row { id: Int, from_task_id: Int, to_task_id: Int, kind: Kind }
 
+// `people` are the tasks' assignees.
+pub data Linked {
+  projects: List<ProjectRow>,
+  people: List<PersonRow>,
+  tasks: List<TaskRow>,
+  links: List<LinkRow>,
+}
+
+// Reads these projects, and every other that a run of links in either direction leads to.
 pub fn load(edit tx: Tx, project_ids: [Int]) -> Linked {
   projects = tx.all<ProjectRow>("""
+    with recursive reached (id) as (
+      select unnest({project_ids}::int8[])
+      union
+      select other.id from reached, lateral (
+        select to_project_id as id from {access.links()} where from_project_id = reached.id
+        union
+        select from_project_id from {access.links()} where to_project_id = reached.id) other)
     select id, starts_on, weekdays, days_off from {access.projects()}
-    where id = any({project_ids}) order by id
+    where id in (select id from reached) order by id
     """)
 
   ids = projects.map(project => project.id)
@@ -35,5 +52,10 @@ pub fn load(edit tx: Tx, project_ids: [Int]) -> Linked {
     "select id, weekdays, days_off from {access.accounts()} where id = any({assignee_ids})"
   )
 
-  Linked { projects, people, tasks }
+  links = tx.all<LinkRow>("""
+    select id, from_task_id, to_task_id, kind from {access.links()}
+    where to_project_id = any({ids}) order by id
+    """)
+
+  Linked { projects, people, tasks, links }
 }

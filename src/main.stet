@@ -11,8 +11,10 @@ import server/db { Db, Tx }
 import server/http
 import ./access { Role }
 import ./database
+import ./refusals
 import ./routes/accounts
 import ./routes/projects
+import ./routes/links
 import ./routes/schedules
 import ./routes/work
 import ./routes/calendars
@@ -23,6 +25,7 @@ fn add_routes(edit router: http.Router<Text>) {
   calendars.add_routes(edit router)
   work.add_routes(edit router)
   schedules.add_routes(edit router)
+  links.add_routes(edit router)
   router.health("/healthz", () => true)
 }
 
@@ -59,7 +62,7 @@ pub fn main() {
         port,
         http_config,
         request => access.sign_in(request, admin_token),
-        http.json_errors,
+        refusals.respond,
         add_routes,
       )
     }

@@ -55,3 +55,20 @@ pub fn dates_of(client: TestClient, id: Int) -> Text {
   (start, finish) = (task.text_at("earliest_start"), task.text_at("earliest_finish"))
   "{start} to {finish}, slack {task.json_at("slack_days")}".replace("2027-", "")
 }
+
+pub fn link(lead: TestClient, from: Int, to: Int, kind: Str = "finish_to_start") -> Reply {
+  body = json.object().put("from_task_id", from).put("to_task_id", to).put("kind", kind)
+  lead.post("/links", body.finish())
+}
+
+// Enters tasks that each start after the last has finished.
+pub fn enter_chain(lead: TestClient, project: Int, durations: [Int]) -> List<Int> {
+  ids = durations.map(days => enter_task(lead, project, days))
+  for i in 1..ids.size { _ = created(link(lead, ids[i - 1], ids[i])) }
+  ids
+}
+
+// Returns the number at `field` in each item of a list in the reply.
+pub fn ints_at(reply: Reply, list: Str, field: Str = "") -> List<Int> {
+  List.filled_by(reply.int_at("{list}.size"), i => reply.int_at("{list}.{i}{field}"))
+}

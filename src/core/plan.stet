@@ -1,4 +1,6 @@
 // Linked tasks, and the earliest dates that their links allow.
+import json { Json }
+import sql { Row }
 import ./calendar { Day }
 import ./task { End, Span, Task }
 
@@ -9,6 +11,9 @@ pub table Kind     | from_end: End | to_end: End {
   finish_to_finish | :finish       | :finish
   start_to_finish  | :start        | :finish
 }
+
+pub Kind is Json
+pub Kind is Row
 
 // `from` is the earlier task's position in the plan.
 pub data Link { from: Size, kind: Kind }

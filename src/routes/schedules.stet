@@ -36,7 +36,7 @@ ScheduleView is Json { writes_null = true }
 
 fn show_schedule(_: SignedIn<Text>, edit tx: Tx, id: Int) -> ScheduleView {
   access.check_project(edit tx, id)
-  found = forecast.load(edit tx, id)
+  found = forecast.load(edit tx, [id])
   var views = List<TaskView>()
   for at, row in found.rows {
     if row.project_id == id { views.push(view(found, at)) }
@@ -51,7 +51,7 @@ fn show_schedule(_: SignedIn<Text>, edit tx: Tx, id: Int) -> ScheduleView {
 }
 
 fn show_task(_: SignedIn<Text>, edit tx: Tx, id: Int) -> TaskView {
-  found = forecast.load(edit tx, error.found(access.project_of(edit tx, id)))
+  found = forecast.load(edit tx, [error.found(access.project_of(edit tx, id))])
   view(found, found.position_of(id))
 }
 

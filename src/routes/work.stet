@@ -46,6 +46,16 @@ fn change_task(editor: Editor, edit tx: Tx, id: Int, patch: http.Patch<Details>)
 
 fn delete_task(editor: Editor, edit tx: Tx, id: Int) {
   lead = editor.as_lead(edit tx, error.found(access.project_of(edit tx, id)))
+  awaiting = tx.one<Int>("""
+    select id from {access.links()}
+    where from_task_id = {id} and to_project_id <> from_project_id limit 1
+    """)
+
+  // Its links go with it, and that one isn't this lead's to remove.
+  if awaiting is some(link_id) {
+    fail error.conflict("another project waits for this task, by link {link_id}", code: "awaited")
+  }
+
   tx.must_change("delete from {lead.tasks()} where id = {id}")
 }
 

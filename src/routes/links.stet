@@ -1,0 +1,61 @@
+// A link belongs to the project of the task that waits, and may come from a task in any project.
+import error
+import json { Json }
+import sql { Row }
+import server/db { Page, Tx }
+import server/http { Created, SignedIn }
+import server/verbs { Verbs }
+import ../access { Editor }
+import ../core/loops
+import ../core/plan { Kind }
+import ../fields { Paging }
+import ../forecast { Forecast }
+import ../linked { LinkRow }
+import ../refusals { LoopTask }
+
+pub fn add_routes(edit router: http.Router<Text>) {
+  router.change("POST /links", add_link)
+  router.change("DELETE /links/:id", delete_link)
+  router.query("GET /projects/:id/links", list_links)
+}
+
+data NewLink is Json { from_task_id: Int, to_task_id: Int, kind: Kind = :finish_to_start }
+data Added is Json, Row { id: Int }
+
+fn add_link(editor: Editor, edit tx: Tx, new: NewLink) -> Created<Added> {
+  to_project_id = error.found(access.project_of(edit tx, new.to_task_id))
+  lead = editor.as_lead(edit tx, to_project_id)
+  from_project_id = error.found(access.project_of(edit tx, new.from_task_id))
+  check_for_loop(forecast.load(edit tx, [from_project_id, to_project_id]), new)
+  Created(
+    tx.execute_one<Added>("""
+      insert into {lead.links()} (from_project_id, from_task_id, to_project_id, to_task_id, kind)
+      values ({from_project_id}, {new.from_task_id}, {to_project_id}, {new.to_task_id}, {new.kind})
+      on conflict (to_task_id, from_task_id, kind) do nothing returning id
+      """)
+      else fail error.conflict("those tasks already have that link", code: "already_linked")
+  )
+}
+
+fn check_for_loop(current: Forecast, new: NewLink) {
+  (from, to) = (current.position_of(new.from_task_id), current.position_of(new.to_task_id))
+  path = loops.closed_by(current.plan, from, to) else return
+  fail refusals.loop_of(path.map(at => {
+    task = current.rows[at]
+    LoopTask { id: task.id, project_id: task.project_id, name: task.name }
+  }))
+}
+
+fn delete_link(editor: Editor, edit tx: Tx, id: Int) {
+  project_id =
+    error.found(tx.one<Int>("select to_project_id from {access.links()} where id = {id}"))
+  lead = editor.as_lead(edit tx, project_id)
+  tx.must_change("delete from {lead.links()} where id = {id}")
+}
+
+// The links into and out of a project's tasks.
+fn list_links(_: SignedIn<Text>, edit tx: Tx, id: Int, paging: Paging) -> Page<LinkRow> {
+  access.check_project(edit tx, id)
+  links = access.links().where_any(["to_project_id = {id}", "from_project_id = {id}"])
+  tx.page<LinkRow>(links, "id", paging.page())
+}
