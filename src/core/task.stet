@@ -27,6 +27,14 @@ pub type Actual = Span where it.start <= it.finish
 
 pub type Progress = unstarted | underway(Underway) | finished(Actual)
 
+pub fn Progress.actual(self, end: End) -> Day? {
+  match self {
+    :unstarted => none
+    :underway(work) => if end is :start { work.started_on } else { none }
+    :finished(actual) => actual.at(end)
+  }
+}
+
 pub data Task {
   calendar: Frozen<Calendar>,
   duration: WorkDays,
@@ -37,13 +45,7 @@ pub data Task {
 pub fn Task.is_milestone(self) -> Bool { @duration == 0 }
 
 // Whether this end is a forecast, and not an actual date.
-pub fn Task.can_move(self, end: End) -> Bool {
-  match @progress {
-    :unstarted => true
-    :underway(_) => end is :finish
-    :finished(_) => false
-  }
-}
+pub fn Task.can_move(self, end: End) -> Bool { @progress.actual(end) is none }
 
 // Whether the task could take these days, leaving its links aside.
 pub spec fn Task.fits(self, span: Span, today: Int) -> Bool {
