@@ -12,6 +12,7 @@ import server/row
 import server/row_ids { Id }
 import server/tables
 import server/verbs
+import ./recorded { Recorded }
 import ./working_days { WorkingDays }
 
 // ## Callers
@@ -153,4 +154,27 @@ pub fn Lead.tasks(self) -> sql.Writable<Tasks, sql.Everyone> {
 // The links that the project's tasks wait on.
 pub fn Lead.links(self) -> sql.Writable<Links, sql.Everyone> {
   Links.rows().restrict_to("to_project_id = {@project_id}")
+}
+
+// The right to record one task's progress.
+pub check Reporter { pub readonly project_id: Int, task_id: Int }
+
+data Assignment is Row { id: Int, project_id: Int, assignee_id: Int? }
+
+pub fn Editor.as_reporter(self, edit tx: Tx, task_id: Int) -> Reporter {
+  task = error.found(tx.find<Assignment>(tasks(), task_id))
+  if task.assignee_id != @id and not @can_act_as(lead_of(edit tx, task.project_id)) {
+    fail error.forbidden("only the task's assignee or its project's lead can report on it")
+  }
+
+  Reporter { project_id: task.project_id, task_id }
+}
+
+pub fn Reporter.record(self, progress: Recorded) -> sql.Statement {
+  """
+    update {Tasks.rows()}
+    set started_on = {progress.started_on}, finished_on = {progress.finished_on},
+      counted_from = {progress.counted_from}, days_left = {progress.days_left}
+    where id = {@task_id}
+    """
 }

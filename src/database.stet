@@ -1,5 +1,6 @@
 // The tables.
 import server/db
+import server/db_rules
 import server/idempotency_sql
 
 pub type Migrations {}
@@ -80,5 +81,29 @@ pub Migrations is db.Schema {
         create index link_by_to_project on link (to_project_id, from_project_id)
         """,
     ),
+    db.step(
+      "add_progress",
+      """
+        alter table task
+          add started_on date,
+          add finished_on date,
+          add counted_from date,
+          add days_left bigint,
+          add constraint progress_is_whole check (case
+            when started_on is null then num_nonnulls(finished_on, counted_from, days_left) = 0
+            when finished_on is null
+              then num_nulls(counted_from, days_left) = 0 and started_on <= counted_from
+            else num_nonnulls(counted_from, days_left) = 0 and started_on <= finished_on end)
+        """,
+    ),
+    db_rules.on_update(
+      "actual_dates_never_move",
+      "task",
+      """
+        (old.started_on is null or new.started_on is not distinct from old.started_on)
+        and (old.finished_on is null or new.finished_on is not distinct from old.finished_on)
+        """,
+    ),
+    db_rules.on_delete("started_tasks_stay", "task", "old.started_on is null"),
   ]
 }

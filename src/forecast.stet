@@ -32,6 +32,7 @@ pub fn of(stored: Linked, today: Day) -> Forecast {
       },
       duration: row.duration_days,
       not_before: max(starts_on, row.not_before.map(date => day_of(date)) else starts_on),
+      progress: row.recorded.progress(),
     }
 
     Node { task: work, project_id: row.project_id, links: [] }

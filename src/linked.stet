@@ -6,6 +6,7 @@ import server/db { Tx }
 import ./access
 import ./core/plan { Kind }
 import ./core/task { WorkDays }
+import ./recorded { Recorded }
 import ./working_days { WorkingDays }
 
 pub data ProjectRow is Row { id: Int, starts_on: Date, days: WorkingDays }
@@ -18,6 +19,7 @@ pub data TaskRow is Row {
   duration_days: WorkDays,
   assignee_id: Int?,
   not_before: Date?,
+  recorded: Recorded,
 }
 
 pub data LinkRow is Json, Row { id: Int, from_task_id: Int, to_task_id: Int, kind: Kind }

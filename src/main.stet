@@ -14,6 +14,7 @@ import ./database
 import ./refusals
 import ./routes/accounts
 import ./routes/projects
+import ./routes/progress
 import ./routes/links
 import ./routes/schedules
 import ./routes/work
@@ -26,6 +27,7 @@ fn add_routes(edit router: http.Router<Text>) {
   work.add_routes(edit router)
   schedules.add_routes(edit router)
   links.add_routes(edit router)
+  progress.add_routes(edit router)
   router.health("/healthz", () => true)
 }
 

@@ -3,7 +3,7 @@
 import json
 import keys { FakeKeys }
 import server/db { Schema }
-import server/scenarios { Reply, TestClient, as_user }
+import server/scenarios { Reply, TestClient, as_user, day, kill, start, wait }
 import server/test_db
 import ./database
 import ./main
@@ -11,11 +11,21 @@ import ./main
 const admin_token: Str = "the admin's token for tests"
 
 // The test database accepts any client, so its password is empty.
+pub fn secrets() -> FakeKeys {
+  FakeKeys.with_keys([("DATABASE_URL", "".bytes), ("ADMIN_TOKEN", admin_token.bytes)])
+}
+
 pub fn with_server(settings: [Str] = [], scene: fn()) {
-  secrets = FakeKeys.with_keys([("DATABASE_URL", "".bytes), ("ADMIN_TOKEN", admin_token.bytes)])
-  with Keys, KeyChecks = take secrets {
+  with Keys, KeyChecks = secrets() {
     test_db.run(main.main, database.Migrations.steps, settings: settings, scene)
   }
+}
+
+// Time passes quickest while the server is off.
+pub fn skip_days(count: Int) {
+  kill()
+  wait(day * count)
+  start([])
 }
 
 fn with_token(name: Str, token: Str) -> TestClient {
@@ -52,8 +62,8 @@ pub fn enter_task(lead: TestClient, project: Int, days: Int, assignee: Int? = no
 // Returns a task's earliest dates in 2027 and its slack, as in "03-01 to 03-02, slack 0".
 pub fn dates_of(client: TestClient, id: Int) -> Text {
   task = client.get("/tasks/{id}")
-  (start, finish) = (task.text_at("earliest_start"), task.text_at("earliest_finish"))
-  "{start} to {finish}, slack {task.json_at("slack_days")}".replace("2027-", "")
+  (first, last) = (task.text_at("earliest_start"), task.text_at("earliest_finish"))
+  "{first} to {last}, slack {task.json_at("slack_days")}".replace("2027-", "")
 }
 
 pub fn link(lead: TestClient, from: Int, to: Int, kind: Str = "finish_to_start") -> Reply {
@@ -71,4 +81,8 @@ pub fn enter_chain(lead: TestClient, project: Int, durations: [Int]) -> List<Int
 // Returns the number at `field` in each item of a list in the reply.
 pub fn ints_at(reply: Reply, list: Str, field: Str = "") -> List<Int> {
   List.filled_by(reply.int_at("{list}.size"), i => reply.int_at("{list}.{i}{field}"))
+}
+
+pub fn report(client: TestClient, task_id: Int, body: Str) -> Reply {
+  client.post("/tasks/{task_id}/progress", body)
 }

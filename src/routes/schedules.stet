@@ -22,6 +22,8 @@ data TaskView {
   duration_days: Int,
   assignee_id: Int?,
   not_before: Date?,
+  started_on: Date?,
+  finished_on: Date?,
   earliest_start: Date,
   earliest_finish: Date,
   latest_start: Date,
@@ -65,6 +67,8 @@ fn view(found: Forecast, at: Size) -> TaskView {
     duration_days: row.duration_days,
     assignee_id: row.assignee_id,
     not_before: row.not_before,
+    started_on: row.recorded.started_on,
+    finished_on: row.recorded.finished_on,
     earliest_start: dates.shown(earliest.start),
     earliest_finish: dates.shown(earliest.finish),
     latest_start: dates.shown(latest.start),

@@ -1,4 +1,4 @@
-import server/scenarios { day, kill, start, wait }
+import server/scenarios
 import ../scenes { add_account, add_lead, dates_of, enter_task, start_project, with_server }
 
 with scenarios
@@ -37,14 +37,11 @@ test "a task follows its assignee's calendar, or else its project's" {
   })
 }
 
-// Time passes quickest while the server is off.
 test "a task that nobody starts moves on with the days, and outlasts a restart" {
   with_server(() => {
     lea = add_lead()
     id = enter_task(lea, start_project(lea), 2)
-    kill()
-    wait(day * 4)
-    start([])
+    scenes.skip_days(4)
     expect dates_of(lea, id) == "03-05 to 03-08, slack 0"
   })
 }

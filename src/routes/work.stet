@@ -2,6 +2,7 @@
 import error
 import json { Json }
 import sql { Row }
+import time { Date }
 import server/db { Tx }
 import server/http { Created }
 import server/row
@@ -23,7 +24,7 @@ data Details is Json, Row {
   not_before: PlanDate? = none,
 }
 
-data Editable is Row { id: Int, project_id: Int, details: Details }
+data Editable is Row { id: Int, project_id: Int, started_on: Date?, details: Details }
 data Added is Json, Row { id: Int }
 
 fn add_task(editor: Editor, edit tx: Tx, id: Int, new: Details) -> Created<Added> {
@@ -41,11 +42,20 @@ fn change_task(editor: Editor, edit tx: Tx, id: Int, patch: http.Patch<Details>)
   lead = editor.as_lead(edit tx, saved.project_id)
   details = patch.applied_to(saved.details)
   check_assignee(edit tx, details)
-  tx.save(lead.tasks(), saved, Editable { id, project_id: saved.project_id, details })
+  if saved.started_on is not none and details.duration_days != saved.details.duration_days {
+    fail error.conflict("the task has started, so report its days_left instead", code: "started")
+  }
+
+  tx.save(lead.tasks(), saved, Editable { ..copy saved, details })
 }
 
 fn delete_task(editor: Editor, edit tx: Tx, id: Int) {
-  lead = editor.as_lead(edit tx, error.found(access.project_of(edit tx, id)))
+  saved = error.found(tx.find<Editable>(access.tasks(), id))
+  lead = editor.as_lead(edit tx, saved.project_id)
+  if saved.started_on is not none {
+    fail error.conflict("the task has started, and its actual dates are kept", code: "started")
+  }
+
   awaiting = tx.one<Int>("""
     select id from {access.links()}
     where from_task_id = {id} and to_project_id <> from_project_id limit 1

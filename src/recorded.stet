@@ -1,0 +1,39 @@
+// A task's progress, as it's stored.
+import sql { Row }
+import time { Date }
+import ./core/calendar { day_of }
+import ./core/task { Progress, Span, Underway, WorkDays }
+import ./dates
+
+// The last two are set just while the task is underway.
+pub data Recorded is Row {
+  started_on: Date? = none,
+  finished_on: Date? = none,
+  counted_from: Date? = none,
+  days_left: WorkDays? = none,
+}
+
+pub fn Recorded.of(progress: Progress) -> Recorded {
+  match progress {
+    :unstarted => Recorded {}
+    :underway(work) => Recorded {
+      started_on: dates.shown(work.started_on),
+      counted_from: dates.shown(work.counted_from),
+      days_left: work.days_left,
+    }
+    :finished(actual) => Recorded {
+      started_on: dates.shown(actual.start),
+      finished_on: dates.shown(actual.finish),
+    }
+  }
+}
+
+pub fn Recorded.progress(self) -> Progress {
+  start = day_of(@started_on else return :unstarted)
+  if @finished_on is some(finish) { return :finished(Span { start, finish: day_of(finish) }) }
+
+  (some(from), some(days_left)) =
+    (@counted_from, @days_left) else panic("a constraint gives a task that's underway both")
+
+  :underway(Underway { started_on: start, counted_from: day_of(from), days_left })
+}
