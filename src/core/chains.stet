@@ -1,0 +1,118 @@
+// Compares two snapshots, and finds the chain of tasks that's responsible for a move.
+//
+// A task is late because of the link that pushed it furthest past its old date, and so on back,
+// until a task that no link pushed. A move to an earlier date is explained the same way, with the
+// snapshots swapped: its chain is the one that used to hold the task back.
+import ./calendar { Day }
+import ./plan { Kind }
+import ./snapshot { Entry, Snapshot, Tie }
+import ./task { End, Span }
+
+// A snapshot whose tasks and links can be looked up by the tasks' ids.
+pub type Side { entries: List<Entry>, positions: Map<Int, Size>, links: Set<(Int, Int, Kind)> }
+
+pub fn Side.of(take taken: Snapshot) -> Side {
+  var positions = Map<Int, Size>(), links = Set<(Int, Int, Kind)>()
+  for at, entry in taken.entries {
+    positions[entry.id] = at
+    for tie in entry.ties { links.add((taken.entries[tie.from].id, entry.id, tie.kind)) }
+  }
+
+  Side { entries: taken.entries, positions, links }
+}
+
+pub fn Side.span_of(self, id: Int) -> Span? { @entries[try @positions.get(id)].span }
+
+pub data Move { id: Int, was: Day, now: Day }
+
+// Returns the milestones that are on both sides with different dates, soonest first.
+pub fn moved_milestones(before: Side, after: Side) -> List<Move> {
+  moves = after.entries.filter_map(entry => {
+    was = (try before.span_of(entry.id)).finish
+    if not entry.is_milestone or was == entry.span.finish { return none }
+    Move { id: entry.id, was, now: entry.span.finish }
+  })
+
+  moves.sorted_by(move => (move.now, move.id))
+}
+
+// `link` leads to the next step, and is none on the last.
+pub data Step { id: Int, link: Kind? }
+
+// Returns the chain from the cause to the task, which has to be in `after`. It's empty if the
+// task's finish hasn't moved. For a task that's new, it's the chain that sets its finish.
+pub fn responsible_for(id: Int, before: Side, after: Side) -> List<Step> {
+  now = after.span_of(id) else panic("the task is in the later snapshot")
+  match before.span_of(id) {
+    some(was) if was.finish == now.finish => []
+    some(was) if was.finish > now.finish => trace_back(id, late: before, early: after).reversed()
+    else => trace_back(id, late: after, early: before).reversed()
+  }
+}
+
+// Whether this end of the task is later than it is on the other side, or isn't on that side.
+fn is_late(entry: Entry, end: End, early: Side) -> Bool {
+  (early.span_of(entry.id) else return true).at(end) < entry.span.at(end)
+}
+
+// Whether a link joins the two tasks, and the first is late, new or newly linked to the second.
+spec fn may_blame(cause: Step, effect: Step, late: Side, early: Side) -> Bool {
+  any entry in late.entries {
+    entry.id == effect.id and any tie in entry.ties {
+      tie.from < late.entries.size
+        and late.entries[tie.from].id == cause.id
+        and cause.link == tie.kind
+        and tie.grip is not :loose
+        and (is_late(late.entries[tie.from], tie.kind.from_end, early)
+          or not early.links.has((cause.id, effect.id, tie.kind)))
+    }
+  }
+}
+
+// Returns the chain backward, from the task to the cause.
+fn trace_back(id: Int, late: Side, early: Side) -> List<Step> {
+  claim result.size >= 1
+  claim every i in 1..result.size { may_blame(result[i], result[i - 1], late, early) }
+
+  var at = late.positions.get(id) else panic("the task is on the late side")
+  var end = End.finish, steps: List<Step> = [Step { id: late.entries[at].id, link: none }]
+  while pushed_by(late.entries[at], end, late, early) is some(tie) {
+    invariant steps.size >= 1 and at < late.entries.size
+    invariant steps[steps.size - 1].id == late.entries[at].id
+    invariant every i in 1..steps.size { may_blame(steps[i], steps[i - 1], late, early) }
+
+    at = tie.from
+    end = tie.kind.from_end
+    steps.push(Step { id: late.entries[at].id, link: tie.kind })
+  }
+
+  steps
+}
+
+// Returns the link that did most to make this end of a task late, if any did.
+fn pushed_by(entry: Entry, end: End, late: Side, early: Side) -> Tie? {
+  if not is_late(entry, end, early) { return none }
+
+  // A link to the finish drags the start along, but only until the task has started.
+  has_fixed_start = end is :start and entry.has_started
+  pushes = entry.ties.filter_map(tie => {
+    if has_fixed_start and tie.kind.to_end is :finish { return none }
+    (tie, try days_pushed(entry, tie, late.entries[tie.from], early))
+  })
+
+  pushes.max_by(((tie, days)) => (tie.grip is :tight, days))?.0
+}
+
+// Returns how far past the task's other date this link pushed it, or none if it isn't to blame.
+fn days_pushed(entry: Entry, tie: Tie, source: Entry, early: Side) -> Int? {
+  is_source_late = is_late(source, tie.kind.from_end, early)
+
+  // A new task has no date to be pushed past, and only passes on a delay that it directly follows.
+  other = early.span_of(entry.id)
+    else return if tie.grip is :tight and is_source_late { 0 } else { none }
+
+  end = tie.kind.to_end
+  days = min(tie.first_day, entry.span.at(end)) - other.at(end)
+  if tie.grip is :loose or days <= 0 { return none }
+  if is_source_late or not early.links.has((source.id, entry.id, tie.kind)) { days } else { none }
+}

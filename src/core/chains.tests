@@ -1,0 +1,86 @@
+import ./model { Few, Sketch, Soon, State }
+
+// A task's id is its position.
+fn side_of(sketches: [Sketch]) -> Side {
+  ids = List.filled_by(sketches.size, at => Int(at))
+  Side.of(Snapshot.of(model.plan_of(sketches), ids, model.dates_of(sketches)))
+}
+
+fn chain_of(id: Int, before: [Sketch], after: [Sketch]) -> List<Int> {
+  responsible_for(id, side_of(before), side_of(after)).map(step => step.id)
+}
+
+test "when one task is changed, every chain begins there, and follows links" (
+  sketches: List<Sketch>,
+  changed: Few,
+  duration: Few,
+  not_before: Soon,
+  days_off: List<Soon>,
+) {
+  before = sketches.first_items(8)
+  if changed >= before.size { return }
+  var after = copy before
+  after[changed] = Sketch { ..copy before[changed], duration, not_before, days_off }
+
+  (was, now, whole) = (model.dates_of(before), model.dates_of(after), model.plan_of(after))
+  for id in 0..before.size {
+    steps = responsible_for(id, side_of(before), side_of(after))
+    expect steps.is_empty() == (was[id].finish == now[id].finish)
+    if steps.is_empty() { continue }
+    expect steps[0].id == changed and steps.last() == Step { id, link: none }
+    for i in 1..steps.size {
+      cause = steps[i - 1]
+      expect was[cause.id] != now[cause.id]
+      expect whole.nodes[steps[i].id].links.any(
+        link => link.from == cause.id and link.kind == cause.link
+      )
+    }
+  }
+}
+
+// A task that works every day, and starts after the tasks that are `back` places before it.
+fn taking(duration: Few, back: [Few] = [], state: State = :waiting) -> Sketch {
+  Sketch {
+    week: [true; 7],
+    days_off: [],
+    duration,
+    not_before: 5,
+    is_in_second_project: false,
+    state,
+    links: back.map(places => (places, Kind.finish_to_start)),
+  }
+}
+
+test "a task that slips within its slack isn't blamed, nor one that's on time" {
+  before = [taking(1), taking(1), taking(3, [0]), taking(0, [0, 2])]
+  after = [taking(5), taking(1), taking(5, [0]), taking(0, [0, 2])]
+  expect chain_of(3, before, after) == [2, 3]
+  expect moved_milestones(side_of(before), side_of(after)) == [Move { id: 3, was: 13, now: 15 }]
+}
+
+test "a milestone that comes forward names the task that used to hold it" {
+  before = [taking(5), taking(3), taking(0, [0, 1])]
+  expect chain_of(2, before, [taking(1), taking(3), taking(0, [0, 1])]) == [0, 2]
+}
+
+test "a link that's added or removed ends the chain at its source" {
+  apart = [taking(2), taking(2, [0]), taking(0)]
+  joined = [taking(2), taking(2, [0]), taking(0, [0])]
+  expect chain_of(2, apart, joined) == [1, 2] and chain_of(2, joined, apart) == [1, 2]
+}
+
+test "a delay is traced through work that's already done" {
+  before = [taking(1, [], :done(5, 0)), taking(1, [0], :done(4, 0)), taking(0, [0], :done(4, 0))]
+  after = [taking(1, [], :done(3, 2)), taking(1, [0], :done(1, 0)), taking(0, [0])]
+  expect chain_of(2, before, after) == [0, 1, 2]
+}
+
+test "a task that went ahead doesn't blame the one that it should have waited for" {
+  before = [taking(1, [], :done(5, 0)), taking(1, [0], :done(4, 0)), taking(0, [0], :done(4, 0))]
+  after = [taking(5), taking(1, [0], :done(1, 0)), taking(0, [0])]
+  expect chain_of(2, before, after) == [1, 2]
+}
+
+test "with nothing to compare, the chain is the one that sets the date" {
+  expect chain_of(3, [], [taking(1), taking(4), taking(1, [0, 1]), taking(0, [0])]) == [1, 2, 3]
+}

@@ -1,0 +1,53 @@
+// A schedule as it stood at one moment, with enough about its links to explain a move later.
+import ./calendar { Day }
+import ./plan { Kind, Link, Node, Plan }
+import ./task { Span }
+
+// How a link bears on the end that it holds back.
+// - `tight`: that end is on the first working day that the link allows.
+// - `passed`: the link let go of it earlier, but that end has happened since, or is due now.
+// - `loose`: something else sets that end, or the task went ahead without waiting.
+pub type Grip = tight | passed | loose
+
+// `from` is a position in the snapshot, and `first_day` is the first that the link allows.
+pub data Tie { from: Size, kind: Kind, first_day: Day, grip: Grip }
+
+pub data Entry { id: Int, span: Span, is_milestone: Bool, has_started: Bool, ties: List<Tie> }
+
+pub data Snapshot { entries: List<Entry> = [] }
+  where every at, entry in entries {
+    every tie in entry.ties { tie.from < at }
+  }
+
+// `ids` and `dates` are in the order of the plan's nodes.
+pub fn Snapshot.of(whole: Plan, ids: [Int], dates: [Span]) -> Snapshot {
+  var entries = List<Entry>()
+  for at, node in whole.nodes {
+    entries.push(Entry {
+      id: ids[at],
+      span: dates[at],
+      is_milestone: node.task.is_milestone(),
+      has_started: not node.task.can_move(:start),
+      ties: node.links.map(link => tie_of(node, link, dates[at], dates, whole.today)),
+    })
+  }
+
+  Snapshot { entries }
+}
+
+fn tie_of(node: Node, link: Link, span: Span, dates: [Span], today: Day) -> Tie {
+  first_day = node.first_day(link, dates)
+  day = span.at(link.kind.to_end)
+  own = node.task.calendar
+  grip: Grip = if day < dates[link.from].at(link.kind.from_end) {
+    :loose
+  } else if own.number_of(day) <= own.number_of(first_day) {
+    :tight
+  } else if own.number_of(day) <= own.number_of(today) {
+    :passed
+  } else {
+    :loose
+  }
+
+  Tie { from: link.from, kind: link.kind, first_day, grip }
+}
