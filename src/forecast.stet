@@ -4,12 +4,19 @@ import server/db { Tx }
 import ./core/calendar { Day, day_of }
 import ./core/plan { Link, Node, Plan }
 import ./core/slack { Schedule }
+import ./core/snapshot { Snapshot }
 import ./core/task { Task }
 import ./dates
 import ./linked { Linked, TaskRow }
 
 // `rows` is in the order of the plan's nodes, and `positions` finds a task there by its id.
-pub data Forecast { rows: List<TaskRow>, positions: Map<Int, Size>, plan: Plan, schedule: Schedule }
+pub data Forecast {
+  project_ids: List<Int>,
+  rows: List<TaskRow>,
+  positions: Map<Int, Size>,
+  plan: Plan,
+  schedule: Schedule,
+}
 
 pub fn load(edit tx: Tx, project_ids: [Int]) -> Forecast {
   of(linked.load(edit tx, project_ids), dates.today())
@@ -44,10 +51,15 @@ pub fn of(stored: Linked, today: Day) -> Forecast {
   }
 
   whole = Plan { nodes, today }
-  Forecast { schedule: slack.schedule(whole), rows, positions, plan: whole }
+  project_ids = projects.keys()
+  Forecast { project_ids, schedule: slack.schedule(whole), rows, positions, plan: whole }
 }
 
 pub fn Forecast.position_of(self, task_id: Int) -> Size { position(@positions, task_id) }
+
+pub fn Forecast.snapshot(self) -> Snapshot {
+  Snapshot.of(@plan, @rows.map(row => row.id), @schedule.earliest)
+}
 
 // Puts each task after those that it waits for.
 fn in_link_order(stored: Linked) -> List<TaskRow> {

@@ -86,3 +86,14 @@ pub fn ints_at(reply: Reply, list: Str, field: Str = "") -> List<Int> {
 pub fn report(client: TestClient, task_id: Int, body: Str) -> Reply {
   client.post("/tasks/{task_id}/progress", body)
 }
+
+// Returns each milestone that moved in 2027, as in "03-01 to 03-02 by [1,2]".
+pub fn moves_in(reply: Reply) -> List<Text> {
+  List.filled_by(reply.int_at("moved_milestones.size"), i => {
+    at = "moved_milestones.{i}"
+    chain = ints_at(reply, "{at}.chain")
+    expect chain.last() == reply.int_at("{at}.task_id")
+    (was, now) = (reply.text_at("{at}.was"), reply.text_at("{at}.now"))
+    "{was} to {now} by {reply.json_at("{at}.chain")}".replace("2027-", "")
+  })
+}

@@ -13,8 +13,8 @@ test "a person's calendar is theirs or an admin's to set" {
     expect lea.get(path).body == office and lea.put(path, weekends).status() == 403
 
     untidy = `{"weekdays":["sun","sat","sun"],"days_off":["2027-03-13","2027-03-06","2027-03-13"]}`
-    expect mo.put(path, untidy).status() == 204 and lea.get(path).body == weekends
-    expect admin().put(path, office).status() == 204 and lea.get(path).body == office
+    expect mo.put(path, untidy).status() == 200 and lea.get(path).body == weekends
+    expect admin().put(path, office).status() == 200 and lea.get(path).body == office
     expect admin().put("/accounts/99/calendar", office).status() == 404
   })
 }
@@ -25,6 +25,6 @@ test "a project's calendar is its lead's to set, and needs a working day" {
     path = "/projects/{start_project(lea)}/calendar"
     expect max.put(path, weekends).status() == 403
     expect lea.put(path, `{"weekdays":[],"days_off":[]}`).status() == 400
-    expect lea.put(path, weekends).status() == 204 and max.get(path).body == weekends
+    expect lea.put(path, weekends).status() == 200 and max.get(path).body == weekends
   })
 }

@@ -1,7 +1,6 @@
 // A link belongs to the project of the task that waits, and may come from a task in any project.
 import error
 import json { Json }
-import sql { Row }
 import server/db { Page, Tx }
 import server/http { Created, SignedIn }
 import server/verbs { Verbs }
@@ -11,6 +10,7 @@ import ../core/plan { Kind }
 import ../fields { Paging }
 import ../forecast { Forecast }
 import ../linked { LinkRow }
+import ../moves { Moves }
 import ../refusals { LoopTask }
 
 pub fn add_routes(edit router: http.Router<Text>) {
@@ -20,21 +20,21 @@ pub fn add_routes(edit router: http.Router<Text>) {
 }
 
 data NewLink is Json { from_task_id: Int, to_task_id: Int, kind: Kind = :finish_to_start }
-data Added is Json, Row { id: Int }
 
-fn add_link(editor: Editor, edit tx: Tx, new: NewLink) -> Created<Added> {
+fn add_link(editor: Editor, edit tx: Tx, new: NewLink) -> Created<Moves> {
   to_project_id = error.found(access.project_of(edit tx, new.to_task_id))
   lead = editor.as_lead(edit tx, to_project_id)
   from_project_id = error.found(access.project_of(edit tx, new.from_task_id))
-  check_for_loop(forecast.load(edit tx, [from_project_id, to_project_id]), new)
-  Created(
-    tx.execute_one<Added>("""
-      insert into {lead.links()} (from_project_id, from_task_id, to_project_id, to_task_id, kind)
-      values ({from_project_id}, {new.from_task_id}, {to_project_id}, {new.to_task_id}, {new.kind})
-      on conflict (to_task_id, from_task_id, kind) do nothing returning id
-      """)
-      else fail error.conflict("those tasks already have that link", code: "already_linked")
-  )
+  before = forecast.load(edit tx, [from_project_id, to_project_id])
+  check_for_loop(before, new)
+  id = tx.execute_one<Int>("""
+    insert into {lead.links()} (from_project_id, from_task_id, to_project_id, to_task_id, kind)
+    values ({from_project_id}, {new.from_task_id}, {to_project_id}, {new.to_task_id}, {new.kind})
+    on conflict (to_task_id, from_task_id, kind) do nothing returning id
+    """)
+    else fail error.conflict("those tasks already have that link", code: "already_linked")
+
+  Created(moves.since(edit tx, before, id))
 }
 
 fn check_for_loop(current: Forecast, new: NewLink) {
@@ -46,11 +46,13 @@ fn check_for_loop(current: Forecast, new: NewLink) {
   }))
 }
 
-fn delete_link(editor: Editor, edit tx: Tx, id: Int) {
+fn delete_link(editor: Editor, edit tx: Tx, id: Int) -> Moves {
   project_id =
     error.found(tx.one<Int>("select to_project_id from {access.links()} where id = {id}"))
   lead = editor.as_lead(edit tx, project_id)
+  before = forecast.load(edit tx, [project_id])
   tx.must_change("delete from {lead.links()} where id = {id}")
+  moves.since(edit tx, before)
 }
 
 // The links into and out of a project's tasks.

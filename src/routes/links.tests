@@ -19,7 +19,7 @@ test "each kind of link holds back the end that it names" {
       id = link(lea, first, later, kind).int_at("id")
       expect dates_of(lea, later) == dates
       expect link(lea, first, later, kind).text_at("code") == "already_linked"
-      expect lea.delete("/links/{id}").status() == 204
+      expect lea.delete("/links/{id}").status() == 200
     }
   })
 }
@@ -56,8 +56,8 @@ test "only the lead of the task that waits can add or remove a link" {
     id = link(max, stone, pier).int_at("id")
     expect lea.delete("/links/{id}").status() == 403
     expect lea.delete("/tasks/{stone}").text_at("code") == "awaited"
-    expect max.delete("/tasks/{pier}").status() == 204
-    expect lea.delete("/tasks/{stone}").status() == 204
+    expect max.delete("/tasks/{pier}").status() == 200
+    expect lea.delete("/tasks/{stone}").status() == 200
   })
 }
 

@@ -9,6 +9,7 @@ import ../core/calendar { day_of }
 import ../core/reports { DaysLeft, Refusal, Report }
 import ../fields { PlanDate }
 import ../forecast
+import ../moves { Moves }
 import ../recorded { Recorded }
 
 pub fn add_routes(edit router: http.Router<Text>) {
@@ -20,7 +21,7 @@ data SentReport { started_on: PlanDate?, finished_on: PlanDate?, days_left: Days
 // A null might be meant to clear an actual date, so it's refused and not ignored.
 SentReport is Json { null_is_none = false }
 
-fn report_progress(editor: Editor, edit tx: Tx, id: Int, sent: SentReport) {
+fn report_progress(editor: Editor, edit tx: Tx, id: Int, sent: SentReport) -> Moves {
   reporter = editor.as_reporter(edit tx, id)
   before = forecast.load(edit tx, [reporter.project_id])
   report = Report {
@@ -35,6 +36,7 @@ fn report_progress(editor: Editor, edit tx: Tx, id: Int, sent: SentReport) {
   }
 
   tx.must_change(reporter.record(Recorded.of(progress)))
+  moves.since(edit tx, before)
 }
 
 fn explained(refusal: Refusal) -> error.Error {

@@ -20,18 +20,18 @@ test "reports move the tasks that follow, on the reporter's own calendar" {
     (dig, pour) = (enter_task(lea, project, 2, mo_id), enter_task(lea, project, 1))
     _ = scenes.link(lea, dig, pour)
     _ = mo.put("/accounts/{mo_id}/calendar", `{"weekdays":["mon","wed","sat"],"days_off":[]}`)
-    expect report(mo, dig, `{"started_on":"2027-03-01"}`).status() == 204
+    expect report(mo, dig, `{"started_on":"2027-03-01"}`).status() == 200
 
     skip_days(2)
     expect dates_of(lea, dig) == "03-01 to 03-03, slack 0"
-    expect report(mo, dig, `{"days_left":2}`).status() == 204
+    expect report(mo, dig, `{"days_left":2}`).status() == 200
     expect dates_of(lea, dig) == "03-01 to 03-06, slack 0"
     expect dates_of(lea, pour) == "03-08 to 03-08, slack 0"
 
     // Nobody has said that it's done, so it finishes on Mo's next working day at the soonest.
     skip_days(6)
     expect dates_of(lea, dig) == "03-01 to 03-10, slack 0"
-    expect report(mo, dig, `{"finished_on":"2027-03-07"}`).status() == 204
+    expect report(mo, dig, `{"finished_on":"2027-03-07"}`).status() == 200
     expect dates_of(lea, dig) == "03-01 to 03-07, slack null"
     expect dates_of(lea, pour) == "03-09 to 03-09, slack 0"
   })
@@ -46,7 +46,7 @@ test "only the assignee, the lead or an admin reports" {
       expect report(add_account(role, role).0, id, started).status() == 403
     }
 
-    for allowed in [mo, lea, scenes.admin()] { expect report(allowed, id, started).status() == 204 }
+    for allowed in [mo, lea, scenes.admin()] { expect report(allowed, id, started).status() == 200 }
     expect report(mo, 99, started).status() == 404
     expect mo.patch("/tasks/{id}", `{"name":"Mine"}`).status() == 403
   })
@@ -83,7 +83,7 @@ test "of two starts that are reported at once, one is kept and the other refused
       report(lea, id, json.object().put("started_on", dates[i]).finish()).status()
     })
 
-    expect statuses.sorted() == [204, 409]
+    expect statuses.sorted() == [200, 409]
     expect lea.get("/tasks/{id}").text_at("started_on") == dates[Int(statuses[0] == 409)]
   })
 }

@@ -10,6 +10,8 @@ import server/row_ids { Id }
 import server/verbs { Verbs }
 import ../access { Editor, Projects }
 import ../fields { Name, Paging, PlanDate }
+import ../forecast
+import ../moves { Moves }
 
 pub fn add_routes(edit router: http.Router<Text>) {
   router.change("POST /projects", add_project)
@@ -39,7 +41,7 @@ fn show_project(_: SignedIn<Text>, id: Int) -> Project {
 data Details is Json, Row { name: Name, lead_id: Int, starts_on: PlanDate }
 data Editable is Row { id: Int, details: Details }
 
-fn change_project(editor: Editor, edit tx: Tx, id: Int, patch: http.Patch<Details>) {
+fn change_project(editor: Editor, edit tx: Tx, id: Int, patch: http.Patch<Details>) -> Moves {
   lead = editor.as_lead(edit tx, id)
   saved = row.required(tx.find<Editable>(access.projects(), id))
   details = patch.applied_to(saved.details)
@@ -47,5 +49,7 @@ fn change_project(editor: Editor, edit tx: Tx, id: Int, patch: http.Patch<Detail
     fail error.with_field(error.bad_request("must be a lead's or an admin's account"), "lead_id")
   }
 
+  before = forecast.load(edit tx, [id])
   tx.save(lead.project(), saved, Editable { id, details })
+  moves.since(edit tx, before)
 }

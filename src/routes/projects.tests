@@ -35,9 +35,9 @@ test "a lead hands a project to another lead, and then can't change it" {
       expect lea.patch(path, "\{\"lead_id\":{id}}").status() == 400
     }
 
-    expect lea.patch(path, "\{\"lead_id\":{max_id}}").status() == 204
+    expect lea.patch(path, "\{\"lead_id\":{max_id}}").status() == 200
     expect lea.patch(path, `{"name":"Mine"}`).status() == 403
-    expect max.patch(path, `{"name":"Tunnel"}`).status() == 204
+    expect max.patch(path, `{"name":"Tunnel"}`).status() == 200
     expect mo.get(path).text_at("name") == "Tunnel"
     expect mo.get("/projects").int_at("items.0.lead_id") == max_id
   })

@@ -10,6 +10,8 @@ import server/verbs { Verbs }
 import ../access { Editor }
 import ../core/task { WorkDays }
 import ../fields { Name, PlanDate }
+import ../forecast
+import ../moves { Moves }
 
 pub fn add_routes(edit router: http.Router<Text>) {
   router.change("POST /projects/:id/tasks", add_task)
@@ -25,19 +27,21 @@ data Details is Json, Row {
 }
 
 data Editable is Row { id: Int, project_id: Int, started_on: Date?, details: Details }
-data Added is Json, Row { id: Int }
 
-fn add_task(editor: Editor, edit tx: Tx, id: Int, new: Details) -> Created<Added> {
+fn add_task(editor: Editor, edit tx: Tx, id: Int, new: Details) -> Created<Moves> {
   lead = editor.as_lead(edit tx, id)
   check_assignee(edit tx, new)
-  Created(row.required(tx.execute_one<Added>("""
+  before = forecast.load(edit tx, [id])
+  task_id = row.required(tx.execute_one<Int>("""
     insert into {lead.tasks()} (project_id, name, duration_days, assignee_id, not_before)
     values ({id}, {new.name}, {new.duration_days}, {new.assignee_id}, {new.not_before})
     returning id
-    """)))
+    """))
+
+  Created(moves.since(edit tx, before, task_id))
 }
 
-fn change_task(editor: Editor, edit tx: Tx, id: Int, patch: http.Patch<Details>) {
+fn change_task(editor: Editor, edit tx: Tx, id: Int, patch: http.Patch<Details>) -> Moves {
   saved = error.found(tx.find<Editable>(access.tasks(), id))
   lead = editor.as_lead(edit tx, saved.project_id)
   details = patch.applied_to(saved.details)
@@ -46,10 +50,12 @@ fn change_task(editor: Editor, edit tx: Tx, id: Int, patch: http.Patch<Details>)
     fail error.conflict("the task has started, so report its days_left instead", code: "started")
   }
 
+  before = forecast.load(edit tx, [saved.project_id])
   tx.save(lead.tasks(), saved, Editable { ..copy saved, details })
+  moves.since(edit tx, before)
 }
 
-fn delete_task(editor: Editor, edit tx: Tx, id: Int) {
+fn delete_task(editor: Editor, edit tx: Tx, id: Int) -> Moves {
   saved = error.found(tx.find<Editable>(access.tasks(), id))
   lead = editor.as_lead(edit tx, saved.project_id)
   if saved.started_on is not none {
@@ -66,7 +72,9 @@ fn delete_task(editor: Editor, edit tx: Tx, id: Int) {
     fail error.conflict("another project waits for this task, by link {link_id}", code: "awaited")
   }
 
+  before = forecast.load(edit tx, [saved.project_id])
   tx.must_change("delete from {lead.tasks()} where id = {id}")
+  moves.since(edit tx, before)
 }
 
 fn check_assignee(edit tx: Tx, details: Details) {

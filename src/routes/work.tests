@@ -17,9 +17,9 @@ test "only a project's lead adds, changes and deletes its tasks" {
       expect dates_of(other, id) == "03-01 to 03-02, slack 0"
     }
 
-    expect scenes.admin().patch("/tasks/{id}", `{"duration_days":3}`).status() == 204
+    expect scenes.admin().patch("/tasks/{id}", `{"duration_days":3}`).status() == 200
     expect dates_of(lea, id) == "03-01 to 03-03, slack 0"
-    expect lea.delete("/tasks/{id}").status() == 204
+    expect lea.delete("/tasks/{id}").status() == 200
     expect lea.get("/tasks/{id}").status() == 404
   })
 }

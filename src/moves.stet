@@ -1,0 +1,56 @@
+// The milestones that have moved, each with the chain responsible. Every change to a plan replies
+// with these.
+import error
+import json { Json }
+import time { Date }
+import server/db { Tx }
+import ./core/calendar
+import ./core/chains { Side }
+import ./dates
+import ./fields
+import ./forecast { Forecast }
+import ./linked
+
+// Thousands of milestones could each have a chain of thousands of tasks.
+const max_chains = 100
+
+// `chain` has the tasks' ids, from the cause to the milestone.
+pub data MovedMilestone is Json { task_id: Int, was: Date, now: Date, chain: List<Int>? }
+
+// `id` is that of the row that the change added, if any.
+pub data Moves is Json { id: Int? = none, moved_milestones: List<MovedMilestone> = [] }
+
+// Call this after a write, with the forecast from before it. It fails if the plan no longer fits.
+pub fn since(edit tx: Tx, before: Forecast, added_id: Int? = none) -> Moves {
+  after = forecast.of(linked.load(edit tx, before.project_ids), before.plan.today)
+  var found = Moves { id: added_id }
+  found.add_change(before, after)
+  found
+}
+
+pub fn Moves.add_change(edit self, before: Forecast, after: Forecast) {
+  check_finishes(before, after)
+  (old_side, new_side) = (Side.of(before.snapshot()), Side.of(after.snapshot()))
+  for move in chains.moved_milestones(old_side, new_side) { @add(move, old_side, new_side) }
+}
+
+pub fn Moves.add(edit self, move: chains.Move, before: Side, after: Side) {
+  chain = if @moved_milestones.size < max_chains {
+    chains.responsible_for(move.id, before, after).map(step => step.id)
+  } else {
+    none
+  }
+
+  (was, now) = (dates.shown(move.was), dates.shown(move.now))
+  @moved_milestones.push(MovedMilestone { task_id: move.id, was, now, chain })
+}
+
+// A project that the passing days have carried over the limit can still be changed and shortened.
+fn check_finishes(before: Forecast, after: Forecast) {
+  last_day = calendar.day_of(Date { year: fields.last_year, month: 12, day: 31 })
+  for id, finish in after.schedule.finishes {
+    if finish > max(last_day, before.schedule.finishes.get(id) else last_day) {
+      fail error.conflict("project {id} would finish after {fields.last_year}", code: "too_late")
+    }
+  }
+}

@@ -1,0 +1,78 @@
+import server/scenarios
+import ./scenes {
+  add_account, add_lead, dates_of, enter_chain, enter_task, link, moves_in, report, start_project,
+  with_server,
+}
+
+with scenarios
+
+test "a change to a task replies with the milestones that it moved, in any project" {
+  with_server(() => {
+    (lea, max) = (add_lead(), add_lead("max"))
+    _ = enter_chain(lea, start_project(lea), [1, 2, 0])
+    _ = enter_chain(max, start_project(max), [7, 0])
+    expect moves_in(link(max, 2, 5)) == []
+    expect moves_in(lea.patch("/tasks/2", `{"name":"Pour"}`)) == []
+    expect moves_in(lea.patch("/tasks/2", `{"duration_days":3}`)) == ["03-03 to 03-04 by [2,3]"]
+    expect moves_in(report(lea, 1, `{"started_on":"2027-03-01","days_left":6}`))
+      == ["03-04 to 03-11 by [1,2,3]", "03-09 to 03-11 by [1,2,5]"]
+    expect moves_in(report(lea, 1, `{"finished_on":"2027-03-01"}`))
+      == ["03-11 to 03-04 by [1,2,3]", "03-11 to 03-09 by [1,2,5]"]
+  })
+}
+
+test "adding or removing a link or a task moves a milestone" {
+  with_server(() => {
+    lea = add_lead()
+    _ = enter_chain(lea, start_project(lea), [1, 0])
+    other = enter_task(lea, start_project(lea), 4)
+    added = link(lea, other, 1)
+    expect moves_in(added) == ["03-01 to 03-05 by [3,1,2]"]
+    expect moves_in(lea.delete("/links/{added.int_at("id")}")) == ["03-05 to 03-01 by [3,1,2]"]
+    _ = lea.patch("/tasks/1", `{"duration_days":3}`)
+    expect moves_in(lea.delete("/tasks/1")) == ["03-03 to 03-01 by [1,2]"]
+  })
+}
+
+test "a project's start or calendar moves a milestone" {
+  with_server(() => {
+    lea = add_lead()
+    _ = enter_chain(lea, start_project(lea), [2, 0])
+    expect moves_in(lea.patch("/projects/1", `{"starts_on":"2027-03-03"}`))
+      == ["03-02 to 03-04 by [1,2]"]
+    expect moves_in(lea.put("/projects/1/calendar", `{"weekdays":["fri"],"days_off":[]}`))
+      == ["03-04 to 03-12 by [1,2]"]
+  })
+}
+
+test "a day off moves milestones in each of a person's projects, once" {
+  with_server(() => {
+    (lea, (mo, mo_id)) = (add_lead(), add_account("mo", "member"))
+    for _ in 0..3 {
+      project = start_project(lea)
+      _ = link(lea, enter_task(lea, project, 2, mo_id), enter_task(lea, project, 0))
+    }
+
+    _ = link(lea, 1, 3, "start_to_start")
+    away = `{"weekdays":["mon","tue","wed"],"days_off":["2027-03-02"]}`
+    expect moves_in(mo.put("/accounts/{mo_id}/calendar", away))
+      == ["03-02 to 03-03 by [1,2]", "03-02 to 03-03 by [3,4]", "03-02 to 03-03 by [5,6]"]
+  })
+}
+
+test "a change that would end a project after 2999 is refused, and saves nothing" {
+  with_server(() => {
+    (lea, id) = add_account("lea", "lead")
+    project = start_project(lea, starts_on: "2999-12-30")
+    (first, second) = (enter_task(lea, project, 2, id), enter_task(lea, project, 1))
+    for refused in [
+      lea.patch("/tasks/{first}", `{"duration_days":3}`),
+      link(lea, first, second),
+      lea.put("/accounts/{id}/calendar", `{"weekdays":["mon"],"days_off":[]}`),
+    ] {
+      expect refused.status() == 409 and refused.text_at("code") == "too_late"
+    }
+
+    expect dates_of(lea, first) == "2999-12-30 to 2999-12-31, slack 0"
+  })
+}
