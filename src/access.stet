@@ -89,12 +89,16 @@ Tasks is tables.Shared {
 pub type Links {}
 Links is tables.Shared { name = "link" }
 
+pub type Baselines {}
+Baselines is tables.Shared { name = "baseline" }
+
 // ## Reading
 
 pub fn accounts() -> sql.Rows<Accounts> { Accounts.rows().read_only() }
 pub fn projects() -> sql.Rows<Projects> { Projects.rows().read_only() }
 pub fn tasks() -> sql.Rows<Tasks> { Tasks.rows().read_only() }
 pub fn links() -> sql.Rows<Links> { Links.rows().read_only() }
+pub fn baselines() -> sql.Rows<Baselines> { Baselines.rows().read_only() }
 
 // Fails with 404 if there's no such project.
 pub fn check_project(edit tx: Tx, project_id: Int) { _ = lead_of(edit tx, project_id) }
@@ -154,6 +158,10 @@ pub fn Lead.tasks(self) -> sql.Writable<Tasks, sql.Everyone> {
 // The links that the project's tasks wait on.
 pub fn Lead.links(self) -> sql.Writable<Links, sql.Everyone> {
   Links.rows().restrict_to("to_project_id = {@project_id}")
+}
+
+pub fn Lead.baseline(self) -> sql.Writable<Baselines, sql.Everyone> {
+  Baselines.rows().restrict_to("project_id = {@project_id}")
 }
 
 // The right to record one task's progress.

@@ -105,5 +105,14 @@ pub Migrations is db.Schema {
         """,
     ),
     db_rules.on_delete("started_tasks_stay", "task", "old.started_on is null"),
+    db.step(
+      "create_baseline",
+      """
+        create table baseline (
+          project_id bigint primary key references project,
+          saved_on date not null,
+          content text not null)
+        """,
+    ),
   ]
 }

@@ -14,6 +14,7 @@ import ./database
 import ./refusals
 import ./routes/accounts
 import ./routes/projects
+import ./routes/baselines
 import ./routes/progress
 import ./routes/links
 import ./routes/schedules
@@ -28,6 +29,7 @@ fn add_routes(edit router: http.Router<Text>) {
   schedules.add_routes(edit router)
   links.add_routes(edit router)
   progress.add_routes(edit router)
+  baselines.add_routes(edit router)
   router.health("/healthz", () => true)
 }
 

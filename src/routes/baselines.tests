@@ -1,0 +1,70 @@
+import server/scenarios
+import ../scenes {
+  add_account, add_lead, enter_chain, enter_task, ints_at, link, moves_in, report, skip_days,
+  start_project, with_server,
+}
+
+with scenarios
+
+test "a sponsor sees a delay that built up in another project, and its chain" {
+  with_server(() => {
+    (lea, max, (sam, _)) = (add_lead(), add_lead("max"), add_account("sam", "sponsor"))
+    _ = enter_chain(max, start_project(max), [1, 2, 0])
+    _ = enter_chain(lea, start_project(lea), [3, 0])
+    _ = link(lea, 2, 4)
+    expect sam.get("/projects/2/moves").text_at("code") == "no_baseline"
+    expect ints_at(sam.get("/tasks/5/chain"), "chain", ".id") == [1, 2, 4, 5]
+
+    for other in [max, sam] { expect other.put("/projects/2/baseline", "").status() == 403 }
+    expect lea.put("/projects/2/baseline", "").status() == 204
+    expect moves_in(sam.get("/projects/2/moves")) == []
+    expect sam.get("/tasks/5/chain").int_at("chain.size") == 0
+
+    _ = max.patch("/tasks/2", `{"duration_days":3}`)
+    _ = max.patch("/tasks/2", `{"duration_days":4,"name":"Cut"}`)
+    expect moves_in(sam.get("/projects/2/moves")) == ["03-08 to 03-10 by [2,4,5]"]
+    expect sam.get("/tasks/5/chain").json_at("chain.0")
+      == `{"id":2,"project_id":1,"name":"Cut","was":{"start":"2027-03-02","finish":"2027-03-03"},`
+        + `"now":{"start":"2027-03-02","finish":"2027-03-05"},"link":"finish_to_start"}`
+
+    _ = lea.put("/projects/2/baseline", "")
+    expect moves_in(sam.get("/projects/2/moves")) == []
+  })
+}
+
+test "a task that overruns is blamed with no report, and still after it's done" {
+  with_server(() => {
+    lea = add_lead()
+    _ = enter_chain(lea, start_project(lea), [1, 1, 2, 0])
+    _ = lea.put("/projects/1/baseline", "")
+    _ = report(lea, 1, `{"started_on":"2027-03-01","finished_on":"2027-03-01"}`)
+    skip_days(1)
+    _ = report(lea, 2, `{"started_on":"2027-03-02"}`)
+    expect moves_in(lea.get("/projects/1/moves")) == []
+
+    skip_days(2)
+    expect moves_in(lea.get("/projects/1/moves")) == ["03-04 to 03-08 by [2,3,4]"]
+    _ = report(lea, 2, `{"finished_on":"2027-03-04"}`)
+
+    // The next task isn't started on time either, which doesn't let the first off.
+    skip_days(4)
+    expect moves_in(lea.get("/projects/1/moves")) == ["03-04 to 03-09 by [2,3,4]"]
+  })
+}
+
+test "a chain shows a task that was added, and names one that was deleted" {
+  with_server(() => {
+    lea = add_lead()
+    project = start_project(lea)
+    _ = enter_chain(lea, project, [4, 0])
+    _ = lea.put("/projects/1/baseline", "")
+    extra = enter_task(lea, project, 2)
+    _ = (link(lea, 1, extra), link(lea, extra, 2))
+    added = lea.get("/tasks/2/chain")
+    expect ints_at(added, "chain", ".id") == [extra, 2] and added.json_at("chain.0.was") == "null"
+
+    _ = lea.delete("/tasks/1")
+    deleted = lea.get("/tasks/2/chain")
+    expect deleted.text_at("chain.0.name") == "4 days" and deleted.json_at("chain.0.now") == "null"
+  })
+}
