@@ -1,4 +1,5 @@
 // Reads all that some projects' dates depend on.
+import error
 import json { Json }
 import sql { Row }
 import time { Date }
@@ -30,6 +31,20 @@ pub data Linked {
   people: List<PersonRow>,
   tasks: List<TaskRow>,
   links: List<LinkRow>,
+}
+
+// Each request works out a whole group of linked projects, so a group has limits.
+pub fn Linked.check_size(self) {
+  check_count("projects", @projects.size, most: 200)
+  check_count("assignees", @people.size, most: 1_000)
+  check_count("tasks", @tasks.size, most: 10_000)
+  check_count("links", @links.size, most: 30_000)
+}
+
+fn check_count(things: Literal, count: Int, most: Int) {
+  if count > most {
+    fail error.conflict("linked projects can have at most {most} {things}", code: "too_large")
+  }
 }
 
 // Reads these projects, and every other that a run of links in either direction leads to.

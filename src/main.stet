@@ -46,7 +46,8 @@ pub fn main() {
   time_zone = tzdata.load(settings.text("TIME_ZONE") else "UTC")
     else fail config.invalid("TIME_ZONE", "it isn't the name of a zone, such as Europe/Berlin")
 
-  http_config = http.Config { max_body: 65_536, staff_role: Int(Role.admin) }
+  // The largest linked group takes about half a second to work out.
+  http_config = http.Config { max_body: 65_536, cpu: 5s, staff_role: Int(Role.admin) }
 
   // Check the settings first, since a migration can't be undone.
   http_config.validate(host)

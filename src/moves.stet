@@ -22,7 +22,9 @@ pub data Moves is Json { id: Int? = none, moved_milestones: List<MovedMilestone>
 
 // Call this after a write, with the forecast from before it. It fails if the plan no longer fits.
 pub fn since(edit tx: Tx, before: Forecast, added_id: Int? = none) -> Moves {
-  after = forecast.of(linked.load(edit tx, before.project_ids), before.plan.today)
+  stored = linked.load(edit tx, before.project_ids)
+  stored.check_size()
+  after = forecast.of(stored, before.plan.today)
   var found = Moves { id: added_id }
   found.add_change(before, after)
   found

@@ -1,0 +1,139 @@
+#!/usr/bin/env python3
+"""Runs the largest linked groups that the limits allow through every route of the built server.
+
+The rows are put in with psql, since entering them one request at a time takes too long.
+"""
+import datetime
+import json
+import os
+import subprocess
+import time
+import urllib.error
+import urllib.request
+from concurrent.futures import ThreadPoolExecutor
+
+TOKEN = "the-admins-token-for-this-script"
+TASKS, LINKS, PROJECTS, PEOPLE = 10_000, 30_000, 200, 1_000
+
+
+def call(method, path, body=None, status=200):
+    data = None if body is None else json.dumps(body).encode()
+    headers = {"authorization": f"Bearer {TOKEN}", "content-type": "application/json"}
+    request = urllib.request.Request(os.environ["URL"] + path, data, headers, method=method)
+    began = time.monotonic()
+    try:
+        reply = urllib.request.urlopen(request, timeout=60)
+    except urllib.error.HTTPError as refusal:
+        reply = refusal
+    text = reply.read()
+    print(f"{time.monotonic() - began:5.2f} s {len(text):>9} bytes  {method} {path}")
+    assert reply.status == status, (method, path, reply.status, text[:300])
+    return json.loads(text) if text else None
+
+
+def sql(statements):
+    command = ["psql", os.environ["DATABASE_URL"], "-q", "-v", "ON_ERROR_STOP=1"]
+    subprocess.run(command, input=statements.encode(), check=True)
+
+
+def wait_for_server():
+    for _ in range(300):
+        try:
+            return urllib.request.urlopen(os.environ["URL"] + "/healthz")
+        except OSError:
+            time.sleep(0.1)
+    raise SystemExit("the server didn't start")
+
+
+def fill():
+    """Makes one chain through every project, one task and one link short of the limits.
+
+    Project 1 has most of the tasks. The second half of them are milestones, every name is as long
+    as it can be, and every calendar has all the days off that it can.
+    """
+    days_off = "array(select date '2100-01-01' + 3 * n + i from generate_series(1, 1000) n)"
+    sql(f"""
+        insert into account (name, role, days_off)
+          select 'member', 'member', {days_off} from generate_series(1, {PEOPLE}) i;
+        insert into project (name, lead_id, starts_on, days_off)
+          select 'project', 1, '2100-01-04', {days_off} from generate_series(1, {PROJECTS + 1}) i;
+        insert into task (project_id, name, duration_days, assignee_id)
+          select greatest(1, {PROJECTS + 1} - i), repeat('𝄞', 200), 3 * (i <= {TASKS // 2})::int,
+            case when i % 2 = 1 then 2 + i / 2 % {PEOPLE} end
+          from generate_series(1, {TASKS - 1}) i;
+        insert into link (from_project_id, from_task_id, to_project_id, to_task_id, kind)
+          select a.project_id, a.id, b.project_id, b.id,
+            case when step = 1 then 'finish_to_start' else 'start_to_start' end
+          from generate_series(1, 4) step, task a, task b where b.id = a.id + step
+          order by step, a.id limit {LINKS - 1};
+        analyze account, project, task, link
+        """)
+
+
+def check_limits():
+    task = {"name": "x", "duration_days": 1}
+    outsider = call("POST", f"/projects/{PROJECTS + 1}/tasks", task, 201)["id"]
+    outward = {"from_task_id": 1, "to_task_id": outsider}
+    assert call("POST", "/links", outward, 409)["code"] == "too_large"
+
+    assert call("PATCH", "/tasks/2", {"assignee_id": 1}, 409)["code"] == "too_large"
+
+    last = call("POST", "/projects/1/tasks", task, 201)["id"]
+    assert call("POST", "/projects/1/tasks", task, 409)["code"] == "too_large"
+
+    link = call("POST", "/links", {"from_task_id": 1, "to_task_id": last}, 201)["id"]
+    extra = {"from_task_id": 2, "to_task_id": last}
+    assert call("POST", "/links", extra, 409)["code"] == "too_large"
+    return last, link
+
+
+def check_routes(spare_task, spare_link):
+    end = TASKS - 1
+    loop = call("POST", "/links", {"from_task_id": end, "to_task_id": 1}, 409)["loop"]
+    assert [loop[0]["id"], loop[1]["id"], loop[-1]["id"]] == [end, 1, end]
+
+    call("PUT", "/projects/1/baseline", status=204)
+    moved = call("PATCH", "/tasks/1", {"duration_days": 10_000})["moved_milestones"]
+    assert len(moved) == end - TASKS // 2
+    assert sum("chain" in move for move in moved) == 100
+    assert moved[0]["chain"] == list(range(1, moved[0]["task_id"] + 1))
+    assert call("GET", "/projects/1/moves")["moved_milestones"] == moved
+    assert len(call("GET", f"/tasks/{end}/chain")["chain"]) == end
+
+    schedule = call("GET", "/projects/1/schedule")
+    assert len(schedule["tasks"]) == TASKS - PROJECTS + 1
+    assert call("GET", f"/tasks/{end}")["earliest_finish"] == schedule["finish"]
+    call("GET", "/projects/1/links?limit=200")
+
+    first_day = datetime.date(2100, 1, 1)
+    days_off = [str(first_day + datetime.timedelta(n)) for n in range(1001)]
+    call("PUT", "/accounts/2/calendar", {"weekdays": ["mon"], "days_off": days_off}, 400)
+    for owner in ["accounts/2", "projects/1"]:
+        days = {"weekdays": ["mon", "tue"], "days_off": days_off[:1000]}
+        assert call("PUT", f"/{owner}/calendar", days)["moved_milestones"]
+
+    call("PATCH", f"/projects/{PROJECTS}", {"starts_on": "2110-01-01"})
+    call("POST", "/tasks/1/progress", {"started_on": "2020-01-01", "days_left": 5})
+    call("DELETE", f"/links/{spare_link}")
+    call("DELETE", f"/tasks/{spare_task}")
+
+
+def check_many_at_once():
+    def act(n):
+        if n % 2:
+            return call("GET", "/projects/1/schedule")
+        return call("PATCH", f"/tasks/{n + 2}", {"duration_days": 4})
+
+    with ThreadPoolExecutor(12) as pool:
+        list(pool.map(act, range(12)))
+
+
+server = subprocess.Popen([os.environ["PROGRAM"]], env={**os.environ, "ADMIN_TOKEN": TOKEN})
+try:
+    wait_for_server()
+    fill()
+    check_routes(*check_limits())
+    check_many_at_once()
+finally:
+    server.terminate()
+    server.wait()
