@@ -1,0 +1,57 @@
+// These tests find each route by themselves, including any that are added later.
+import server/access_test { Customer }
+import server/request_search
+import server/scenarios
+import server/test_db
+import ./scenes { add_account, enter_chain, enter_task, link, report, start_project }
+
+with scenarios
+
+fn with_server(scene: fn()) { scenes.with_server(scene) }
+
+// A lead, their team and a project that's underway.
+fn set_up_team(name: Str) -> Customer {
+  (lead, _) = add_account("{name} lead", "lead")
+  (member, member_id) = add_account("{name} member", "member")
+  (rival, _) = add_account("{name} rival", "lead")
+  (sponsor, _) = add_account("{name} sponsor", "sponsor")
+
+  project = start_project(lead, name)
+  ids = enter_chain(lead, project, [2, 1, 0])
+  assigned = enter_task(lead, project, 3, member_id)
+  _ = link(lead, assigned, ids[2])
+  _ = lead.put("/projects/{project}/baseline", "")
+  _ = report(member, assigned, `{"started_on":"2027-03-01","days_left":5}`)
+  _ = report(lead, ids[0], `{"started_on":"2027-02-26","finished_on":"2027-03-01"}`)
+  days = `{"weekdays":["mon","tue"],"days_off":["2027-03-02"]}`
+  _ = member.put("/accounts/{member_id}/calendar", days)
+  _ = lead.put("/projects/{project}/calendar", days)
+
+  outsiders = [rival, sponsor]
+  not_leading = [member, rival, sponsor]
+  Customer {
+    people: [lead, member, rival, sponsor],
+    staff: [scenes.admin()],
+    staff_only: ["POST /accounts", "POST /accounts/:id/token"],
+    refused: [(sponsor, "POST PUT PATCH DELETE /*")],
+    never_changes: [
+      (not_leading, "select * from project where id = {project}"),
+      (not_leading, "select * from link where to_project_id = {project}"),
+      (not_leading, "select * from baseline where project_id = {project}"),
+      (not_leading, "select * from task where project_id = {project} and id <> {assigned}"),
+      (not_leading, "select name, duration_days, assignee_id from task where id = {assigned}"),
+      (outsiders, "select * from task where id = {assigned}"),
+      ([lead, rival, sponsor], "select weekdays, days_off from account where id = {member_id}"),
+    ],
+  }
+}
+
+test "each route keeps each role to what it may change" {
+  set_time_limit(5m)
+  access_test.run(with_server, set_up_team, [:shared("/*")], read_rows: test_db.rows)
+}
+
+test "no run of requests panics or gets a 500" (seed: request_search.Seed) {
+  set_time_limit(5m)
+  request_search.run(with_server, seed, set_up_team)
+}
