@@ -55,6 +55,13 @@ fn is_late(entry: Entry, end: End, early: Side) -> Bool {
   (early.span_of(entry.id) else return true).at(end) < entry.span.at(end)
 }
 
+spec fn is_no_later(entry: Entry, end: End, early: Side) -> Bool {
+  early.positions.get(entry.id) is some(at) and at < early.entries.size and match end {
+    :start => entry.span.start <= early.entries[at].span.start
+    :finish => entry.span.finish <= early.entries[at].span.finish
+  }
+}
+
 // Whether a link joins the two tasks, and the first is late, new or newly linked to the second.
 spec fn may_blame(cause: Step, effect: Step, late: Side, early: Side) -> Bool {
   any entry in late.entries {
@@ -63,7 +70,7 @@ spec fn may_blame(cause: Step, effect: Step, late: Side, early: Side) -> Bool {
         and late.entries[tie.from].id == cause.id
         and cause.link == tie.kind
         and tie.grip is not :loose
-        and (is_late(late.entries[tie.from], tie.kind.from_end, early)
+        and (not is_no_later(late.entries[tie.from], tie.kind.from_end, early)
           or not early.links.has((cause.id, effect.id, tie.kind)))
     }
   }

@@ -36,6 +36,18 @@ pub fn schedule(plan: Plan) -> Schedule {
     }
   }
 
+  // Whatever the links say, nobody is told to start in the past or on a day off, an actual date is
+  // shown as it was recorded, and slack is never negative.
+  claim every at, node in plan.nodes {
+    early = result.earliest[at]
+    late = result.latest[at]
+    early.finish <= late.finish and match node.task.progress {
+      :unstarted => early.start >= plan.today and node.task.calendar.works(early.start)
+      :underway(work) => early.start == work.started_on and late.start == work.started_on
+      :finished(actual) => early == actual and late == actual
+    }
+  }
+
   earliest = plan.earliest()
   finishes = project_finishes(plan, earliest)
   Schedule { latest: latest_dates(plan, finishes), earliest, finishes }

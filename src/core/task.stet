@@ -14,7 +14,9 @@ pub fn Span.at(self, end: End) -> Day {
 }
 
 // Whether neither end is later than the other span's.
-pub fn Span.is_by(self, other: Span) -> Bool { @start <= other.start and @finish <= other.finish }
+pub spec fn Span.is_by(self, other: Span) -> Bool {
+  @start <= other.start and @finish <= other.finish
+}
 
 // A number of working days. A task that takes none is a milestone.
 pub type WorkDays = Int where 0 <= it <= 10_000
@@ -28,6 +30,15 @@ pub type Actual = Span where it.start <= it.finish
 pub type Progress = unstarted | underway(Underway) | finished(Actual)
 
 pub fn Progress.actual(self, end: End) -> Day? {
+  claim if self is :unstarted { result is none }
+  claim if self is :underway(work) {
+    if end is :start { result == work.started_on } else { result is none }
+  }
+
+  claim if self is :finished(span) {
+    if end is :start { result == span.start } else { result == span.finish }
+  }
+
   match self {
     :unstarted => none
     :underway(work) => if end is :start { work.started_on } else { none }
