@@ -13,3 +13,23 @@
 4. A recorded actual date never moves.
 5. When my milestone moves, I'm shown linked tasks that led to the move, and no task is blamed that had nothing to do with it.
 6. Only a project's lead changes its plan, and only a task's assignee or that lead reports on it. An admin can stand in for either. A sponsor changes nothing.
+
+## Other rules
+- A link can't hold back a start or a finish that has already happened, so work may be reported out of order.
+- Any loop of tasks is refused, even one whose kinds of link could be kept together. The shortest is shown.
+- Two tasks may have one link of each kind. A link has no lag.
+- One person's tasks may overlap. A project's days off don't apply to a task that has an assignee.
+- An actual date may be a day off, but can't be after today. Reporting the same one again is accepted.
+- A milestone is reported with `finished_on` alone.
+- Once a task has started, its duration can't be changed. Report `days_left` instead.
+- Deleting a task deletes its links. It's refused while a task in another project waits for it.
+- A sponsor can't be assigned a task. Accounts and projects can't be deleted, and a role can't be changed.
+- Where several links pushed a task, its chain follows the one that sets its date, and among those, the one that pushed furthest.
+- A milestone that moves earlier gets the chain that used to hold it back.
+- If a link was added or removed, the chain begins with that link's source, even if that task hasn't moved.
+- A task's chain is empty if its finish is as in the baseline. If it's in no baseline, the chain is the one that sets its finish.
+- In a chain, `was` or `now` is null for a task that has been added or deleted since the baseline, or whose project has been linked or unlinked.
+- A reply has chains for its first 100 moved milestones, and only dates for the rest.
+- Projects that are linked to each other can have 200 projects, 1,000 assignees, 10,000 tasks and 30,000 links between them, counting finished work.
+- A name has up to 200 characters, a task up to 10,000 working days, and a calendar up to 1,000 days off.
+- Dates are entered in the years 1900 to 2999, and a change that would make a project finish after 2999 is refused.
