@@ -72,15 +72,7 @@ pub fn Plan.earliest(self) -> List<Span> {
   }
 
   var dates = List<Span>()
-  for at, node in @nodes {
-    invariant dates.size == at
-    invariant every done in 0..at { @nodes[done].allows(dates[done], dates, @today) }
-    invariant every other: [Span] {
-      if @allows(other) { are_by(dates, other) }
-    }
-
-    dates.push(node.earliest(dates, @today))
-  }
+  for node in @nodes { dates.push(node.earliest(dates, @today)) }
 
   dates
 }

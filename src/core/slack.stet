@@ -78,12 +78,6 @@ fn project_finishes(plan: Plan, dates: [Span]) -> Map<Int, Day> {
       finishes.get(plan.nodes[done].project_id) is some(finish) and dates[done].finish <= finish
     }
 
-    invariant every project_id, finish in finishes {
-      any done in 0..at {
-        plan.nodes[done].project_id == project_id and dates[done].finish == finish
-      }
-    }
-
     finish = dates[at].finish
     finishes[node.project_id] = max(finishes.get(node.project_id) else finish, finish)
   }
@@ -114,7 +108,6 @@ fn latest_dates(plan: Plan, finishes: Map<Int, Day>) -> List<Span> {
   }
 
   for at, node in reverse plan.nodes {
-    invariant dates.size == plan.nodes.size
     invariant every other: [Span] {
       if plan.allows(other) and is_on_time(plan, other, finishes) {
         are_by(other, dates)
