@@ -83,6 +83,3 @@ pub fn Calendar.working_day(self, number: Int) -> Day {
   proof rank_counts_working_days(self, low)
   low
 }
-
-// Returns the first working day that's on or after `day`.
-pub fn Calendar.on_or_after(self, day: Day) -> Day { @working_day(@number_of(day)) }

@@ -21,7 +21,7 @@ test "working days are numbered as a walk through the days would" (week: Week, o
       expect calendar.working_day(number) == day
       number += 1
     } else {
-      expect calendar.on_or_after(day) > day
+      expect calendar.working_day(number) > day
     }
   }
 }
