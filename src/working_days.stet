@@ -1,5 +1,4 @@
 // A person's or a project's calendar, as it's sent and stored.
-import arrays
 import json { Json }
 import sql { Row }
 import ./core/calendar { Calendar, day_of }
@@ -23,6 +22,7 @@ pub fn WorkingDays.columns<T: sql.Named>(self) -> sql.Assign<T, sql.Everyone> {
 }
 
 pub fn WorkingDays.calendar(self) -> Calendar {
-  week = arrays.map(Weekday.all, day => @weekdays.has(day))
+  var week = [false; 7]
+  for day in @weekdays { week[Int(day)] = true }
   Calendar.of(week, @days_off.map(date => day_of(date))) else panic("a week has a working day")
 }
