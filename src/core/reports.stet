@@ -1,6 +1,6 @@
 // What a report of progress does to a task.
 import ./calendar { Day }
-import ./task { Progress, Span, Task, Underway, WorkDays }
+import ./task { End, Progress, Span, Task, Underway, WorkDays }
 
 pub type DaysLeft = WorkDays where it >= 1
 
@@ -15,10 +15,41 @@ pub type Refusal =
   | nothing_left
   | milestone_only_finishes
 
+// The actual date that this end would have, by the record or else by the report. A milestone is
+// reached on one day, so its finish is its start too.
+spec fn known(end: End, work: Task, report: Report) -> Day? {
+  work.progress.actual(end)
+    else if end is :start and work.duration > 0 { report.started_on } else { report.finished_on }
+}
+
+// Whether the report gives this reason to refuse it.
+spec fn has_fault(fault: Refusal, work: Task, report: Report, today: Int) -> Bool {
+  (start, finish) = (known(:start, work, report), known(:finish, work, report))
+  match fault {
+    :actual_date_recorded => (report.started_on is some(day) and start != day)
+      or (report.finished_on is some(day)
+        and (finish != day or (work.duration == 0 and start != day)))
+    :in_the_future => (report.started_on is some(day) and day > today)
+      or (report.finished_on is some(day) and day > today)
+    :not_started => start is none
+    :finish_before_start => start is some(first) and finish is some(last) and last < first
+    :nothing_left => finish is not none and report.days_left is not none
+    :milestone_only_finishes =>
+      work.duration == 0 and (report.started_on is not none or report.days_left is not none)
+  }
+}
+
 // Returns the task's progress once the report is taken in. Repeating an actual date is harmless.
 pub fn apply(work: Task, report: Report, today: Day) -> Progress {
+  // A report is refused just when something is wrong with it, and the reason given is true.
+  claim every fault: Refusal {
+    if has_fault(fault, work, report, today) { fails }
+  }
+
+  claim if fails fault { has_fault(fault, work, report, today) }
+
   // An actual date never moves, and is never forgotten.
-  claim every end: task.End {
+  claim every end: End {
     if succeeds and work.progress.actual(end) is some(day) { result.actual(end) == day }
   }
 
@@ -30,6 +61,25 @@ pub fn apply(work: Task, report: Report, today: Day) -> Progress {
   claim if succeeds and report.finished_on is some(day) {
     result.actual(:finish) == day and day <= today
   }
+
+  // No actual date is made up, so a task is never closed by a report that didn't finish it.
+  claim every end: End {
+    if succeeds { result.actual(end) == known(end, work, report) }
+  }
+
+  // The days left are as reported, from today. If none are reported, an earlier estimate stands, or
+  // else the task takes its duration from its start.
+  claim if succeeds and result is :underway(now) {
+    if report.days_left is some(days) {
+      now.days_left == days and now.counted_from == max(today, now.started_on)
+    } else if work.progress is :underway(was) {
+      now == was
+    } else {
+      now.days_left == work.duration and now.counted_from == now.started_on
+    }
+  }
+
+  claim if succeeds and report.days_left is not none { result is :underway(_) }
 
   if work.is_milestone() and (report.started_on is not none or report.days_left is not none) {
     fail Refusal.milestone_only_finishes
@@ -59,4 +109,17 @@ fn recorded(actual: Day?, reported: Day?, today: Day) -> Day? {
   if actual is not none and actual != day { fail Refusal.actual_date_recorded }
   if day > today { fail Refusal.in_the_future }
   day
+}
+
+// Whatever has been reported, work that's underway can be closed today, so no task is stuck open.
+pub proof fn can_always_be_finished(work: Task, today: Day) {
+  require work.duration > 0 and work.progress is :underway(begun) and begun.started_on <= today
+  claim apply(work, Report { finished_on: today }, today).actual(:finish) == today
+}
+
+// A report that's sent twice in a day is accepted twice, and the second changes nothing.
+pub proof fn a_repeat_is_harmless(work: Task, report: Report, today: Day) {
+  claim if apply(work, report, today) returns progress {
+    apply(Task { ..work, progress }, report, today) == progress
+  }
 }
