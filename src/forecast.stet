@@ -1,13 +1,13 @@
 // Turns stored rows into a plan, and schedules it. Forecasts aren't stored, so none can be stale.
 import graph { Graph }
 import server/db { Tx }
-import ./core/calendar { Day, day_of }
+import ./core/calendar { Calendar, Day, day_of }
 import ./core/plan { Link, Node, Plan }
 import ./core/slack { Schedule }
 import ./core/snapshot { Snapshot }
 import ./core/task { Task }
 import ./dates
-import ./linked { Linked, TaskRow }
+import ./linked { LinkRow, Linked, TaskRow }
 
 // `rows` is in the order of the plan's nodes, and `positions` finds a task there by its id.
 pub data Forecast {
@@ -22,15 +22,124 @@ pub fn load(edit tx: Tx, project_ids: [Int]) -> Forecast {
   of(linked.load(edit tx, project_ids), dates.today())
 }
 
-pub fn of(stored: Linked, today: Day) -> Forecast {
-  people = Map.of(stored.people, person => (person.id, Frozen.of(person.days.calendar())))
-  projects = Map.of(stored.projects, project => {
-    (project.id, (day_of(project.starts_on), Frozen.of(project.days.calendar())))
+// Whether the node is this row's task, with the calendar and the first day that the rules give it.
+spec fn stands_for(node: Node, row: TaskRow, stored: Linked) -> Bool {
+  work = node.task
+  node.project_id == row.project_id
+    and work.duration == row.duration_days
+    and row.recorded.says(work.progress)
+    and any project in stored.projects {
+      project.id == row.project_id
+        and work.not_before
+          == max(day_of(project.starts_on), day_of(row.not_before else project.starts_on))
+        and match row.assignee_id {
+          some(id) => any person in stored.people {
+            person.id == id and person.days.describes(work.calendar)
+          }
+          none => project.days.describes(work.calendar)
+        }
+    }
+}
+
+// Whether the link of the node at `to` joins the same tasks as the stored one, in the same way.
+spec fn is_same_link(link: Link, to: Int, entered: LinkRow, positions: Map<Int, Size>) -> Bool {
+  link.kind == entered.kind
+    and positions.get(entered.from_task_id) == link.from
+    and positions.get(entered.to_task_id) is some(at)
+    and at == to
+}
+
+// Whether the nodes have each of these links, and no other.
+spec fn has_just(nodes: [Node], links: [LinkRow], positions: Map<Int, Size>) -> Bool {
+  (every entered in links {
+    positions.get(entered.to_task_id) is some(to)
+      and to < nodes.size
+      and any link in nodes[to].links { is_same_link(link, to, entered, positions) }
   })
+    and every to, node in nodes {
+      every link in node.links {
+        any entered in links { is_same_link(link, to, entered, positions) }
+      }
+    }
+}
+
+// Whether `positions` finds each row by its id, and finds nothing else.
+spec fn is_index(positions: Map<Int, Size>, rows: [TaskRow]) -> Bool {
+  (every row in rows { positions.has(row.id) })
+    and every id, at in positions { at < rows.size and rows[at].id == id }
+}
+
+pub fn of(stored: Linked, today: Day) -> Forecast {
+  // No task is lost, repeated or made up, and each is found by its id.
+  claim result.rows.size == stored.tasks.size and is_index(result.positions, result.rows)
+  claim every row in stored.tasks { result.rows.has(row) }
+  claim every row in result.rows { stored.tasks.has(row) }
+
+  // The plan is what was stored, and the schedule is that plan's.
+  claim result.plan.today == today and result.plan.nodes.size == result.rows.size
+  claim every at, row in result.rows { stands_for(result.plan.nodes[at], row, stored) }
+  claim has_just(result.plan.nodes, stored.links, result.positions)
+  claim identical(result.schedule, slack.schedule(result.plan))
+
+  // So every link that a lead entered is kept, and nobody is told to start before their project
+  // does, or before the day that their task was put off to.
+  claim every link in stored.links {
+    result.positions.get(link.from_task_id) is some(from)
+      and result.positions.get(link.to_task_id) is some(to)
+      and plan.is_kept(
+        link.kind,
+        result.schedule.earliest[from],
+        result.schedule.earliest[to],
+        result.plan.nodes[to].task,
+      )
+  }
+
+  claim every at, row in result.rows {
+    start = result.schedule.earliest[at].start
+    if row.recorded.started_on is none {
+      (row.not_before is none or (row.not_before is some(date) and start >= day_of(date)))
+        and any project in stored.projects {
+          project.id == row.project_id and start >= day_of(project.starts_on)
+        }
+    }
+  }
 
   rows = in_link_order(stored)
   positions = positions_in(rows)
-  var nodes = rows.map(row => {
+  var nodes = unlinked_nodes(rows, stored)
+  add_links(edit nodes, stored.links, positions)
+
+  whole = Plan { nodes, today }
+  project_ids = stored.projects.map(project => project.id)
+  Forecast { project_ids, schedule: slack.schedule(whole), rows, positions, plan: whole }
+}
+
+// Tasks that have the same calendar share one copy of it.
+fn unlinked_nodes(rows: [TaskRow], stored: Linked) -> List<Node> {
+  claim result.size == rows.size
+  claim every at, node in result { node.links.is_empty() and stands_for(node, rows[at], stored) }
+
+  var people = Map<Int, Frozen<Calendar>>()
+  for person in stored.people {
+    invariant every id, own in people {
+      any each in stored.people { each.id == id and each.days.describes(own) }
+    }
+
+    people[person.id] = Frozen.of(person.days.calendar())
+  }
+
+  var projects = Map<Int, (Day, Frozen<Calendar>)>()
+  for project in stored.projects {
+    invariant every id, found in projects {
+      any each in stored.projects {
+        each.id == id and day_of(each.starts_on) == found.0 and each.days.describes(found.1)
+      }
+    }
+
+    projects[project.id] = (day_of(project.starts_on), Frozen.of(project.days.calendar()))
+  }
+
+  rows.map(row => {
     (starts_on, shared_calendar) = projects.get(row.project_id) else panic("its project was loaded")
     work = Task {
       calendar: match row.assignee_id {
@@ -44,15 +153,21 @@ pub fn of(stored: Linked, today: Day) -> Forecast {
 
     Node { task: work, project_id: row.project_id, links: [] }
   })
+}
 
-  for link in stored.links {
+fn add_links(edit nodes: List<Node>, links: [LinkRow], positions: Map<Int, Size>) {
+  proved require every node in nodes { node.links.is_empty() }
+  claim has_just(nodes, links, positions) and nodes.size == (old nodes).size
+  claim every at, node in nodes {
+    node.task == (old nodes)[at].task and node.project_id == (old nodes)[at].project_id
+  }
+
+  for count, link in links {
+    invariant has_just(nodes, links[..count], positions)
+
     from = position(positions, link.from_task_id)
     nodes[position(positions, link.to_task_id)].links.push(Link { from, kind: link.kind })
   }
-
-  whole = Plan { nodes, today }
-  project_ids = projects.keys()
-  Forecast { project_ids, schedule: slack.schedule(whole), rows, positions, plan: whole }
 }
 
 pub fn Forecast.position_of(self, task_id: Int) -> Size { position(@positions, task_id) }
@@ -63,6 +178,10 @@ pub fn Forecast.snapshot(self) -> Snapshot {
 
 // Puts each task after those that it waits for.
 fn in_link_order(stored: Linked) -> List<TaskRow> {
+  claim result.size == stored.tasks.size
+  claim every row in stored.tasks { result.has(row) }
+  claim every row in result { stored.tasks.has(row) }
+
   positions = positions_in(stored.tasks)
   edges = stored.links.map(link => {
     (Int(position(positions, link.to_task_id)), Int(position(positions, link.from_task_id)))
@@ -74,6 +193,8 @@ fn in_link_order(stored: Linked) -> List<TaskRow> {
 }
 
 fn positions_in(rows: [TaskRow]) -> Map<Int, Size> {
+  claim is_index(result, rows)
+
   var positions = Map<Int, Size>()
   for at, row in rows { positions[row.id] = at }
   positions

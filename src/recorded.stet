@@ -13,7 +13,23 @@ pub data Recorded is Row {
   days_left: WorkDays? = none,
 }
 
+spec fn is_on(date: Date?, day: Int) -> Bool { date is some(stored) and day_of(stored) == day }
+
+// Whether this is how that progress is stored. No other progress is stored the same way.
+pub spec fn Recorded.says(self, progress: Progress) -> Bool {
+  match progress {
+    :unstarted => @started_on is none
+    :underway(work) => is_on(@started_on, work.started_on)
+      and @finished_on is none
+      and is_on(@counted_from, work.counted_from)
+      and @days_left == work.days_left
+    :finished(actual) => is_on(@started_on, actual.start) and is_on(@finished_on, actual.finish)
+  }
+}
+
 pub fn Recorded.of(progress: Progress) -> Recorded {
+  claim if succeeds { result.says(progress) }
+
   match progress {
     :unstarted => Recorded {}
     :underway(work) => Recorded {
@@ -29,6 +45,8 @@ pub fn Recorded.of(progress: Progress) -> Recorded {
 }
 
 pub fn Recorded.progress(self) -> Progress {
+  claim @says(result)
+
   start = day_of(@started_on else return :unstarted)
   if @finished_on is some(finish) { return :finished(Span { start, finish: day_of(finish) }) }
 

@@ -21,8 +21,24 @@ pub fn WorkingDays.columns<T: sql.Named>(self) -> sql.Assign<T, sql.Everyone> {
   "weekdays = {weekdays}::text[], days_off = {days_off}::date[]"
 }
 
+// Whether the calendar works just the days that were entered.
+pub spec fn WorkingDays.describes(self, own: Calendar) -> Bool {
+  every day: Int {
+    own.works(day)
+      == (@weekdays.any(weekday => Int(weekday) == day.floor_mod(7))
+        and not @days_off.any(date => day_of(date) == day))
+  }
+}
+
 pub fn WorkingDays.calendar(self) -> Calendar {
+  claim @describes(result)
+
   var week = [false; 7]
-  for day in @weekdays { week[Int(day)] = true }
+  for at, day in @weekdays {
+    invariant every i in 0..7 { week[i] == @weekdays[..at].any(weekday => Int(weekday) == i) }
+
+    week[Int(day)] = true
+  }
+
   Calendar.of(week, @days_off.map(date => day_of(date))) else panic("a week has a working day")
 }
