@@ -1,0 +1,172 @@
+// The whole service as plain lists, with a search that puts tasks off a day at a time. It's written
+// from README.md and NOTES.md, calls none of the real code, and needs the tasks in no order.
+import time { Date }
+import ./core/plan { Kind }
+import ./working_days { Weekday }
+
+// Days since Monday 2027-03-01, when a test's clock starts.
+pub type Day = Int
+
+pub fn date_of(day: Day) -> Date {
+  Date { year: 2027, month: 3, day: 1 }.plus_days(day) else panic("a test's days are near")
+}
+
+pub data Calendar {
+  weekdays: List<Weekday> = [:mon, :tue, :wed, :thu, :fri],
+  days_off: List<Day> = [],
+}
+
+pub fn Calendar.works(self, day: Day) -> Bool {
+  @weekdays.has(Weekday.all[day.floor_mod(7)]) and not @days_off.has(day)
+}
+
+// Returns the last of `count` working days that begin on or after `from`.
+pub fn Calendar.last_of(self, count: Int, from: Day) -> Day {
+  var day = from - 1
+  for _ in 0..count {
+    day += 1
+    while not @works(day) { day += 1 }
+  }
+
+  day
+}
+
+pub data Project { starts_on: Day = 0, calendar: Calendar = Calendar {} }
+
+// `estimate` is the day of the last report of `days_left`, and that number.
+pub data Task {
+  project: Int,
+  duration: Int,
+  assignee: Int? = none,
+  not_before: Day? = none,
+  started_on: Day? = none,
+  finished_on: Day? = none,
+  estimate: (Day, Int)? = none,
+}
+
+pub data Link { from: Int, to: Int, kind: Kind }
+pub data Span { start: Day, finish: Day }
+
+pub fn Link.holds_start(self) -> Bool { @kind is :finish_to_start | :start_to_start }
+pub fn Link.follows_start(self) -> Bool { @kind is :start_to_start | :start_to_finish }
+
+// Each Map is by id. It begins with projects 1 to 3, and with accounts 2 and 3 for two members.
+pub data Model {
+  today: Day = 0,
+  projects: Map<Int, Project> = Map.of([1, 2, 3], id => (id, Project {})),
+  people: Map<Int, Calendar> = Map.of([2, 3], id => (id, Calendar {})),
+  tasks: Map<Int, Task> = Map(),
+  links: List<Link> = [],
+  last_task_id: Int = 0,
+}
+
+pub fn Model.calendar_of(self, id: Int) -> Calendar {
+  task = @tasks[id]
+  if task.assignee is some(person) { @people[person] } else { @projects[task.project].calendar }
+}
+
+// The first day that the task's lead has allowed for it.
+pub fn Model.opening_of(self, id: Int) -> Day {
+  task = @tasks[id]
+  [@projects[task.project].starts_on, task.not_before].filter_map(day => day).max() else never
+}
+
+// Returns the task's dates if it's put off by this many working days, whatever its links say.
+fn Model.put_off(self, id: Int, days: Int) -> Span {
+  (task, own) = (@tasks[id], @calendar_of(id))
+  match (task.started_on, task.finished_on) {
+    (some(start), some(finish)) => Span { start, finish }
+    (some(start), none) => {
+      (from, left) = task.estimate else (start, task.duration)
+      Span { start, finish: own.last_of(days + 1, max(@today, own.last_of(left, from))) }
+    }
+    else => {
+      start = own.last_of(days + 1, max(@today, @opening_of(id)))
+      Span { start, finish: own.last_of(max(task.duration, 1), start) }
+    }
+  }
+}
+
+// Whether the link is against these dates for its two tasks, even if they've already happened.
+pub fn Model.is_against(self, link: Link, earlier: Span, later: Span) -> Bool {
+  match link.kind {
+    :finish_to_start if @tasks[link.to].duration == 0 => later.start < earlier.finish
+    :finish_to_start => later.start <= earlier.finish
+    :start_to_start => later.start < earlier.start
+    :finish_to_finish => later.finish < earlier.finish
+    :start_to_finish => later.finish < earlier.start
+  }
+}
+
+// Whether the end that this link would hold back has already happened.
+pub fn Model.is_spent(self, link: Link) -> Bool {
+  task = @tasks[link.to]
+  (if link.holds_start() { task.started_on } else { task.finished_on }) is not none
+}
+
+// Each task's dates, and how many days it has been put off to reach them.
+data Search { spans: Map<Int, Span>, delays: Map<Int, Int> }
+
+// Puts a task off by one more day, and then each task that this leaves too soon.
+fn Model.delay(self, edit search: Search, id: Int) {
+  search.delays[id] += 1
+  search.spans[id] = @put_off(id, search.delays[id])
+  for link in @links.filter(link => link.from == id) { @keep(edit search, link) }
+}
+
+fn Model.keep(self, edit search: Search, link: Link) {
+  while not @is_spent(link) and @is_against(link, search.spans[link.from], search.spans[link.to]) {
+    @delay(edit search, link.to)
+  }
+}
+
+fn Model.search(self) -> Search {
+  ids = @tasks.keys()
+  var search = Search {
+    spans: Map.of(ids, id => (id, @put_off(id, 0))),
+    delays: Map.of(ids, id => (id, 0)),
+  }
+
+  for link in @links { @keep(edit search, link) }
+  search
+}
+
+pub fn Model.earliest(self) -> Map<Int, Span> { @search().spans }
+
+pub fn Model.finish_of(self, project: Int, spans: Map<Int, Span>) -> Day? {
+  spans
+    .filter_map((id, span) => if @tasks[id].project == project { span.finish } else { none })
+    .max()
+}
+
+pub data Dates { earliest: Span, latest: Span, slack: Int? }
+
+// Finds each task's slack by slipping it until some project finishes later.
+pub fn Model.dates(self) -> Map<Int, Dates> {
+  on_time = @search()
+  finishes = @projects.map((project, _) => @finish_of(project, on_time.spans))
+  Map.of(@tasks.keys(), id => {
+    earliest = on_time.spans[id]
+    if @tasks[id].finished_on is not none {
+      return (id, Dates { earliest, latest: earliest, slack: none })
+    }
+
+    var slipped = copy on_time, latest = earliest, slack = 0
+    loop {
+      @delay(edit slipped, id)
+      if @projects.map((project, _) => @finish_of(project, slipped.spans)) != finishes { break }
+      (latest, slack) = (slipped.spans[id], slack + 1)
+    }
+
+    (id, Dates { earliest, latest, slack })
+  })
+}
+
+// Returns the fewest links that lead from one task to the other.
+pub fn Model.distance(self, from: Int, to: Int) -> Int? {
+  if from == to { return 0 }
+  @links
+    .filter(link => link.from == from)
+    .filter_map(link => (try @distance(link.to, to)) + 1)
+    .min()
+}

@@ -1,0 +1,147 @@
+// Sends drawn runs of requests to the real server, and compares all that it says with the model.
+import json { Json }
+import random
+import time { Date }
+import server/scenarios { Reply, TestClient }
+import ./actions { Action }
+import ./plain { Calendar, Link, Model, date_of }
+import ./scenes { add_account, add_lead, ints_at, start_project, with_server }
+
+with scenarios
+
+// One lead has all three projects, and `link_ids` has what the server called each link.
+data Team { lead: TestClient, members: Map<Int, TestClient>, link_ids: Map<Link, Int> = Map() }
+
+fn set_up_team() -> Team {
+  members = Map.of(["mo", "max"], name => {
+    (client, id) = add_account(name, "member")
+    (id, client)
+  })
+
+  lead = add_lead()
+  for _ in 0..3 { _ = start_project(lead) }
+  Team { lead, members }
+}
+
+data SentTask is Json { name: Text, duration_days: Int, assignee_id: Int?, not_before: Date? }
+data SentReport is Json { started_on: Date?, finished_on: Date?, days_left: Int? }
+
+fn on(day: plain.Day?) -> Date? { date_of(try day) }
+
+fn body_of(days: Calendar) -> Text {
+  days_off = days.days_off.map(day => date_of(day))
+  json.object().put("weekdays", days.weekdays).put("days_off", days_off).finish()
+}
+
+// Returns none if the action isn't a request.
+fn Team.send(edit self, action: Action, model: Model) -> Reply? {
+  match action {
+    :add_task(task) => @lead.post("/projects/{task.project}/tasks", json.encode(SentTask {
+      name: "Task",
+      duration_days: task.duration,
+      assignee_id: task.assignee,
+      not_before: on(task.not_before),
+    }))
+    :set_duration(id, days) => @patch("/tasks/{id}", "duration_days", json.encode(days))
+    :set_assignee(id, person) => @patch("/tasks/{id}", "assignee_id", json.encode(person))
+    :set_not_before(id, day) => @patch("/tasks/{id}", "not_before", json.encode(on(day)))
+    :delete_task(id) => @lead.delete("/tasks/{id}")
+    :report(id, report) => {
+      reporter = if model.tasks[id].assignee is some(person) { @members[person] } else { @lead }
+      (started_on, finished_on) = (on(report.started_on), on(report.finished_on))
+      sent = SentReport { started_on, finished_on, days_left: report.days_left }
+      scenes.report(reporter, id, json.encode(sent))
+    }
+    :add_link(link) => {
+      reply = scenes.link(@lead, link.from, link.to, link.kind.name)
+      if reply.status() == 201 { @link_ids[link] = reply.int_at("id") }
+      reply
+    }
+    :delete_link(link) => @lead.delete("/links/{@link_ids[link]}")
+    :set_start(id, day) => @patch("/projects/{id}", "starts_on", json.encode(date_of(day)))
+    :set_project_calendar(id, days) => @lead.put("/projects/{id}/calendar", body_of(days))
+    :set_person_calendar(id, days) => @members[id].put("/accounts/{id}/calendar", body_of(days))
+    :pass_days(count) => {
+      scenarios.move_clock(scenarios.day * count)
+      none
+    }
+  }
+}
+
+fn Team.patch(self, path: Str, field: Str, value: Str) -> Reply {
+  @lead.patch(path, json.object().raw(field, value).finish())
+}
+
+data ShownTask is Json {
+  id: Int,
+  started_on: Date?,
+  finished_on: Date?,
+  earliest_start: Date,
+  earliest_finish: Date,
+  latest_start: Date,
+  latest_finish: Date,
+  slack_days: Int?,
+}
+
+data ShownSchedule is Json { today: Date, finish: Date?, tasks: List<ShownTask> }
+
+fn check_schedules(reader: TestClient, model: Model) {
+  tasks = model.dates().map((id, dates) => ShownTask {
+    id,
+    started_on: on(model.tasks[id].started_on),
+    finished_on: on(model.tasks[id].finished_on),
+    earliest_start: date_of(dates.earliest.start),
+    earliest_finish: date_of(dates.earliest.finish),
+    latest_start: date_of(dates.latest.start),
+    latest_finish: date_of(dates.latest.finish),
+    slack_days: dates.slack,
+  })
+
+  for project, _ in model.projects {
+    own = tasks.filter(task => model.tasks[task.id].project == project)
+    expect json.decode<ShownSchedule>(reader.get("/projects/{project}/schedule").body)
+      == ShownSchedule {
+        today: date_of(model.today),
+        finish: own.map(task => task.earliest_finish).max(),
+        tasks: own.sorted_by(task => (task.earliest_start, task.id)),
+      }
+  }
+}
+
+// The loop begins with the refused link, goes on by real ones, and is as short as any.
+fn check_loop(ids: [Int], refused: Link, model: Model) {
+  expect ids[..2] == [refused.from, refused.to] and ids.last() == refused.from
+  expect ids.size - 2 == model.distance(refused.to, refused.from)
+  for i in 2..ids.size {
+    expect model.links.any(link => link.from == ids[i - 1] and link.to == ids[i])
+  }
+}
+
+fn take_action(edit team: Team, edit model: Model, action: Action) {
+  Log.line("{action}")
+  before = copy model
+  reasons = actions.act(edit model, action)
+  reply = team.send(action, before) else return
+  if not reasons.is_empty() {
+    expect reply.status() == 409 and reasons.has(reply.text_at("code"))
+    if action is :add_link(link) and reasons.has("loop") {
+      check_loop(ints_at(reply, "loop", ".id"), link, model)
+    }
+
+    return
+  }
+
+  expect reply.status() == if action is :add_task(_) | :add_link(_) { 201 } else { 200 }
+}
+
+test "after each request of a drawn run, the dates and slack are the model's" (seed: u32) {
+  set_time_limit(5m)
+  with_server(() => {
+    var rng = random.new(seed), team = set_up_team(), model = Model {}
+    for action in actions.draw_plan(edit rng) { take_action(edit team, edit model, action) }
+    for _ in 0..30 {
+      take_action(edit team, edit model, actions.draw(edit rng, model))
+      check_schedules(team.lead, model)
+    }
+  })
+}
