@@ -170,3 +170,19 @@ pub fn Model.distance(self, from: Int, to: Int) -> Int? {
     .filter_map(link => (try @distance(link.to, to)) + 1)
     .min()
 }
+
+// Returns the model with just the tasks of this project, and of those that links lead to.
+pub fn Model.around(self, project: Int) -> Model {
+  var reached = Set.of([project])
+  for _ in 0..@projects.size {
+    for link in @links {
+      ends = [@tasks[link.from].project, @tasks[link.to].project]
+      if ends.any(end => reached.has(end)) { reached.extend(ends) }
+    }
+  }
+
+  var part = copy self
+  part.tasks.retain((_, task) => reached.has(task.project))
+  part.links.retain(link => reached.has(@tasks[link.to].project))
+  part
+}

@@ -4,6 +4,7 @@ import random
 import time { Date }
 import server/scenarios { Reply, TestClient }
 import ./actions { Action }
+import ./blame { Outlook }
 import ./plain { Calendar, Link, Model, date_of }
 import ./scenes { add_account, add_lead, ints_at, start_project, with_server }
 
@@ -117,6 +118,28 @@ fn check_loop(ids: [Int], refused: Link, model: Model) {
   }
 }
 
+data ShownMove is Json { task_id: Int, was: Date, now: Date, chain: List<Int> }
+data ShownMoves is Json { moved_milestones: List<ShownMove> }
+
+// The reply has each milestone of these projects that has moved, and no other.
+fn check_moves(reply: Reply, projects: [Int], before: Outlook, after: Outlook) {
+  shown = json.decode<ShownMoves>(reply.body).moved_milestones
+  moves = blame.moves_between(before, after)
+    .filter(((id, _, _)) => projects.has(after.model.tasks[id].project))
+  expect shown.map(move => (move.task_id, move.was, move.now)).sorted()
+    == moves.map(((id, was, now)) => (id, date_of(was), date_of(now))).sorted()
+  for move in shown { blame.check_chain(move.chain, move.task_id, before, after) }
+}
+
+fn check_baseline(reader: TestClient, project: Int, saved: Outlook, model: Model) {
+  now = Outlook.of(model.around(project))
+  check_moves(reader.get("/projects/{project}/moves"), [project], saved, now)
+  for id, task in model.tasks {
+    if task.project != project { continue }
+    blame.check_chain(ints_at(reader.get("/tasks/{id}/chain"), "chain", ".id"), id, saved, now)
+  }
+}
+
 fn take_action(edit team: Team, edit model: Model, action: Action) {
   Log.line("{action}")
   before = copy model
@@ -132,16 +155,23 @@ fn take_action(edit team: Team, edit model: Model, action: Action) {
   }
 
   expect reply.status() == if action is :add_task(_) | :add_link(_) { 201 } else { 200 }
+  check_moves(reply, model.projects.keys(), Outlook.of(before), Outlook.of(model))
 }
 
-test "after each request of a drawn run, the dates and slack are the model's" (seed: u32) {
+test "after each request of a drawn run, the dates, slack and moves are the model's" (seed: u32) {
   set_time_limit(5m)
   with_server(() => {
     var rng = random.new(seed), team = set_up_team(), model = Model {}
     for action in actions.draw_plan(edit rng) { take_action(edit team, edit model, action) }
-    for _ in 0..30 {
-      take_action(edit team, edit model, actions.draw(edit rng, model))
-      check_schedules(team.lead, model)
+    for _ in 0..2 {
+      project = 1 + rng.below(3)
+      expect team.lead.put("/projects/{project}/baseline", "").status() == 204
+      saved = Outlook.of(model.around(project))
+      for count in 1..=15 {
+        take_action(edit team, edit model, actions.draw(edit rng, model))
+        check_schedules(team.lead, model)
+        if count % 3 == 0 { check_baseline(team.lead, project, saved, model) }
+      }
     }
   })
 }

@@ -1,0 +1,192 @@
+// Judges a chain by the plain model: what really changed between two moments, and what that forced.
+import random
+import ./actions
+import ./core/calendar { day_of }
+import ./core/chains { Side }
+import ./core/task { End }
+import ./forecast
+import ./linked { LinkRow, Linked, PersonRow, ProjectRow, TaskRow }
+import ./plain { Calendar, Day, Link, Model, Span, date_of }
+import ./recorded { Recorded }
+import ./working_days { WorkingDays }
+
+// The model at one moment, with its dates.
+pub data Outlook { model: Model, spans: Map<Int, Span> }
+
+pub fn Outlook.of(model: Model) -> Outlook { Outlook { model, spans: model.earliest() } }
+
+// Returns each milestone's id, and its dates before and after, if those differ.
+pub fn moves_between(before: Outlook, after: Outlook) -> List<(Int, Day, Day)> {
+  moves = after.spans.filter_map((id, now) => {
+    was = try before.spans.get(id)
+    if after.model.tasks[id].duration > 0 or was.finish == now.finish { return none }
+    (id, was.finish, now.finish)
+  })
+
+  moves.sorted_by(((id, _, now)) => (now, id))
+}
+
+pub fn check_chain(chain: [Int], id: Int, before: Outlook, after: Outlook) {
+  (was, now) = (before.spans.get(id)?.finish, after.spans[id].finish)
+  expect chain.is_empty() == (was == now)
+  if chain.is_empty() { return }
+
+  has_come_forward = was is some(day) and day > now
+  late = if has_come_forward { before } else { after }
+  early = if has_come_forward { after } else { before }
+  expect chain.last() == id and explains(chain, :finish, late, early)
+
+  // It begins where something was changed, or where the days ran out.
+  expect has_own_reason(chain[0], late, early) or late.model.links.any(link => {
+    link.from == chain[0] and link.to == chain.get(1) and not early.model.links.has(link)
+  })
+}
+
+// Whether the chain accounts for this end of its last task. If a link that passed on a delay sets
+// that task's date, the chain has to go on by such a link.
+fn explains(chain: [Int], end: End, late: Outlook, early: Outlook) -> Bool {
+  id = chain[chain.size - 1]
+  is_fixed = end is :start and late.model.tasks[id].started_on is not none
+  pushes = late.model.links.filter(link => {
+    link.to == id
+      and has_slipped(id, end, late, early)
+      and (link.holds_start() or not is_fixed)
+      and passes_on_delay(link, late, early)
+  })
+
+  setting = pushes.filter(link => sets_date(link, late))
+  if chain.size == 1 { return setting.is_empty() }
+  (if setting.is_empty() { pushes } else { setting }).any(link => {
+    link.from == chain[chain.size - 2]
+      and explains(chain[..chain.size - 1], end_followed(link), late, early)
+  })
+}
+
+fn end_followed(link: Link) -> End {
+  if link.follows_start() { :start } else { :finish }
+}
+
+fn day_at(span: Span, end: End) -> Day {
+  if end is :start { span.start } else { span.finish }
+}
+
+fn day_held(link: Link, at: Outlook) -> Day {
+  day_at(at.spans[link.to], if link.holds_start() { :start } else { :finish })
+}
+
+fn has_slipped(id: Int, end: End, late: Outlook, early: Outlook) -> Bool {
+  day_at(early.spans.get(id) else return true, end) < day_at(late.spans[id], end)
+}
+
+// Whether the link is against its task being on this day.
+fn forbids(link: Link, day: Day, at: Outlook) -> Bool {
+  at.model.is_against(link, at.spans[link.from], Span { start: day, finish: day })
+}
+
+// Whether the link would be against the task being a working day sooner.
+fn sets_date(link: Link, at: Outlook) -> Bool {
+  var day = day_held(link, at) - 1
+  while not at.model.calendar_of(link.to).works(day) { day -= 1 }
+  forbids(link, day, at)
+}
+
+fn passes_on_delay(link: Link, late: Outlook, early: Outlook) -> Bool {
+  day = day_held(link, late)
+  has_gone_ahead = day < day_at(late.spans[link.from], end_followed(link))
+  if has_gone_ahead { return false }
+
+  has_source_slipped = has_slipped(link.from, end_followed(link), late, early)
+  if not early.spans.has(link.to) { return has_source_slipped and sets_date(link, late) }
+
+  // With the source where it is, the task couldn't have kept its other date.
+  other_day = day_held(link, early)
+  is_due = day <= late.model.calendar_of(link.to).last_of(1, late.model.today)
+  (has_source_slipped or not early.model.links.has(link))
+    and other_day < day
+    and forbids(link, other_day, late)
+    and (sets_date(link, late) or is_due)
+}
+
+// Whether something about the task itself is different, or it was to have been worked on by now.
+fn has_own_reason(id: Int, late: Outlook, early: Outlook) -> Bool {
+  (task, other) = (late.model.tasks[id], early.model.tasks.get(id) else return true)
+  due = if task.started_on is none { early.spans[id].start } else { early.spans[id].finish }
+  task != other
+    or late.model.calendar_of(id) != early.model.calendar_of(id)
+    or late.model.opening_of(id) != early.model.opening_of(id)
+    or (task.finished_on is none and due < late.model.today)
+}
+
+// ## Without the server, which allows far more runs
+
+fn days_in(own: Calendar) -> WorkingDays {
+  WorkingDays { weekdays: own.weekdays, days_off: own.days_off.map(day => date_of(day)) }
+}
+
+fn row_of(id: Int, task: plain.Task) -> TaskRow {
+  estimate = if task.finished_on is none {
+    task.estimate else task.started_on.map(start => (start, task.duration))
+  } else {
+    none
+  }
+
+  TaskRow {
+    id,
+    project_id: task.project,
+    name: "Task",
+    duration_days: task.duration,
+    assignee_id: task.assignee,
+    not_before: task.not_before.map(day => date_of(day)),
+    recorded: Recorded {
+      started_on: task.started_on.map(day => date_of(day)),
+      finished_on: task.finished_on.map(day => date_of(day)),
+      counted_from: estimate.map(((day, _)) => date_of(day)),
+      days_left: estimate?.1,
+    },
+  }
+}
+
+fn side_of(model: Model) -> Side {
+  stored = Linked {
+    projects: model.projects.map((id, project) => ProjectRow {
+      id,
+      starts_on: date_of(project.starts_on),
+      days: days_in(project.calendar),
+    }),
+    people: model.people.map((id, own) => PersonRow { id, days: days_in(own) }),
+    tasks: model.tasks.map((id, task) => row_of(id, task)),
+    links: model.links.map(link => LinkRow {
+      id: 0,
+      from_task_id: link.from,
+      to_task_id: link.to,
+      kind: link.kind,
+    }),
+  }
+
+  Side.of(forecast.of(stored, day_of(date_of(model.today))).snapshot())
+}
+
+test "between any two moments of a drawn run, each chain leads back to a real cause" (seed: u32) {
+  var rng = random.new(seed), model = Model {}
+  for action in actions.draw_plan(edit rng) { _ = actions.act(edit model, action) }
+
+  var history = List<(Outlook, Side)>()
+  for _ in 0..30 {
+    action = actions.draw(edit rng, model)
+    if not actions.act(edit model, action).is_empty() { continue }
+    Log.line("{action}")
+    (after, new_side) = (Outlook.of(model), side_of(model))
+    for (before, old_side) in history {
+      origin = day_of(date_of(0))
+      expect chains.moved_milestones(old_side, new_side)
+          .map(move => (move.id, move.was - origin, move.now - origin))
+        == moves_between(before, after)
+      for id, _ in model.tasks {
+        chain = chains.responsible_for(id, old_side, new_side).map(step => step.id)
+        check_chain(chain, id, before, after)
+      }
+    }
+
+    history.push((after, new_side))
+  }
+}
