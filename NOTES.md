@@ -25,6 +25,7 @@
 - Deleting a task deletes its links. It's refused while a task in another project waits for it.
 - A sponsor can't be assigned a task. Accounts and projects can't be deleted, and a role can't be changed.
 - Where several links pushed a task, its chain follows the one that sets its date, and among those, the one that pushed furthest.
+- A link isn't blamed if its task had to wait longer for its `not_before` or its project's `starts_on`.
 - A milestone that moves earlier gets the chain that used to hold it back.
 - If a link was added or removed, the chain begins with that link's source, even if that task hasn't moved.
 - A task's chain is empty if its finish is as in the baseline. If it's in no baseline, the chain is the one that sets its finish.

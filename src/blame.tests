@@ -83,12 +83,14 @@ fn forbids(link: Link, day: Day, at: Outlook) -> Bool {
   at.model.is_against(link, at.spans[link.from], Span { start: day, finish: day })
 }
 
-// Whether the link would be against the task being a working day sooner.
-fn sets_date(link: Link, at: Outlook) -> Bool {
-  var day = day_held(link, at) - 1
-  while not at.model.calendar_of(link.to).works(day) { day -= 1 }
-  forbids(link, day, at)
+// Whether the link would be against the task being a working day before this one.
+fn holds_until(link: Link, day: Day, at: Outlook) -> Bool {
+  var sooner = day - 1
+  while not at.model.calendar_of(link.to).works(sooner) { sooner -= 1 }
+  forbids(link, sooner, at)
 }
+
+fn sets_date(link: Link, at: Outlook) -> Bool { holds_until(link, day_held(link, at), at) }
 
 fn passes_on_delay(link: Link, late: Outlook, early: Outlook) -> Bool {
   day = day_held(link, late)
@@ -101,10 +103,12 @@ fn passes_on_delay(link: Link, late: Outlook, early: Outlook) -> Bool {
   // With the source where it is, the task couldn't have kept its other date.
   other_day = day_held(link, early)
   is_due = day <= late.model.calendar_of(link.to).last_of(1, late.model.today)
+  opening = late.model.opening_of(link.to)
+  is_overtaken = opening <= day and not holds_until(link, opening, late)
   (has_source_slipped or not early.model.links.has(link))
     and other_day < day
     and forbids(link, other_day, late)
-    and (sets_date(link, late) or is_due)
+    and (sets_date(link, late) or (is_due and not is_overtaken))
 }
 
 // Whether something about the task itself is different, or it was to have been worked on by now.

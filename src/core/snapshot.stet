@@ -6,7 +6,8 @@ import ./task { Span }
 // How a link bears on the end that it holds back.
 // - `tight`: that end is on the first working day that the link allows.
 // - `passed`: the link let go of it earlier, but that end has happened since, or is due now.
-// - `loose`: something else sets that end, or the task went ahead without waiting.
+// - `loose`: something else sets that end, or the task went ahead without waiting, or it had to
+//   wait longer for its `not_before`.
 pub type Grip = tight | passed | loose
 
 // `from` is a position in the snapshot, and `first_day` is the first that the link allows.
@@ -39,11 +40,13 @@ fn tie_of(node: Node, link: Link, span: Span, dates: [Span], today: Day) -> Tie 
   first_day = node.first_day(link, dates)
   day = span.at(link.kind.to_end)
   own = node.task.calendar
+  opening = node.task.not_before
+  is_overtaken = opening <= day and own.number_of(first_day) < own.number_of(opening)
   grip: Grip = if day < dates[link.from].at(link.kind.from_end) {
     :loose
   } else if own.number_of(day) <= own.number_of(first_day) {
     :tight
-  } else if own.number_of(day) <= own.number_of(today) {
+  } else if own.number_of(day) <= own.number_of(today) and not is_overtaken {
     :passed
   } else {
     :loose

@@ -52,6 +52,23 @@ test "a task that overruns is blamed with no report, and still after it's done" 
   })
 }
 
+test "a slip that a not_before has overtaken isn't blamed, even once that day has come" {
+  with_server(() => {
+    lea = add_lead()
+    _ = enter_chain(lea, start_project(lea), [1, 2, 0])
+    _ = lea.put("/projects/1/baseline", "")
+    _ = lea.patch("/tasks/2", `{"not_before":"2027-03-15"}`)
+    skip_days(1)
+    _ = report(lea, 1, `{"started_on":"2027-03-01","finished_on":"2027-03-02"}`)
+    expect moves_in(lea.get("/projects/1/moves")) == ["03-03 to 03-16 by [2,3]"]
+
+    skip_days(13)
+    expect moves_in(lea.get("/projects/1/moves")) == ["03-03 to 03-16 by [2,3]"]
+    _ = report(lea, 2, `{"started_on":"2027-03-15"}`)
+    expect moves_in(lea.get("/projects/1/moves")) == ["03-03 to 03-16 by [2,3]"]
+  })
+}
+
 test "a chain shows a task that was added, and names one that was deleted" {
   with_server(() => {
     lea = add_lead()
