@@ -9,24 +9,120 @@ import ./snapshot { Entry, Snapshot, Tie }
 import ./task { End, Span }
 
 // A snapshot whose tasks and links can be looked up by the tasks' ids.
-pub type Side { entries: List<Entry>, positions: Map<Int, Size>, links: Set<(Int, Int, Kind)> }
-
-pub fn Side.of(take taken: Snapshot) -> Side {
-  var positions = Map<Int, Size>(), links = Set<(Int, Int, Kind)>()
-  for at, entry in taken.entries {
-    positions[entry.id] = at
-    for tie in entry.ties { links.add((taken.entries[tie.from].id, entry.id, tie.kind)) }
+pub type Side {
+  pub readonly entries: List<Entry>,
+  positions: Map<Int, Size>,
+  links: Set<(Int, Int, Kind)>,
+}
+  claim every at, entry in @entries {
+    @positions.get(entry.id) == at and every tie in entry.ties { tie.from < at }
+  }
+  claim every id, at in @positions { at < @entries.size and @entries[at].id == id }
+  claim every from: Int, to: Int, kind: Kind {
+    @links.has((from, to, kind)) == has_link(@entries, from, to, kind)
   }
 
-  Side { entries: taken.entries, positions, links }
+// Whether the tasks with these ids have a link of this kind.
+pub spec fn has_link(entries: [Entry], from: Int, to: Int, kind: Kind) -> Bool {
+  any entry in entries {
+    entry.id == to and any tie in entry.ties {
+      tie.kind == kind and tie.from < entries.size and entries[tie.from].id == from
+    }
+  }
 }
 
-pub fn Side.span_of(self, id: Int) -> Span? { @entries[try @positions.get(id)].span }
+pub fn Side.of(take taken: Snapshot) -> Side {
+  claim result.entries == taken.entries
+
+  Side { positions: positions_in(taken.entries), links: links_in(taken), entries: taken.entries }
+}
+
+fn positions_in(entries: [Entry]) -> Map<Int, Size> {
+  claim every at, entry in entries { result.get(entry.id) == at }
+  claim every id, at in result { at < entries.size and entries[at].id == id }
+
+  var positions = Map<Int, Size>()
+  for at, entry in entries {
+    if positions.put(entry.id, at) is not none { panic("no two tasks have the same id") }
+  }
+
+  positions
+}
+
+fn links_in(taken: Snapshot) -> Set<(Int, Int, Kind)> {
+  claim every from: Int, to: Int, kind: Kind {
+    result.has((from, to, kind)) == has_link(taken.entries, from, to, kind)
+  }
+
+  var links = Set<(Int, Int, Kind)>()
+  for at, entry in taken.entries {
+    invariant every from: Int, to: Int, kind: Kind {
+      if links.has((from, to, kind)) { has_link(taken.entries, from, to, kind) }
+    }
+
+    invariant every done in taken.entries[..at] {
+      every tie in done.ties { links.has((taken.entries[tie.from].id, done.id, tie.kind)) }
+    }
+
+    for count, tie in entry.ties {
+      invariant every from: Int, to: Int, kind: Kind {
+        if links.has((from, to, kind)) { has_link(taken.entries, from, to, kind) }
+      }
+
+      invariant every done in taken.entries[..at] {
+        every each in done.ties { links.has((taken.entries[each.from].id, done.id, each.kind)) }
+      }
+
+      invariant every done in entry.ties[..count] {
+        links.has((taken.entries[done.from].id, entry.id, done.kind))
+      }
+
+      links.add((taken.entries[tie.from].id, entry.id, tie.kind))
+    }
+  }
+
+  links
+}
+
+// The task with this id, if it's on this side.
+pub spec fn Side.find(self, id: Int) -> Entry? {
+  claim if result is some(entry) { entry.id == id and @entries.has(entry) }
+  claim every entry in @entries { entry.id != id or result == entry }
+
+  @entries[try @positions.get(id)]
+}
+
+pub fn Side.span_of(self, id: Int) -> Span? {
+  claim result == @find(id)?.span
+
+  @entries[try @positions.get(id)].span
+}
 
 pub data Move { id: Int, was: Day, now: Day }
 
 // Returns the milestones that are on both sides with different dates, soonest first.
 pub fn moved_milestones(before: Side, after: Side) -> List<Move> {
+  // Each has moved, and has its real dates.
+  claim every move in result {
+    before.find(move.id) is some(was)
+      and after.find(move.id) is some(now)
+      and now.is_milestone
+      and move.was == was.span.finish
+      and move.now == now.span.finish
+      and move.was != move.now
+  }
+
+  // None is missed.
+  claim every now in after.entries {
+    if now.is_milestone
+        and before.find(now.id) is some(was)
+        and was.span.finish != now.span.finish {
+      any move in result { move.id == now.id }
+    }
+  }
+
+  claim every i in 1..result.size { result[i - 1].now <= result[i].now }
+
   moves = after.entries.filter_map(entry => {
     was = (try before.span_of(entry.id)).finish
     if not entry.is_milestone or was == entry.span.finish { return none }
