@@ -135,65 +135,134 @@ pub fn moved_milestones(before: Side, after: Side) -> List<Move> {
 // `link` leads to the next step, and is none on the last.
 pub data Step { id: Int, link: Kind? }
 
+// The end of the step's task that the chain is about.
+pub spec fn Step.end(self) -> End { @link?.from_end else :finish }
+
+// Whether this end of the task is later than it is on the other side, or isn't on that side.
+pub spec fn has_slipped(entry: Entry, end: End, early: Side) -> Bool {
+  other = early.find(entry.id) else return true
+  match end {
+    :start => other.span.start < entry.span.start
+    :finish => other.span.finish < entry.span.finish
+  }
+}
+
+// How many days the link has made the task wait past its date on the other side.
+pub spec fn days_lost(tie: Tie, entry: Entry, early: Side) -> Int {
+  other = early.find(entry.id) else return 0
+  match tie.kind.to_end {
+    :start => min(tie.first_day, entry.span.start) - other.span.start
+    :finish => min(tie.first_day, entry.span.finish) - other.span.finish
+  }
+}
+
+// Whether this end of the task has slipped, and the link may be blamed for it. Its source has to
+// have slipped too, unless the link itself is new, and has to have cost the task its other date.
+pub spec fn may_blame(tie: Tie, entry: Entry, end: End, late: Side, early: Side) -> Bool {
+  source = late.entries.get(tie.from) else return false
+  has_source_slipped = has_slipped(source, tie.kind.from_end, early)
+  has_slipped(entry, end, early)
+    and (end is :finish or tie.kind.to_end is :start or not entry.has_started)
+    and if early.find(entry.id) is none {
+      tie.grip is :tight and has_source_slipped
+    } else {
+      tie.grip is not :loose
+        and days_lost(tie, entry, early) > 0
+        and (has_source_slipped or not has_link(early.entries, source.id, entry.id, tie.kind))
+    }
+}
+
+// A link that sets the date is more to blame than one that doesn't, and then one that cost more.
+pub spec fn is_most_to_blame(tie: Tie, entry: Entry, end: End, late: Side, early: Side) -> Bool {
+  may_blame(tie, entry, end, late, early) and every other in entry.ties {
+    if may_blame(other, entry, end, late, early) {
+      if (tie.grip is :tight) == (other.grip is :tight) {
+        days_lost(tie, entry, early) >= days_lost(other, entry, early)
+      } else {
+        tie.grip is :tight
+      }
+    }
+  }
+}
+
+// Whether the two steps are joined by the link that's most to blame for the second.
+pub spec fn leads_to(cause: Step, effect: Step, late: Side, early: Side) -> Bool {
+  late.find(effect.id) is some(entry) and any tie in entry.ties {
+    late.entries.get(tie.from)?.id == cause.id
+      and cause.link == tie.kind
+      and is_most_to_blame(tie, entry, effect.end(), late, early)
+  }
+}
+
+// Whether none of the task's links may be blamed, so that a chain can go back no further.
+pub spec fn is_origin(step: Step, late: Side, early: Side) -> Bool {
+  late.find(step.id) is some(entry)
+    and every tie in entry.ties { not may_blame(tie, entry, step.end(), late, early) }
+}
+
+pub spec fn is_chain_to(id: Int, steps: [Step], late: Side, early: Side) -> Bool {
+  steps.size >= 1
+    and is_origin(steps[0], late, early)
+    and steps[steps.size - 1] == Step { id, link: none }
+    and every i in 1..steps.size { leads_to(steps[i - 1], steps[i], late, early) }
+}
+
 // Returns the chain from the cause to the task, which has to be in `after`. It's empty if the
 // task's finish hasn't moved. For a task that's new, it's the chain that sets its finish.
 pub fn responsible_for(id: Int, before: Side, after: Side) -> List<Step> {
+  claim after.find(id) is some(now)
+    and if has_slipped(now, :finish, before) {
+      is_chain_to(id, result, late: after, early: before)
+    } else if before.find(id) is some(was) and has_slipped(was, :finish, after) {
+      is_chain_to(id, result, late: before, early: after)
+    } else {
+      result.is_empty()
+    }
+
   now = after.span_of(id) else panic("the task is in the later snapshot")
   match before.span_of(id) {
     some(was) if was.finish == now.finish => []
-    some(was) if was.finish > now.finish => trace_back(id, late: before, early: after).reversed()
-    else => trace_back(id, late: after, early: before).reversed()
+    some(was) if was.finish > now.finish => trace_back(id, late: before, early: after)
+    else => trace_back(id, late: after, early: before)
   }
 }
 
 // Whether this end of the task is later than it is on the other side, or isn't on that side.
 fn is_late(entry: Entry, end: End, early: Side) -> Bool {
+  claim result == has_slipped(entry, end, early)
+
   (early.span_of(entry.id) else return true).at(end) < entry.span.at(end)
 }
 
-spec fn is_no_later(entry: Entry, end: End, early: Side) -> Bool {
-  early.positions.get(entry.id) is some(at) and at < early.entries.size and match end {
-    :start => entry.span.start <= early.entries[at].span.start
-    :finish => entry.span.finish <= early.entries[at].span.finish
-  }
-}
-
-// Whether a link joins the two tasks, and the first is late, new or newly linked to the second.
-spec fn may_blame(cause: Step, effect: Step, late: Side, early: Side) -> Bool {
-  any entry in late.entries {
-    entry.id == effect.id and any tie in entry.ties {
-      tie.from < late.entries.size
-        and late.entries[tie.from].id == cause.id
-        and cause.link == tie.kind
-        and tie.grip is not :loose
-        and (not is_no_later(late.entries[tie.from], tie.kind.from_end, early)
-          or not early.links.has((cause.id, effect.id, tie.kind)))
-    }
-  }
-}
-
-// Returns the chain backward, from the task to the cause.
+// Follows the links back from the task, and returns the chain from the cause.
 fn trace_back(id: Int, late: Side, early: Side) -> List<Step> {
-  claim result.size >= 1
-  claim every i in 1..result.size { may_blame(result[i], result[i - 1], late, early) }
+  claim is_chain_to(id, result, late, early)
+  claim terminates
 
   var at = late.positions.get(id) else panic("the task is on the late side")
-  var end = End.finish, steps: List<Step> = [Step { id: late.entries[at].id, link: none }]
+  var end = End.finish, steps: List<Step> = [Step { id, link: none }]
   while pushed_by(late.entries[at], end, late, early) is some(tie) {
-    invariant steps.size >= 1 and at < late.entries.size
-    invariant steps[steps.size - 1].id == late.entries[at].id
-    invariant every i in 1..steps.size { may_blame(steps[i], steps[i - 1], late, early) }
+    invariant steps.size >= 1 and at < late.entries.size and steps[0] == Step { id, link: none }
+    invariant steps[steps.size - 1].id == late.entries[at].id and steps[steps.size - 1].end() == end
+    invariant every i in 1..steps.size { leads_to(steps[i], steps[i - 1], late, early) }
+    decreases at
 
     at = tie.from
     end = tie.kind.from_end
     steps.push(Step { id: late.entries[at].id, link: tie.kind })
   }
 
-  steps
+  steps.reversed()
 }
 
 // Returns the link that did most to make this end of a task late, if any did.
 fn pushed_by(entry: Entry, end: End, late: Side, early: Side) -> Tie? {
+  claim if result is some(tie) {
+    entry.ties.has(tie) and is_most_to_blame(tie, entry, end, late, early)
+  } else {
+    every tie in entry.ties { not may_blame(tie, entry, end, late, early) }
+  }
+
   if not is_late(entry, end, early) { return none }
 
   // A link to the finish drags the start along, but only until the task has started.
