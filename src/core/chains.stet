@@ -3,10 +3,13 @@
 // A task is late because of the link that pushed it furthest past its old date, and so on back,
 // until a task that no link pushed. A move to an earlier date is explained the same way, with the
 // snapshots swapped: its chain is the one that used to hold the task back.
+part causes
+
 import ./calendar { Day }
-import ./plan { Kind }
+import ./plan { Kind, Plan }
+import ./slack
 import ./snapshot { Entry, Snapshot, Tie }
-import ./task { End, Span }
+import ./task { End, Span, Task }
 
 // A snapshot whose tasks and links can be looked up by the tasks' ids.
 pub type Side {

@@ -60,13 +60,35 @@ pub spec fn are_by(first: [Span], second: [Span]) -> Bool {
   first.size <= second.size and every at, span in first { span.is_by(second[at]) }
 }
 
+// The day on which a link lets go of the end that it holds back.
+pub spec fn release_day(kind: Kind, earlier: Span, later_task: Task) -> Int {
+  match kind {
+    :finish_to_start => if later_task.duration == 0 { earlier.finish } else { earlier.finish + 1 }
+    :finish_to_finish => earlier.finish
+    :start_to_start | :start_to_finish => earlier.start
+  }
+}
+
+// Whether something sets this span: the task itself, or one of its links.
+pub spec fn Node.has_reason_for(self, span: Span, dates: [Span], today: Int) -> Bool {
+  @task.is_soonest(span, today) or any link in @links {
+    link.from < dates.size
+      and @task.is_held_to(release_day(link.kind, dates[link.from], @task), link.kind.to_end, span)
+  }
+}
+
+pub spec fn Plan.has_reasons_for(self, dates: [Span]) -> Bool {
+  dates.size == @nodes.size
+    and every at, node in @nodes { node.has_reason_for(dates[at], dates, @today) }
+}
+
 // Returns the first day that a link allows for the end that it holds back.
 pub fn Node.first_day(self, link: Link, dates: [Span]) -> Day {
   dates[link.from].at(link.kind.from_end) + gap(link.kind, @task)
 }
 
 pub fn Plan.earliest(self) -> List<Span> {
-  claim @allows(result)
+  claim @allows(result) and @has_reasons_for(result)
   claim every other: [Span] {
     if @allows(other) { are_by(result, other) }
   }
@@ -79,7 +101,7 @@ pub fn Plan.earliest(self) -> List<Span> {
 
 fn Node.earliest(self, dates: [Span], today: Day) -> Span {
   proved require every link in @links { link.from < dates.size }
-  claim @allows(result, dates, today)
+  claim @allows(result, dates, today) and @has_reason_for(result, dates, today)
   claim every other: [Span], span: Span {
     if are_by(dates, other) and @allows(span, other, today) { result.is_by(span) }
   }
@@ -88,6 +110,12 @@ fn Node.earliest(self, dates: [Span], today: Day) -> Span {
   var floor = Span { start: today, finish: today }
   for at, link in @links {
     invariant every done in @links[..at] { floor.at(done.kind.to_end) >= @first_day(done, dates) }
+    invariant every end: End {
+      floor.at(end) == today or any done in @links {
+        done.kind.to_end == end and floor.at(end) == release_day(done.kind, dates[done.from], @task)
+      }
+    }
+
     invariant every other: [Span], span: Span {
       if are_by(dates, other) and @allows(span, other, today) { @task.in_order(floor, span) }
     }

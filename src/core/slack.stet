@@ -29,6 +29,9 @@ pub fn schedule(plan: Plan) -> Schedule {
     }
   }
 
+  // Each task's earliest dates are set by the task itself or by one of its links.
+  claim plan.has_reasons_for(result.earliest)
+
   // A project's finish isn't padded.
   claim every project_id, finish in result.finishes {
     any at, node in plan.nodes {

@@ -1,7 +1,7 @@
 // A schedule as it stood at one moment, with enough about its links to explain a move later.
 import ./calendar { Day }
-import ./plan { Kind, Link, Node, Plan }
-import ./task { Span }
+import ./plan { Kind, Link, Node, Plan, release_day }
+import ./task { Span, Task }
 
 // How a link bears on the end that it holds back.
 // - `tight`: that end is on the first working day that the link allows.
@@ -20,10 +20,48 @@ pub data Snapshot { entries: List<Entry> = [] }
     every tie in entry.ties { tie.from < at }
   }
 
+// Whether the tie is that link, with the grip that it has on these dates.
+pub spec fn Tie.shows(self, link: Link, work: Task, span: Span, dates: [Span], today: Int) -> Bool {
+  earlier = dates.get(link.from) else return false
+  (own, day) = (work.calendar, span.at(link.kind.to_end))
+  has_waited = day >= earlier.at(link.kind.from_end)
+  is_overtaken = work.not_before <= day and own.rank(@first_day) < own.rank(work.not_before)
+  @from == link.from
+    and @kind == link.kind
+    and @first_day == release_day(link.kind, earlier, work)
+    and (@grip is :tight) == (has_waited and own.rank(day) <= own.rank(@first_day))
+    and (@grip is :tight
+      or (@grip is :passed)
+        == (has_waited and own.rank(day) <= own.rank(today) and not is_overtaken))
+}
+
+pub spec fn Entry.shows(self, node: Node, span: Span, dates: [Span], today: Int) -> Bool {
+  @span == span
+    and @is_milestone == (node.task.duration == 0)
+    and @has_started == (node.task.progress is not :unstarted)
+    and @ties.size == node.links.size
+    and every i, tie in @ties { tie.shows(node.links[i], node.task, span, dates, today) }
+}
+
+// Whether the entries are the plan's tasks and links, on these dates.
+pub spec fn shows(entries: [Entry], whole: Plan, dates: [Span]) -> Bool {
+  entries.size == whole.nodes.size
+    and entries.size <= dates.size
+    and every at, entry in entries { entry.shows(whole.nodes[at], dates[at], dates, whole.today) }
+}
+
 // `ids` and `dates` are in the order of the plan's nodes.
 pub fn Snapshot.of(whole: Plan, ids: [Int], dates: [Span]) -> Snapshot {
+  claim shows(result.entries, whole, dates)
+  claim every at, entry in result.entries { ids.get(at) == entry.id }
+
   var entries = List<Entry>()
   for at, node in whole.nodes {
+    invariant entries.size == at and at <= dates.size
+    invariant every done, entry in entries {
+      ids.get(done) == entry.id and entry.shows(whole.nodes[done], dates[done], dates, whole.today)
+    }
+
     entries.push(Entry {
       id: ids[at],
       span: dates[at],
@@ -37,6 +75,8 @@ pub fn Snapshot.of(whole: Plan, ids: [Int], dates: [Span]) -> Snapshot {
 }
 
 fn tie_of(node: Node, link: Link, span: Span, dates: [Span], today: Day) -> Tie {
+  claim result.shows(link, node.task, span, dates, today)
+
   first_day = node.first_day(link, dates)
   day = span.at(link.kind.to_end)
   own = node.task.calendar

@@ -88,12 +88,28 @@ pub spec fn Task.in_order(self, first: Span, second: Span) -> Bool {
     and (not @can_move(:finish) or first.finish <= second.finish)
 }
 
+// Whether the task couldn't be any sooner than this, even with no links.
+pub spec fn Task.is_soonest(self, span: Span, today: Int) -> Bool {
+  every other: Span {
+    if @fits(other, today) { span.is_by(other) }
+  }
+}
+
+// Whether this end is a forecast, and is on the first working day from `day` on.
+pub spec fn Task.is_held_to(self, day: Int, end: End, span: Span) -> Bool {
+  @can_move(end) and @calendar.rank(span.at(end)) == @calendar.rank(day)
+}
+
 // Returns the earliest days that the task could take with neither end before `floor`'s.
 pub fn Task.earliest(self, floor: Span, today: Day) -> Span {
   claim @fits(result, today) and @in_order(floor, result)
   claim every other: Span {
     if @fits(other, today) and @in_order(floor, other) { result.is_by(other) }
   }
+
+  claim @is_soonest(result, today)
+    or (floor.start > today and @is_held_to(floor.start, :start, result))
+    or (floor.finish > today and @is_held_to(floor.finish, :finish, result))
 
   proof calendar.ranks_are_in_order(@calendar)
   match @progress {

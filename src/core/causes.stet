@@ -1,0 +1,114 @@
+// What a chain says about the two plans that it compares: nobody is blamed for nothing.
+part of chains
+
+// A plan at one moment, with its earliest dates and the side that's made of them.
+pub spec data Version { whole: Plan, dates: List<Span>, side: Side }
+
+pub spec fn Version.is_sound(self) -> Bool {
+  @whole.allows(@dates)
+    and @whole.has_reasons_for(@dates)
+    and snapshot.shows(@side.entries, @whole, @dates)
+}
+
+// These are the calls by which a route makes each side.
+pub proof fn a_schedule_is_sound(whole: Plan, ids: [Int]) {
+  require ids.size == whole.nodes.size
+  claim if slack.schedule(whole) returns found {
+    if Side.of(Snapshot.of(whole, ids, found.earliest)) returns side {
+      Version { whole, dates: found.earliest, side }.is_sound()
+    }
+  }
+}
+
+spec fn Version.has_at(self, at: Int, id: Int) -> Bool { @side.entries.get(at)?.id == id }
+
+// Whether the task could have had these dates by itself, and links would hold it as they do its
+// other version.
+pub spec fn could_have_kept(work: Task, other: Task, span: Span, today: Int) -> Bool {
+  work.fits(span, today)
+    and work.is_milestone() == other.is_milestone()
+    and work.can_move(:start) == other.can_move(:start)
+    and work.can_move(:finish) == other.can_move(:finish)
+}
+
+// Whether these dates have the task begin or end in the past, though it hasn't.
+pub spec fn is_overdue(work: Task, span: Span, today: Int) -> Bool {
+  match work.progress {
+    :unstarted => span.start < today
+    :underway(_) => span.finish < today
+    :finished(_) => false
+  }
+}
+
+// A chain begins at a real cause. Its first task is on one side only, or its link to the second
+// is, or else it couldn't have kept its other dates even with no links. In that case the task has
+// been changed or reported on, or it's overdue.
+pub proof fn a_chain_begins_at_a_cause(
+  id: Int,
+  steps: [Step],
+  late: Version,
+  early: Version,
+  at: Size,
+  other_at: Size,
+) {
+  require late.is_sound() and early.is_sound()
+  require late.side.find(id) is some(entry) and has_slipped(entry, :finish, early.side)
+  require is_chain_to(id, steps, late.side, early.side)
+  require late.has_at(at, steps[0].id) and early.has_at(other_at, steps[0].id)
+
+  spec work = late.whole.nodes[at].task
+  spec other = early.whole.nodes[other_at].task
+  spec span = early.dates[other_at]
+  spec is_newly_linked = steps.size > 1
+    and steps[0].link is some(kind)
+    and not has_link(early.side.entries, steps[0].id, steps[1].id, kind)
+
+  claim is_newly_linked or not could_have_kept(work, other, span, late.whole.today)
+  claim is_newly_linked or not identical(work, other) or is_overdue(work, span, late.whole.today)
+
+  if not is_newly_linked and could_have_kept(work, other, span, late.whole.today) {
+    a_link_is_blamed(steps[0].end(), late, early, at, other_at)
+  }
+}
+
+// If a task has slipped though it could have kept its dates, the link that holds it may be blamed.
+proof fn a_link_is_blamed(end: End, late: Version, early: Version, at: Size, other_at: Size) {
+  require late.is_sound() and early.is_sound()
+  require at < late.side.entries.size and early.has_at(other_at, late.side.entries[at].id)
+
+  spec entry = late.side.entries[at]
+  spec node = late.whole.nodes[at]
+  spec span = early.dates[other_at]
+
+  require has_slipped(entry, end, early.side)
+  require could_have_kept(node.task, early.whole.nodes[other_at].task, span, late.whole.today)
+
+  claim any tie in entry.ties { may_blame(tie, entry, end, late.side, early.side) }
+
+  prove early.side.find(entry.id)?.span == span
+  prove not node.task.is_soonest(entry.span, late.whole.today)
+  prove every i, link in node.links {
+    if node.task.is_held_to(entry.ties[i].first_day, link.kind.to_end, entry.span) {
+      may_blame(entry.ties[i], entry, end, late.side, early.side)
+    }
+  } by {
+    spec tie = entry.ties[i]
+    calendar.ranks_are_in_order(node.task.calendar)
+    prove tie.grip is :tight
+    prove span.at(link.kind.to_end) < entry.span.at(link.kind.to_end)
+    prove span.at(link.kind.to_end) < tie.first_day
+    spec source = late.side.entries[tie.from]
+    prove has_slipped(source, link.kind.from_end, early.side)
+        or not has_link(early.side.entries, source.id, entry.id, link.kind) by {
+      an_old_link_was_kept(early, other_at, source.id, link.kind)
+    }
+  }
+}
+
+proof fn an_old_link_was_kept(version: Version, at: Size, source_id: Int, kind: Kind) {
+  require version.is_sound() and at < version.side.entries.size
+  claim if has_link(version.side.entries, source_id, version.side.entries[at].id, kind) {
+    version.side.find(source_id) is some(source)
+      and plan.is_kept(kind, source.span, version.dates[at], version.whole.nodes[at].task)
+  }
+}
