@@ -60,6 +60,17 @@ test "a day off moves milestones in each of a person's projects, once" {
   })
 }
 
+test "a day off moves the milestone after work that's already underway" {
+  with_server(() => {
+    (lea, (mo, mo_id)) = (add_lead(), add_account("mo", "member"))
+    project = start_project(lea)
+    _ = link(lea, enter_task(lea, project, 2, mo_id), enter_task(lea, project, 0))
+    _ = report(mo, 1, `{"started_on":"2027-03-01"}`)
+    away = `{"weekdays":["mon","tue","wed"],"days_off":["2027-03-02"]}`
+    expect moves_in(mo.put("/accounts/{mo_id}/calendar", away)) == ["03-02 to 03-03 by [1,2]"]
+  })
+}
+
 test "a change that would end a project after 2999 is refused, and saves nothing" {
   with_server(() => {
     (lea, id) = add_account("lea", "lead")

@@ -5,6 +5,7 @@ import time { Date }
 import server/scenarios { Reply, TestClient }
 import ./actions { Action }
 import ./blame { Outlook }
+import ./core/plan { Kind }
 import ./plain { Calendar, Link, Model, date_of }
 import ./scenes { add_account, add_lead, ints_at, start_project, with_server }
 
@@ -75,6 +76,9 @@ fn Team.patch(self, path: Str, field: Str, value: Str) -> Reply {
 
 data ShownTask is Json {
   id: Int,
+  duration_days: Int,
+  assignee_id: Int?,
+  not_before: Date?,
   started_on: Date?,
   finished_on: Date?,
   earliest_start: Date,
@@ -89,6 +93,9 @@ data ShownSchedule is Json { today: Date, finish: Date?, tasks: List<ShownTask> 
 fn check_schedules(reader: TestClient, model: Model) {
   tasks = model.dates().map((id, dates) => ShownTask {
     id,
+    duration_days: model.tasks[id].duration,
+    assignee_id: model.tasks[id].assignee,
+    not_before: on(model.tasks[id].not_before),
     started_on: on(model.tasks[id].started_on),
     finished_on: on(model.tasks[id].finished_on),
     earliest_start: date_of(dates.earliest.start),
@@ -131,12 +138,28 @@ fn check_moves(reply: Reply, projects: [Int], before: Outlook, after: Outlook) {
   for move in shown { blame.check_chain(move.chain, move.task_id, before, after) }
 }
 
+data ShownSpan { start: Date, finish: Date }
+data ShownStep { id: Int, was: ShownSpan?, now: ShownSpan?, link: Kind? }
+data ShownChain is Json { chain: List<ShownStep> }
+
+fn span_in(outlook: Outlook, id: Int) -> ShownSpan? {
+  span = try outlook.spans.get(id)
+  ShownSpan { start: date_of(span.start), finish: date_of(span.finish) }
+}
+
 fn check_baseline(reader: TestClient, project: Int, saved: Outlook, model: Model) {
   now = Outlook.of(model.around(project))
   check_moves(reader.get("/projects/{project}/moves"), [project], saved, now)
   for id, task in model.tasks {
     if task.project != project { continue }
-    blame.check_chain(ints_at(reader.get("/tasks/{id}/chain"), "chain", ".id"), id, saved, now)
+    steps = json.decode<ShownChain>(reader.get("/tasks/{id}/chain").body).chain
+    blame.check_chain(steps.map(step => step.id), id, saved, now)
+    for at, step in steps {
+      expect step.was == span_in(saved, step.id) and step.now == span_in(now, step.id)
+      next = steps.get(at + 1) else continue
+      link = Link { from: step.id, to: next.id, kind: step.link else panic("it leads to the next") }
+      expect saved.model.links.has(link) or now.model.links.has(link)
+    }
   }
 }
 
