@@ -63,15 +63,7 @@ fn links_in(taken: Snapshot) -> Set<(Int, Int, Kind)> {
       if links.has((from, to, kind)) { has_link(taken.entries, from, to, kind) }
     }
 
-    invariant every done in taken.entries[..at] {
-      every tie in done.ties { links.has((taken.entries[tie.from].id, done.id, tie.kind)) }
-    }
-
     for count, tie in entry.ties {
-      invariant every from: Int, to: Int, kind: Kind {
-        if links.has((from, to, kind)) { has_link(taken.entries, from, to, kind) }
-      }
-
       invariant every done in taken.entries[..at] {
         every each in done.ties { links.has((taken.entries[each.from].id, done.id, each.kind)) }
       }
@@ -245,7 +237,6 @@ fn trace_back(id: Int, late: Side, early: Side) -> List<Step> {
   var at = late.positions.get(id) else panic("the task is on the late side")
   var end = End.finish, steps: List<Step> = [Step { id, link: none }]
   while pushed_by(late.entries[at], end, late, early) is some(tie) {
-    invariant steps.size >= 1 and at < late.entries.size and steps[0] == Step { id, link: none }
     invariant steps[steps.size - 1].id == late.entries[at].id and steps[steps.size - 1].end() == end
     invariant every i in 1..steps.size { leads_to(steps[i], steps[i - 1], late, early) }
     decreases at

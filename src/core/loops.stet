@@ -80,8 +80,6 @@ fn ways_from(whole: Plan, start: Size) -> List<Way?> {
 
   var ways = List<Way?>()
   for at, node in whole.nodes {
-    invariant ways.size == at and are_shortest(whole, start, ways)
-
     ways.push(if at == start { Way { links: 0, previous: start } } else { way_to(node, ways) })
   }
 

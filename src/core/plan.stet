@@ -116,6 +116,7 @@ fn Node.earliest(self, dates: [Span], today: Day) -> Span {
       }
     }
 
+    // The floor rules out no dates that would work.
     invariant every other: [Span], span: Span {
       if are_by(dates, other) and @allows(span, other, today) { @task.in_order(floor, span) }
     }

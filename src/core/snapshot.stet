@@ -58,9 +58,6 @@ pub fn Snapshot.of(whole: Plan, ids: [Int], dates: [Span]) -> Snapshot {
   var entries = List<Entry>()
   for at, node in whole.nodes {
     invariant entries.size == at and at <= dates.size
-    invariant every done, entry in entries {
-      ids.get(done) == entry.id and entry.shows(whole.nodes[done], dates[done], dates, whole.today)
-    }
 
     entries.push(Entry {
       id: ids[at],
