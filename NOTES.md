@@ -3,6 +3,7 @@
 ## Open questions about the spec
 - **Whose finish does slack protect?** Every project's. A task's slack ends where its own project, or any project that waits on it, would finish later.
 - **A milestone moves from what?** From two things. Each change replies with the milestones that it moved. A lead can also save a baseline, which shows moves that build up over many changes, or that come from days passing.
+- **Who is blamed when a task is pushed, and then slips further by itself?** While its date is still ahead, the chain begins with that task. Once the date is due or has happened, the chain goes on to the task that pushed it, even by a day, since nothing records what it was really waiting for.
 - **Can a mistyped actual date be corrected?** No, since "recorded actual dates never move". Not even an admin can, and the task can't be deleted.
 - **Who may read a project?** Everyone with an account. One deployment serves one organization, and a chain has to be shown across projects.
 
@@ -27,7 +28,8 @@
 - Where several links pushed a task, its chain follows the one that sets its date, and among those, the one that pushed furthest.
 - A link isn't blamed if its task had to wait longer for its `not_before` or its project's `starts_on`.
 - A milestone that moves earlier gets the chain that used to hold it back.
-- If a link was added or removed, the chain begins with that link's source, even if that task hasn't moved.
+- If a link was added or removed, the chain has that link's source, even if that task hasn't moved. It begins there, unless the source was pushed too, or its project is on only one side of the comparison.
+- A task that was added or deleted only passes on a delay by a link that sets its date.
 - A task's chain is empty if its finish is as in the baseline. If it's in no baseline, the chain is the one that sets its finish.
 - In a chain, `was` or `now` is null for a task that has been added or deleted since the baseline, or whose project has been linked or unlinked.
 - A reply has chains for its first 100 moved milestones, and only dates for the rest.

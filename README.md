@@ -60,17 +60,37 @@ A change to a plan or a calendar replies with `moved_milestones`, and with an `i
 - Slack is how many of its own working days a task can slip before any project finishes later. A finished task's is null.
 
 ## What's proved
-These hold for every plan that the scheduler in src/core is given. Reading that plan from the database, and turning the answer into JSON, are only tested.
-- No unstarted task is scheduled before its links allow or in the past, and none starts or finishes on a day off. None could be any earlier.
+The proofs begin with the rows that a request has loaded, and end with the dates, loops and chains that are worked out from them. They're about calls that return. The SQL, and the handlers that pass those answers on as JSON, are only tested.
+
+**The plan**
+- The plan that's scheduled has just the tasks and links that were loaded. Each task has its stored duration and progress, its assignee's calendar or else its project's, and the later of `starts_on` and `not_before`. Turning a date into a day's number and a weekday is only tested.
+
+**Dates and slack**
+- No unstarted task is scheduled before its links, its project or its `not_before` allow, or in the past, and none starts or finishes on a day off. None could be any earlier.
 - A project's finish is that of its last task. The latest dates keep every link and move no project's finish, and no task could be later without moving one. Slack is the count of working days between the earliest and the latest finish.
-- A schedule shows each actual date as it was recorded, and an accepted report never changes one. Which reports are accepted is only tested.
-- As a chain is traced, each task that's added is linked to the next, and it has moved the same way, or it or that link was added or removed. That the chain goes back to the real cause is only tested.
+- A schedule has each actual date as it was recorded.
+
+**Loops**
+- A loop is found just when the new link would close one. It's made of that link and real ones, and no such loop is shorter. If none is found, the plan with the link has no loop anywhere. That the route then refuses the link, and names those tasks, is only tested.
+
+**Reports**
+- A report is refused just when it would change an actual date, has a date after today, leaves the task with no start, finishes it before its start, gives days left to a finished task, or gives a milestone anything but `finished_on`. The reason that's given is a true one.
+- An accepted report records the dates that it gives, makes none up and changes none. The days left are as reported, from today. If none are reported, the last estimate stands, or else the duration.
+- Sending a report again on the same day changes nothing, and a task that has started can always be finished today.
+
+**Moves and chains**, for any two schedules
+- The milestones that are found to have moved are just those that are in both with different dates. A task's chain is empty just when its finish is the same in both.
+- Each task in a chain has a real link to the next. It has moved the same way, or it or that link is in just one of the schedules. Where the next task is in both, the link rules out the earlier of its two dates.
+- Of the links that may be blamed, the chain follows the one that NOTES.md says, and it goes back until there's none.
+- A chain begins at a real cause. Its first task, or that task's link to the second, is in just one of the schedules, or else the task couldn't have had its earlier dates even with no links. In that case it has been changed or reported on, or it's overdue.
+- It isn't proved that the first task accounts for the whole move, since a later one may have added to it. That the routes compare the right two schedules, and that a baseline reads back, are only tested.
 
 ## What's checked as it runs
-- Each time a plan is scheduled, it's checked to have no loop.
+- Each time a plan is scheduled, it's checked that every task comes after those that it waits for. A change is scheduled before it commits, so one that left a loop would be undone.
 - The database refuses to change an actual date, or to delete a task that has one.
 
 ## What's only tested
-- That a link is refused just when it would close a loop, and that the loop shown is real, including when several leads add links at once.
+- Drawn runs of requests go to the real server and to a plain model (src/runs.tests). They add, change and delete tasks and links in three projects, report progress, change calendars, save baselines and let days pass. The model judges each reply's refusal, loop, moved milestones and chains, and then every task's dates and slack. That covers which projects are loaded, and the replies' JSON. src/blame.tests judges the chains between every two moments of many more runs.
+- Leads who add links at once can't close a loop between them, and of two starts that are reported at once, one is kept.
 - Who may change what, on every route.
-- The largest plan that the limits in NOTES.md allow, where a request takes under a second. Changes take turns across the whole service, so a burst of changes to a plan of that size makes other requests wait.
+- The largest plan that the limits in NOTES.md allow, where a request takes up to about a second. Changes take turns across the whole service, so a burst of changes to a plan of that size makes other requests wait.
