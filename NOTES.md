@@ -3,7 +3,7 @@
 ## Open questions about the spec
 - **Whose finish does slack protect?** Every project's. A task's slack ends where its own project, or any project that waits on it, would finish later.
 - **A milestone moves from what?** From two things. Each change replies with the milestones that it moved. A lead can also save a baseline, which shows moves that build up over many changes, or that come from days passing.
-- **Who is blamed when a task is pushed, and then slips further by itself?** While its date is still ahead, the chain begins with that task. Once the date is due or has happened, the chain goes on to the task that pushed it, even by a day, since nothing records what it was really waiting for.
+- **Who is blamed when a task is pushed, and then slips further by itself?** If the link no longer sets its date, and that date is still ahead, the chain begins with that task. Once the date is due or has happened, the chain goes on to the task that pushed it, even by a day, since nothing records what it was really waiting for.
 - **Can a mistyped actual date be corrected?** No, since "recorded actual dates never move". Not even an admin can, and the task can't be deleted.
 - **Who may read a project?** Everyone with an account. One deployment serves one organization, and a chain has to be shown across projects.
 
