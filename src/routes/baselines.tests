@@ -1,4 +1,4 @@
-import server/scenarios
+import server/scenarios { TestClient }
 import ../scenes {
   add_account, add_lead, enter_chain, enter_task, ints_at, link, moves_in, report, skip_days,
   start_project, with_server,
@@ -66,6 +66,48 @@ test "a slip that a not_before has overtaken isn't blamed, even once that day ha
     expect moves_in(lea.get("/projects/1/moves")) == ["03-03 to 03-16 by [2,3]"]
     _ = report(lea, 2, `{"started_on":"2027-03-15"}`)
     expect moves_in(lea.get("/projects/1/moves")) == ["03-03 to 03-16 by [2,3]"]
+  })
+}
+
+// Task 2 starts after task 1, can't finish before task 3 does, and leads to a milestone on 03-15.
+fn plan_two_holds(lea: TestClient) {
+  project = start_project(lea)
+  _ = enter_chain(lea, project, [1, 10])
+  _ = link(lea, enter_task(lea, project, 11), 2, "finish_to_finish")
+  _ = link(lea, 2, enter_task(lea, project, 0))
+  _ = lea.put("/projects/1/baseline", "")
+}
+
+test "the task that holds a finish is blamed, and not a late start that was made up for" {
+  with_server(() => {
+    lea = add_lead()
+    plan_two_holds(lea)
+    skip_days(7)
+    _ = report(lea, 1, `{"started_on":"2027-03-01","finished_on":"2027-03-05"}`)
+    _ = report(lea, 2, `{"started_on":"2027-03-08","days_left":3}`)
+    _ = report(lea, 3, `{"started_on":"2027-03-01"}`)
+    expect moves_in(lea.get("/projects/1/moves")) == []
+
+    _ = report(lea, 3, `{"days_left":7}`)
+    expect moves_in(lea.get("/projects/1/moves")) == ["03-15 to 03-16 by [3,2,4]"]
+  })
+}
+
+test "a task that held a finish for weeks is still blamed once it's done" {
+  with_server(() => {
+    lea = add_lead()
+    plan_two_holds(lea)
+    skip_days(2)
+    _ = report(lea, 1, `{"started_on":"2027-03-01","finished_on":"2027-03-02"}`)
+    _ = report(lea, 2, `{"started_on":"2027-03-03"}`)
+    _ = report(lea, 3, `{"started_on":"2027-03-01","days_left":25}`)
+    expect moves_in(lea.get("/projects/1/moves")) == ["03-15 to 04-06 by [3,2,4]"]
+
+    skip_days(35)
+    _ = report(lea, 3, `{"finished_on":"2027-04-06"}`)
+    expect moves_in(lea.get("/projects/1/moves")) == ["03-15 to 04-07 by [3,2,4]"]
+    _ = report(lea, 2, `{"finished_on":"2027-04-07"}`)
+    expect moves_in(lea.get("/projects/1/moves")) == ["03-15 to 04-07 by [3,2,4]"]
   })
 }
 
