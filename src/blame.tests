@@ -43,7 +43,8 @@ pub fn check_chain(chain: [Int], id: Int, before: Outlook, after: Outlook) {
 }
 
 // Whether the chain accounts for this end of its last task. If a link that passed on a delay sets
-// that task's date, the chain has to go on by such a link.
+// that date, the chain has to go on by such a link. If none does, it has to go on by one that kept
+// the task waiting longest, or else stop.
 fn explains(chain: [Int], end: End, late: Outlook, early: Outlook) -> Bool {
   id = chain[chain.size - 1]
   is_fixed = end is :start and late.model.tasks[id].started_on is not none
@@ -54,9 +55,17 @@ fn explains(chain: [Int], end: End, late: Outlook, early: Outlook) -> Bool {
       and passes_on_delay(link, late, early)
   })
 
-  setting = pushes.filter(link => sets_date(link, late))
-  if chain.size == 1 { return setting.is_empty() }
-  (if setting.is_empty() { pushes } else { setting }).any(link => {
+  if chain.size == 1 { return not pushes.any(link => sets_date(link, late)) }
+
+  // Once a task has started, the link that set its start no longer sets its finish.
+  has_left_start = end is :finish and late.model.tasks[id].started_on is not none
+  setting = pushes.filter(link => {
+    sets_date(link, late) and not (has_left_start and link.holds_start())
+  })
+
+  longest = pushes.map(link => days_waited(link, late, early)).max()
+  costliest = pushes.filter(link => days_waited(link, late, early) == longest)
+  (if setting.is_empty() { costliest } else { setting }).any(link => {
     link.from == chain[chain.size - 2]
       and explains(chain[..chain.size - 1], end_followed(link), late, early)
   })
@@ -91,6 +100,14 @@ fn holds_until(link: Link, day: Day, at: Outlook) -> Bool {
 }
 
 fn sets_date(link: Link, at: Outlook) -> Bool { holds_until(link, day_held(link, at), at) }
+
+// Counts the days, from the task's other date to its date now, that the link was against.
+fn days_waited(link: Link, late: Outlook, early: Outlook) -> Int {
+  if not early.spans.has(link.to) { return 0 }
+  var count = 0
+  for day in day_held(link, early)..day_held(link, late) { count += Int(forbids(link, day, late)) }
+  count
+}
 
 fn passes_on_delay(link: Link, late: Outlook, early: Outlook) -> Bool {
   day = day_held(link, late)
@@ -170,6 +187,23 @@ fn side_of(model: Model) -> Side {
   Side.of(forecast.of(stored, day_of(date_of(model.today))).snapshot())
 }
 
+// Compares the model with each earlier moment, and then adds it to them.
+fn check_since(edit history: List<(Outlook, Side)>, model: Model) {
+  (after, new_side) = (Outlook.of(model), side_of(model))
+  for (before, old_side) in history {
+    origin = day_of(date_of(0))
+    expect chains.moved_milestones(old_side, new_side)
+        .map(move => (move.id, move.was - origin, move.now - origin))
+      == moves_between(before, after)
+    for id, _ in model.tasks {
+      chain = chains.responsible_for(id, old_side, new_side).map(step => step.id)
+      check_chain(chain, id, before, after)
+    }
+  }
+
+  history.push((after, new_side))
+}
+
 test "between any two moments of a drawn run, each chain leads back to a real cause" (seed: u32) {
   var rng = random.new(seed), model = Model {}
   for action in actions.draw_plan(edit rng) { _ = actions.act(edit model, action) }
@@ -179,18 +213,21 @@ test "between any two moments of a drawn run, each chain leads back to a real ca
     action = actions.draw(edit rng, model)
     if not actions.act(edit model, action).is_empty() { continue }
     Log.line("{action}")
-    (after, new_side) = (Outlook.of(model), side_of(model))
-    for (before, old_side) in history {
-      origin = day_of(date_of(0))
-      expect chains.moved_milestones(old_side, new_side)
-          .map(move => (move.id, move.was - origin, move.now - origin))
-        == moves_between(before, after)
-      for id, _ in model.tasks {
-        chain = chains.responsible_for(id, old_side, new_side).map(step => step.id)
-        check_chain(chain, id, before, after)
-      }
-    }
+    check_since(edit history, model)
+  }
+}
 
-    history.push((after, new_side))
+// Drawn reports seldom start a task just as its links let go of it, as a real team does.
+test "as a drawn plan is carried out, each chain leads back to a real cause" (seed: u32) {
+  var rng = random.new(seed), model = Model {}
+  for action in actions.draw_plan(edit rng) { _ = actions.act(edit model, action) }
+
+  var history = List<(Outlook, Side)>()
+  for _ in 0..20 {
+    check_since(edit history, model)
+    for action in actions.draw_working_day(edit rng, model) {
+      Log.line("{action}")
+      expect actions.act(edit model, action).is_empty()
+    }
   }
 }

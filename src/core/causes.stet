@@ -71,6 +71,34 @@ pub proof fn a_chain_begins_at_a_cause(
   }
 }
 
+// Whether the link is holding the task up: the end that it holds is still a forecast, and is as
+// soon as the link allows.
+pub spec fn is_holding(tie: Tie, work: Task, span: Span) -> Bool {
+  work.is_held_to(tie.first_day, tie.kind.to_end, span)
+}
+
+// While a delay is holding a task up, the chain follows a link that holds it. So nobody is sent
+// after a slip that no longer matters, in place of one that does.
+pub proof fn a_chain_follows_what_holds_a_task(
+  followed: Tie,
+  other: Tie,
+  end: End,
+  late: Version,
+  early: Side,
+  at: Size,
+) {
+  require late.is_sound() and at < late.side.entries.size
+
+  spec entry = late.side.entries[at]
+  spec work = late.whole.nodes[at].task
+
+  require entry.ties.has(followed) and is_most_to_blame(followed, entry, end, late.side, early)
+  require entry.ties.has(other) and may_blame(other, entry, end, late.side, early)
+  claim if is_holding(other, work, entry.span) { is_holding(followed, work, entry.span) }
+
+  calendar.ranks_are_in_order(work.calendar)
+}
+
 // If a task has slipped though it could have kept its dates, the link that holds it may be blamed.
 proof fn a_link_is_blamed(end: End, late: Version, early: Version, at: Size, other_at: Size) {
   require late.is_sound() and early.is_sound()
