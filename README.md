@@ -81,7 +81,7 @@ The proofs begin with the rows that a request has loaded, and end with the dates
 **Moves and chains**, for any two schedules
 - The milestones that are found to have moved are just those that are in both with different dates. A task's chain is empty just when its finish is the same in both.
 - Each task in a chain has a real link to the next. It has moved the same way, or it or that link is in just one of the schedules. Where the next task is in both, the link rules out the earlier of its two dates.
-- Of the links that may be blamed, the chain follows the one that NOTES.md says, and it goes back until there's none.
+- Of the links that may be blamed, the chain follows the one that NOTES.md says, and it goes back until there's none. If one of them is still holding the task up, it follows one that is.
 - A chain begins at a real cause. Its first task, or that task's link to the second, is in just one of the schedules, or else the task couldn't have had its earlier dates even with no links. In that case it has been changed or reported on, or it's overdue.
 - It isn't proved that the first task accounts for the whole move, since a later one may have added to it. That the routes compare the right two schedules, and that a baseline reads back, are only tested.
 

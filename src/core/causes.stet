@@ -94,6 +94,7 @@ pub proof fn a_chain_follows_what_holds_a_task(
 
   require entry.ties.has(followed) and is_most_to_blame(followed, entry, end, late.side, early)
   require entry.ties.has(other) and may_blame(other, entry, end, late.side, early)
+
   claim if is_holding(other, work, entry.span) { is_holding(followed, work, entry.span) }
 
   calendar.ranks_are_in_order(work.calendar)

@@ -167,14 +167,19 @@ pub spec fn may_blame(tie: Tie, entry: Entry, end: End, late: Side, early: Side)
     }
 }
 
+// Whether the link sets this end of the task. The two ends only move together until it has started.
+pub spec fn sets_date(tie: Tie, entry: Entry, end: End) -> Bool {
+  tie.grip is :tight and (tie.kind.to_end == end or not entry.has_started)
+}
+
 // A link that sets the date is more to blame than one that doesn't, and then one that cost more.
 pub spec fn is_most_to_blame(tie: Tie, entry: Entry, end: End, late: Side, early: Side) -> Bool {
   may_blame(tie, entry, end, late, early) and every other in entry.ties {
     if may_blame(other, entry, end, late, early) {
-      if (tie.grip is :tight) == (other.grip is :tight) {
+      if sets_date(tie, entry, end) == sets_date(other, entry, end) {
         days_lost(tie, entry, early) >= days_lost(other, entry, early)
       } else {
-        tie.grip is :tight
+        sets_date(tie, entry, end)
       }
     }
   }
@@ -266,7 +271,10 @@ fn pushed_by(entry: Entry, end: End, late: Side, early: Side) -> Tie? {
     (tie, try days_pushed(entry, tie, late.entries[tie.from], early))
   })
 
-  pushes.max_by(((tie, days)) => (tie.grip is :tight, days))?.0
+  // Nor does a link to the start set the finish from then on, though it may still have cost most.
+  pushes.max_by(((tie, days)) => {
+    (tie.grip is :tight and (tie.kind.to_end == end or not entry.has_started), days)
+  })?.0
 }
 
 // Returns how far past the task's other date this link pushed it, or none if it isn't to blame.
