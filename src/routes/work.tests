@@ -1,5 +1,7 @@
 import server/scenarios
-import ../scenes { add_account, add_lead, dates_of, enter_task, start_project, with_server }
+import ../scenes {
+  add_account, add_lead, dates_of, enter_task, report, skip_days, start_project, with_server,
+}
 
 with scenarios
 
@@ -39,6 +41,27 @@ test "a task's fields are checked" {
       `{"project_id":2}`,
     ] {
       expect lea.patch("/tasks/{id}", bad).status() == 400
+    }
+  })
+}
+
+test "a task that changes hands keeps the work that was left" {
+  with_server(() => {
+    (lea, (mo, mo_id), (_, max_id)) =
+      (add_lead(), add_account("mo", "member"), add_account("max", "member"))
+    id = enter_task(lea, start_project(lea), 6, mo_id)
+    _ = report(mo, id, `{"started_on":"2027-03-01"}`)
+
+    // Mo works on Monday, and is then off sick for the rest of the week.
+    skip_days(7)
+    sick = `{"weekdays":["mon","tue","wed","thu","fri"],`
+      + `"days_off":["2027-03-02","2027-03-03","2027-03-04","2027-03-05"]}`
+    _ = mo.put("/accounts/{mo_id}/calendar", sick)
+    expect dates_of(lea, id) == "03-01 to 03-12, slack 0"
+
+    for assignee in ["{max_id}", "null", "{mo_id}"] {
+      expect lea.patch("/tasks/{id}", "\{\"assignee_id\":{assignee}}").status() == 200
+      expect dates_of(lea, id) == "03-01 to 03-12, slack 0"
     }
   })
 }
