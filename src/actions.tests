@@ -32,7 +32,10 @@ pub fn act(edit model: Model, action: Action) -> List<Str> {
       model.tasks[model.last_task_id] = task
     }
     :set_duration(id, days) => model.tasks[id].duration = days
-    :set_assignee(id, person) => model.tasks[id].assignee = person
+    :set_assignee(id, person) => if person != model.tasks[id].assignee {
+      model.tasks[id].estimate = work_left(model, id)
+      model.tasks[id].assignee = person
+    }
     :set_not_before(id, day) => model.tasks[id].not_before = day
     :delete_task(id) => {
       model.tasks.retain((other, _) => other != id)
@@ -48,6 +51,19 @@ pub fn act(edit model: Model, action: Action) -> List<Str> {
   }
 
   []
+}
+
+// Ticks off each day that whoever has the task has worked on it. Open work has at least one left.
+fn work_left(model: Model, id: Int) -> (Day, Int)? {
+  task = model.tasks[id]
+  if task.finished_on is not none { return none }
+  (from, days) = task.estimate else (try task.started_on, task.duration)
+  var left = days
+  for day in from..model.today {
+    if left > 1 and model.calendar_of(id).works(day) { left -= 1 }
+  }
+
+  (model.today, left)
 }
 
 fn reported(task: Task, report: Report, today: Day) -> Task {
@@ -163,7 +179,7 @@ fn maybe(edit rng: Rng, chance: F64, value: Int) -> Int? {
 
 fn near(edit rng: Rng, today: Day) -> Day { today - 2 + rng.below(12) }
 
-fn draw_assignee(edit rng: Rng) -> Int? { maybe(edit rng, 0.5, 2 + rng.below(2)) }
+pub fn draw_assignee(edit rng: Rng) -> Int? { maybe(edit rng, 0.5, 2 + rng.below(2)) }
 
 fn draw_task(edit rng: Rng, today: Day) -> Task {
   Task {
@@ -179,7 +195,7 @@ fn draw_link(edit rng: Rng, ids: [Int]) -> Link {
   Link { from: ids[rng.below(ids.size)], to: ids[rng.below(ids.size)], kind }
 }
 
-fn draw_calendar(edit rng: Rng, today: Day) -> Calendar {
+pub fn draw_calendar(edit rng: Rng, today: Day) -> Calendar {
   Calendar {
     weekdays: rng.sample(Weekday.all, 2 + rng.below(6)),
     days_off: List.filled_by(rng.below(4), _ => near(edit rng, today)),

@@ -198,3 +198,34 @@ test "after each request of a drawn run, the dates, slack and moves are the mode
     }
   })
 }
+
+test "however a task changes hands, it takes its duration in days that its holders work" (
+  seed: u32,
+) {
+  set_time_limit(5m)
+  with_server(() => {
+    var rng = random.new(seed), team = set_up_team(), model = Model {}
+    duration = 10 + rng.below(10)
+    for action in [
+      Action.set_project_calendar(1, actions.draw_calendar(edit rng, 0)),
+      :set_person_calendar(2, actions.draw_calendar(edit rng, 0)),
+      :set_person_calendar(3, actions.draw_calendar(edit rng, 0)),
+      :add_task(plain.Task { project: 1, duration }),
+      :report(1, actions.Report { started_on: 0 }),
+    ] {
+      take_action(edit team, edit model, action)
+    }
+
+    var left = duration
+    while left > 0 {
+      take_action(edit team, edit model, :set_assignee(1, actions.draw_assignee(edit rng)))
+      holder = copy model.calendar_of(1)
+      expect team.lead.get("/tasks/1").text_at("earliest_finish")
+        == "{date_of(holder.last_of(left, model.today))}"
+
+      days = rng.below(8)
+      for day in model.today..model.today + days { left -= Int(holder.works(day)) }
+      take_action(edit team, edit model, :pass_days(days))
+    }
+  })
+}
