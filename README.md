@@ -56,7 +56,7 @@ A change to a plan or a calendar replies with `moved_milestones`, and with an `i
 - An unstarted task begins as soon as its links allow, but not before today, its project's `starts_on` or its own `not_before`.
 - With `finish_to_start`, the default kind, a task starts the day after the other finishes at the soonest. With `start_to_start`, `finish_to_finish` and `start_to_finish`, the two ends may share a day.
 - A task of 0 days is a milestone. It marks the end of its day, so it can share the last day of the task before it. For work to begin on a kick-off's own day, link it `start_to_start`.
-- A task that's underway takes its duration from its actual start, or `days_left` working days from the day of that report, counting that day. It can't be forecast to finish before today.
+- A task that's underway takes its duration from its actual start, or `days_left` working days from the day of that report, counting that day. It can't be forecast to finish before today. If its assignee changes, the days that were left are counted from that day, on the new calendar.
 - Slack is how many of its own working days a task can slip before any project finishes later. A finished task's is null.
 
 ## What's proved
@@ -77,6 +77,7 @@ The proofs begin with the rows that a request has loaded, and end with the dates
 - A report is refused just when it would change an actual date, has a date after today, leaves the task with no start, finishes it before its start, gives days left to a finished task, or gives a milestone anything but `finished_on`. The reason that's given is a true one.
 - An accepted report records the dates that it gives, makes none up and changes none. The days left are as reported, from today. If none are reported, the last estimate stands, or else the duration.
 - Sending a report again on the same day changes nothing, and a task that has started can always be finished today.
+- The progress that's handed over with a task has the same actual dates and the same work left, counted from today on. That a change of assignee saves it is only tested.
 
 **Moves and chains**, for any two schedules
 - The milestones that are found to have moved are just those that are in both with different dates. A task's chain is empty just when its finish is the same in both.

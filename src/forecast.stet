@@ -172,6 +172,8 @@ fn add_links(edit nodes: List<Node>, links: [LinkRow], positions: Map<Int, Size>
 
 pub fn Forecast.position_of(self, task_id: Int) -> Size { position(@positions, task_id) }
 
+pub fn Forecast.task(self, id: Int) -> read Task { @plan.nodes[@position_of(id)].task }
+
 pub fn Forecast.snapshot(self) -> Snapshot {
   Snapshot.of(@plan, @rows.map(row => row.id), @schedule.earliest)
 }

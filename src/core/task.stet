@@ -141,6 +141,24 @@ pub fn Task.latest(self, ceiling: Span) -> Span {
   @ending_on(min(by_finish, last_start + max(@duration, 1) - 1))
 }
 
+// Returns the progress to hand over with the task: the work that's left, counted from today. The
+// days gone by were worked on this calendar, and mustn't be counted again on the next holder's.
+pub fn Task.handed_over(self, today: Day) -> Progress {
+  claim every end: End { result.actual(end) == @progress.actual(end) }
+  claim if result is :underway(work) { work.counted_from >= today }
+
+  // No work is lost or added, so on the same calendar the task could take just the same days.
+  claim every span: Span {
+    Task { ..self, progress: result }.fits(span, today) == @fits(span, today)
+  }
+
+  proof calendar.ranks_are_in_order(@calendar)
+  :underway(work) = @progress else return @progress
+  counted_from = max(today, work.counted_from)
+  worked = @calendar.number_of(counted_from) - @calendar.number_of(work.counted_from)
+  :underway(Underway { ..work, counted_from, days_left: max(work.days_left - worked, 1) })
+}
+
 // Returns the number of the working day on which work ends, if it begins as soon as `from`.
 fn Task.last_number(self, from: Day, days: WorkDays) -> Int {
   @calendar.number_of(from) + max(days, 1) - 1

@@ -30,8 +30,7 @@ fn report_progress(editor: Editor, edit tx: Tx, id: Int, sent: SentReport) -> Mo
     days_left: sent.days_left,
   }
 
-  work = before.plan.nodes[before.position_of(id)].task
-  progress = reports.apply(work, report, before.plan.today) catch refusal {
+  progress = reports.apply(before.task(id), report, before.plan.today) catch refusal {
     fail explained(refusal)
   }
 

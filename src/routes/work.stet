@@ -12,6 +12,7 @@ import ../core/task { WorkDays }
 import ../fields { Name, PlanDate }
 import ../forecast
 import ../moves { Moves }
+import ../recorded { Recorded }
 
 pub fn add_routes(edit router: http.Router<Text>) {
   router.change("POST /projects/:id/tasks", add_task)
@@ -52,6 +53,12 @@ fn change_task(editor: Editor, edit tx: Tx, id: Int, patch: http.Patch<Details>)
 
   before = forecast.load(edit tx, [saved.project_id])
   tx.save(lead.tasks(), saved, Editable { ..copy saved, details })
+  if details.assignee_id != saved.details.assignee_id {
+    progress = before.task(id).handed_over(before.plan.today)
+    reporter = editor.as_reporter(edit tx, id)
+    tx.must_change(reporter.record(Recorded.of(progress)))
+  }
+
   moves.since(edit tx, before)
 }
 
