@@ -14,6 +14,13 @@ test "only an admin hands out tokens, and a new token ends the last one" {
   })
 }
 
+test "the first admin's token is a setting, so no other is handed out for that account" {
+  with_server(() => {
+    refused = admin().post("/accounts/1/token", "")
+    expect refused.status() == 409 and refused.text_at("code") == "token_is_a_setting"
+  })
+}
+
 test "anyone who is signed in can see who there is, but not their tokens" {
   with_server(() => {
     (sam, id) = scenes.add_account("sam", "sponsor")
