@@ -1,4 +1,5 @@
 import server/scenarios { anonymous }
+import ../access { Role }
 import ../scenes { admin, with_server }
 
 with scenarios
@@ -18,6 +19,17 @@ test "the first admin's token is a setting, so no other is handed out for that a
   with_server(() => {
     refused = admin().post("/accounts/1/token", "")
     expect refused.status() == 409 and refused.text_at("code") == "token_is_a_setting"
+  })
+}
+
+test "once a new token is handed out for any account, the last one gets nowhere" {
+  with_server(() => {
+    others = Role.all.map(role => scenes.add_account(role.name, role.name))
+    for (holder, id) in others + [(admin(), 1)] {
+      is_replaced = admin().post("/accounts/{id}/token", "").status() == 201
+      expect is_replaced or id == 1
+      expect holder.get("/projects").status() == if is_replaced { 401 } else { 200 }
+    }
   })
 }
 
