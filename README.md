@@ -32,7 +32,7 @@ Each takes a bearer token. Any account may use each GET, and an admin may do any
 | Route | Who | Body, or what it shows |
 |-|-|-|
 | `POST /accounts` | An admin | `name`, and a `role` of `sponsor`, `member`, `lead` or `admin` |
-| `POST /accounts/:id/token` | An admin | Replies with a new token, and ends the last one |
+| `POST /accounts/:id/token` | An admin | Replies with a new token, and ends the last one. Account 1 is refused, since its only token is ADMIN_TOKEN |
 | `PUT /accounts/:id/calendar` | That person | `weekdays`, such as `["mon", "tue"]`, and a list of `days_off` |
 | `POST /projects` | Any lead | `name` and `starts_on` |
 | `PATCH /projects/:id` | Its lead | `name`, `starts_on` or `lead_id` |

@@ -1,5 +1,10 @@
+import keys
+import server/db { Schema }
 import server/scenarios { anonymous }
+import server/test_db
 import ../access { Role }
+import ../database
+import ../main
 import ../scenes { admin, with_server }
 
 with scenarios
@@ -30,6 +35,17 @@ test "once a new token is handed out for any account, the last one gets nowhere"
       expect is_replaced or id == 1
       expect holder.get("/projects").status() == if is_replaced { 401 } else { 200 }
     }
+  })
+}
+
+test "a token that an older build stored for the first admin stops working"
+    with Keys, keys.KeyChecks = scenes.secrets() {
+  stored: Sql =
+    "update account set token_hash = sha256('[REDACTED]') where id = 1"
+  test_db.run(main.main, database.Migrations.steps[..12], inserts: [stored], () => {
+    holder = anonymous().with_header("authorization", "Bearer [REDACTED]")
+    expect holder.get("/projects").status() == 401 and admin().get("/projects").status() == 200
+    expect test_db.rows("select count(token_hash) from account") == [["0"]]
   })
 }
 
