@@ -1,6 +1,7 @@
 import keys
+import tasks
 import server/db { Schema }
-import server/scenarios { anonymous }
+import server/scenarios { anonymous, set_peer, wait }
 import server/test_db
 import ../access { Role }
 import ../database
@@ -46,6 +47,27 @@ test "a token that an older build stored for the first admin stops working"
     holder = anonymous().with_header("authorization", "Bearer [REDACTED]")
     expect holder.get("/projects").status() == 401 and admin().get("/projects").status() == 200
     expect test_db.rows("select count(token_hash) from account") == [["0"]]
+  })
+}
+
+test "changes that are waiting their turn aren't saved once their token has been replaced" {
+  with_server(() => {
+    (thief, id) = scenes.add_account("lea", "lead")
+    set_peer("sql", :slow(100ms))
+    (statuses, count) = tasks.all(
+      () => tasks.map_index(10, _ => {
+        thief.post("/projects", `{"name":"Mine","starts_on":"2027-03-01"}`).status()
+      }),
+      () => {
+        wait(1s)
+        expect admin().post("/accounts/{id}/token", "").status() == 201
+        admin().get("/projects").int_at("items.size")
+      },
+    )
+
+    expect count < 10
+      and statuses.sorted() == List.filled(count, 201) + List.filled(10 - count, 401)
+    expect admin().get("/projects").int_at("items.size") == count
   })
 }
 
