@@ -71,6 +71,44 @@ test "changes that are waiting their turn aren't saved once their token has been
   })
 }
 
+fn all_rows() -> List<List<Text?>> {
+  test_db.rows("""
+    select account::text from account union all select project::text from project
+    union all select task::text from task order by 1
+    """)
+}
+
+test "whenever a token is replaced, and whatever it's doing, it saves nothing afterward"
+    with Keys, keys.KeyChecks = scenes.secrets() {
+  (method, path, body) = each(
+    ("POST", "/accounts", `{"name":"eve","role":"admin"}`),
+    ("POST", "/accounts/2/token", ""),
+    ("PUT", "/accounts/2/calendar", `{"weekdays":["mon"],"days_off":[]}`),
+    ("PATCH", "/projects/1", `{"name":"Mine"}`),
+    ("POST", "/tasks/1/progress", `{"started_on":"2027-03-01"}`),
+  )
+
+  delay = 150ms * each(0..8)
+  test_db.run(main.main, database.Migrations.steps, () => {
+    (thief, id) = scenes.add_account("ada", "admin")
+    _ = scenes.enter_task(thief, scenes.start_project(thief), 1)
+    set_peer("sql", :slow(100ms))
+    (status, rows) = tasks.all(
+      () => {
+        wait(500ms)
+        thief.call(method, path, body).status()
+      },
+      () => {
+        wait(delay)
+        expect admin().post("/accounts/{id}/token", "").status() == 201
+        all_rows()
+      },
+    )
+
+    expect status is 200 | 201 | 401 and all_rows() == rows
+  })
+}
+
 test "anyone who is signed in can see who there is, but not their tokens" {
   with_server(() => {
     (sam, id) = scenes.add_account("sam", "sponsor")
