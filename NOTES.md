@@ -25,6 +25,7 @@
 - Once a task has started, its duration can't be changed. Report `days_left` instead.
 - Deleting a task deletes its links. It's refused while a task in another project waits for it.
 - A sponsor can't be assigned a task. Accounts and projects can't be deleted, and a role can't be changed.
+- Once a token has been replaced, it saves nothing more. A change that was still waiting gets 401.
 - Where several links pushed a task, its chain follows the one that sets its date. If several do, or none, it follows the one that pushed furthest. Once a task has started, a link to its start no longer counts as setting its finish.
 - A link isn't blamed if its task had to wait longer for its `not_before` or its project's `starts_on`.
 - A milestone that moves earlier gets the chain that used to hold it back.

@@ -29,34 +29,69 @@ pub const first_admin_id = 1
 
 data Person is Row { id: Int, role: Role }
 
-// The first admin's token is a setting. Every other is stored, as its hash.
-pub fn sign_in(request: http.SignInRequest, admin_token: keys.Key) -> auth.SignIn<Text> {
+// Who has signed in, and by which token. The first admin's is a setting. Every other is stored, as
+// its hash.
+pub type Bearer { account_id: Int, token_hash: [u8; 32]? }
+
+fn Bearer.key(self) -> Text { "{@account_id}" }
+
+pub fn sign_in(request: http.SignInRequest, admin_token: keys.Key) -> auth.SignIn<Bearer> {
   proof = auth.verify_key("ADMIN_TOKEN", request.bearer(), admin_token) catch e {
     return auth.key_unavailable(e)
   }
 
   if proof is not none {
-    return auth.by_proof_lookup(proof, _ => :found("{first_admin_id}", Int(Role.admin)))
+    return auth.by_proof_lookup_with_id(
+      proof,
+      _ => :found(Bearer { account_id: first_admin_id, token_hash: none }, Int(Role.admin)),
+      bearer => bearer.key(),
+    )
   }
 
-  auth.by_hash(request.bearer(), hash => {
-    owner = Accounts.whole().find_by_token<Person>("token_hash", hash) else return :unknown
-    :found("{owner.id}", Int(owner.role))
-  })
+  auth.by_hash_with_id(
+    request.bearer(),
+    hash => {
+      owner = Accounts.whole().find_by_token<Person>("token_hash", hash) else return :unknown
+      :found(Bearer { account_id: owner.id, token_hash: hash }, Int(owner.role))
+    },
+    bearer => bearer.key(),
+  )
+}
+
+// A change may wait long after its caller signed in. This fails with 401 if their token has been
+// replaced since, and otherwise keeps it from being replaced until the change is over. The lock
+// isn't a shared one, since a stream of those could put the replacement off for good.
+fn Bearer.hold_token(self, edit tx: Tx) -> Role {
+  tx.one<Role>("""
+    select role from {Accounts.rows()}
+    where id = {@account_id} and token_hash is not distinct from {@token_hash} for no key update
+    """)
+    else fail error.new(401, code: "token_replaced")
 }
 
 // A caller who isn't a sponsor, and whose turn it is to change the plans. Every change to a plan
 // needs one, so what it has read stays true until it commits, on any number of servers.
 pub check Editor { pub readonly id: Int, role: Role }
 
-pub Editor is verbs.Caller<Text> {
+pub Editor is verbs.Caller<Bearer> {
   checks = ["not a sponsor"]
   role = Int(Role.member)
 
-  fn admit(take by: SignedIn<Text>, _given: (), edit tx: Tx) -> Editor {
+  fn admit(take by: SignedIn<Bearer>, _given: (), edit tx: Tx) -> Editor {
     _ = row.required(tx.one<Int>("select id from {Turn.rows()} for update"))
-    id = by.id.to_int() else panic("sign_in gives an account's id")
-    Editor { id, role: row.required(role_of(edit tx, id)) }
+    Editor { id: by.id.account_id, role: by.id.hold_token(edit tx) }
+  }
+}
+
+// A caller who may change accounts. They don't wait for a turn, so a token can be replaced at once.
+pub check Admin {}
+
+pub Admin is verbs.Caller<Bearer> {
+  checks = ["an admin"]
+
+  fn admit(take by: Staff<Bearer>, _given: (), edit tx: Tx) -> Admin {
+    _ = by.id.hold_token(edit tx)
+    Admin {}
   }
 }
 
@@ -115,9 +150,7 @@ pub fn role_of(edit tx: Tx, account_id: Int) -> Role? {
 
 // ## Changing
 
-pub fn accounts_for_admin(_: Staff<Text>) -> sql.Writable<Accounts, sql.Everyone> {
-  Accounts.rows()
-}
+pub fn accounts_for_admin(_: Admin) -> sql.Writable<Accounts, sql.Everyone> { Accounts.rows() }
 
 // The projects that this caller leads, to add to.
 pub fn own_projects(editor: Editor) -> sql.Writable<Projects, sql.Everyone> {

@@ -9,7 +9,7 @@ import tzdata
 import server/config
 import server/db { Db, Tx }
 import server/http
-import ./access { Role }
+import ./access { Bearer, Role }
 import ./database
 import ./refusals
 import ./routes/accounts
@@ -21,7 +21,7 @@ import ./routes/schedules
 import ./routes/work
 import ./routes/calendars
 
-fn add_routes(edit router: http.Router<Text>) {
+fn add_routes(edit router: http.Router<Bearer>) {
   accounts.add_routes(edit router)
   projects.add_routes(edit router)
   calendars.add_routes(edit router)

@@ -4,13 +4,13 @@ import json { Json }
 import sql { Row }
 import server/auth
 import server/db { Page, Tx }
-import server/http { Created, SignedIn, Staff }
+import server/http { Created, SignedIn }
 import server/row
 import server/verbs { Verbs }
-import ../access { Role }
+import ../access { Admin, Bearer, Role }
 import ../fields { Name, Paging }
 
-pub fn add_routes(edit router: http.Router<Text>) {
+pub fn add_routes(edit router: http.Router<Bearer>) {
   router.change("POST /accounts", add_account)
   router.read("GET /accounts", list_accounts)
 
@@ -21,7 +21,7 @@ pub fn add_routes(edit router: http.Router<Text>) {
 data NewAccount is Json { name: Name, role: Role }
 data Added is Json, Row { id: Int }
 
-fn add_account(admin: Staff<Text>, edit tx: Tx, new: NewAccount) -> Created<Added> {
+fn add_account(admin: Admin, edit tx: Tx, new: NewAccount) -> Created<Added> {
   Created(row.required(tx.execute_one<Added>("""
     insert into {access.accounts_for_admin(admin)} (name, role) values ({new.name}, {new.role})
     returning *
@@ -29,7 +29,7 @@ fn add_account(admin: Staff<Text>, edit tx: Tx, new: NewAccount) -> Created<Adde
 }
 
 // The account's last token stops working. `must_change` fails with 404 if no row matches.
-fn replace_token(admin: Staff<Text>, edit tx: Tx, id: Int) -> http.Response {
+fn replace_token(admin: Admin, edit tx: Tx, id: Int) -> http.Response {
   if id == access.first_admin_id {
     fail error.conflict("change ADMIN_TOKEN to replace this token", code: "token_is_a_setting")
   }
@@ -43,6 +43,6 @@ fn replace_token(admin: Staff<Text>, edit tx: Tx, id: Int) -> http.Response {
 
 data Account is Json, Row { id: Int, name: Text, role: Role }
 
-fn list_accounts(_: SignedIn<Text>, paging: Paging) -> Page<Account> {
+fn list_accounts(_: SignedIn<Bearer>, paging: Paging) -> Page<Account> {
   db.page<Account>(access.accounts(), "id", paging.page())
 }

@@ -7,7 +7,7 @@ import time { Date }
 import server/db { Tx }
 import server/http { SignedIn }
 import server/verbs { Verbs }
-import ../access { Editor }
+import ../access { Bearer, Editor }
 import ../core/chains { Side }
 import ../core/plan { Kind }
 import ../core/snapshot { Snapshot }
@@ -15,7 +15,7 @@ import ../dates
 import ../forecast { Forecast }
 import ../moves { MovedMilestone, Moves }
 
-pub fn add_routes(edit router: http.Router<Text>) {
+pub fn add_routes(edit router: http.Router<Bearer>) {
   router.change("PUT /projects/:id/baseline", save_baseline)
   router.query("GET /projects/:id/moves", show_moves)
   router.query("GET /tasks/:id/chain", show_chain)
@@ -52,7 +52,7 @@ fn save_baseline(editor: Editor, edit tx: Tx, id: Int) {
 
 data MovesView is Json { baseline_saved_on: Date, moved_milestones: List<MovedMilestone> }
 
-fn show_moves(_: SignedIn<Text>, edit tx: Tx, id: Int) -> MovesView {
+fn show_moves(_: SignedIn<Bearer>, edit tx: Tx, id: Int) -> MovesView {
   access.check_project(edit tx, id)
   saved = find_baseline(edit tx, id)
     else fail error.conflict("the project's lead hasn't saved a baseline", code: "no_baseline")
@@ -75,7 +75,7 @@ data ChainView { baseline_saved_on: Date?, chain: List<StepView> }
 ChainView is Json { writes_null = true }
 
 // With no baseline every task counts as new, so the chain is the one that sets the task's finish.
-fn show_chain(_: SignedIn<Text>, edit tx: Tx, id: Int) -> ChainView {
+fn show_chain(_: SignedIn<Bearer>, edit tx: Tx, id: Int) -> ChainView {
   project_id = error.found(access.project_of(edit tx, id))
   saved = find_baseline(edit tx, project_id)
   baseline = saved?.content.value else Baseline {}

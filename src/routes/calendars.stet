@@ -3,27 +3,27 @@ import error
 import server/db { Tx }
 import server/http { SignedIn }
 import server/verbs { Verbs }
-import ../access { Editor }
+import ../access { Bearer, Editor }
 import ../dates
 import ../forecast
 import ../linked
 import ../moves { Moves }
 import ../working_days { WorkingDays }
 
-pub fn add_routes(edit router: http.Router<Text>) {
+pub fn add_routes(edit router: http.Router<Bearer>) {
   router.read("GET /accounts/:id/calendar", show_for_person)
   router.change("PUT /accounts/:id/calendar", set_for_person)
   router.read("GET /projects/:id/calendar", show_for_project)
   router.change("PUT /projects/:id/calendar", set_for_project)
 }
 
-fn show_for_person(_: SignedIn<Text>, id: Int) -> WorkingDays {
+fn show_for_person(_: SignedIn<Bearer>, id: Int) -> WorkingDays {
   error.found(
     db.one<WorkingDays>("select weekdays, days_off from {access.accounts()} where id = {id}")
   )
 }
 
-fn show_for_project(_: SignedIn<Text>, id: Int) -> WorkingDays {
+fn show_for_project(_: SignedIn<Bearer>, id: Int) -> WorkingDays {
   error.found(
     db.one<WorkingDays>("select weekdays, days_off from {access.projects()} where id = {id}")
   )

@@ -4,7 +4,7 @@ import json { Json }
 import server/db { Page, Tx }
 import server/http { Created, SignedIn }
 import server/verbs { Verbs }
-import ../access { Editor }
+import ../access { Bearer, Editor }
 import ../core/loops
 import ../core/plan { Kind }
 import ../fields { Paging }
@@ -13,7 +13,7 @@ import ../linked { LinkRow }
 import ../moves { Moves }
 import ../refusals { LoopTask }
 
-pub fn add_routes(edit router: http.Router<Text>) {
+pub fn add_routes(edit router: http.Router<Bearer>) {
   router.change("POST /links", add_link)
   router.change("DELETE /links/:id", delete_link)
   router.query("GET /projects/:id/links", list_links)
@@ -56,7 +56,7 @@ fn delete_link(editor: Editor, edit tx: Tx, id: Int) -> Moves {
 }
 
 // The links into and out of a project's tasks.
-fn list_links(_: SignedIn<Text>, edit tx: Tx, id: Int, paging: Paging) -> Page<LinkRow> {
+fn list_links(_: SignedIn<Bearer>, edit tx: Tx, id: Int, paging: Paging) -> Page<LinkRow> {
   access.check_project(edit tx, id)
   links = access.links().where_any(["to_project_id = {id}", "from_project_id = {id}"])
   tx.page<LinkRow>(links, "id", paging.page())

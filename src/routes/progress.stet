@@ -4,7 +4,7 @@ import json { Json }
 import server/db { Tx }
 import server/http
 import server/verbs { Verbs }
-import ../access { Editor }
+import ../access { Bearer, Editor }
 import ../core/calendar { day_of }
 import ../core/reports { DaysLeft, Refusal, Report }
 import ../fields { PlanDate }
@@ -12,7 +12,7 @@ import ../forecast
 import ../moves { Moves }
 import ../recorded { Recorded }
 
-pub fn add_routes(edit router: http.Router<Text>) {
+pub fn add_routes(edit router: http.Router<Bearer>) {
   router.change("POST /tasks/:id/progress", report_progress)
 }
 

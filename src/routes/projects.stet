@@ -8,12 +8,12 @@ import server/http { Created, SignedIn }
 import server/row
 import server/row_ids { Id }
 import server/verbs { Verbs }
-import ../access { Editor, Projects }
+import ../access { Bearer, Editor, Projects }
 import ../fields { Name, Paging, PlanDate }
 import ../forecast
 import ../moves { Moves }
 
-pub fn add_routes(edit router: http.Router<Text>) {
+pub fn add_routes(edit router: http.Router<Bearer>) {
   router.change("POST /projects", add_project)
   router.read("GET /projects", list_projects)
   router.read("GET /projects/:id", show_project)
@@ -30,11 +30,11 @@ fn add_project(editor: Editor, edit tx: Tx, new: NewProject) -> Created<Project>
     """)))
 }
 
-fn list_projects(_: SignedIn<Text>, paging: Paging) -> Page<Project> {
+fn list_projects(_: SignedIn<Bearer>, paging: Paging) -> Page<Project> {
   db.page<Project>(access.projects(), "id", paging.page())
 }
 
-fn show_project(_: SignedIn<Text>, id: Int) -> Project {
+fn show_project(_: SignedIn<Bearer>, id: Int) -> Project {
   error.found(db.find<Project>(access.projects(), id))
 }
 

@@ -5,12 +5,12 @@ import time { Date }
 import server/db { Tx }
 import server/http { SignedIn }
 import server/verbs { Verbs }
-import ../access
+import ../access { Bearer }
 import ../core/slack
 import ../dates
 import ../forecast { Forecast }
 
-pub fn add_routes(edit router: http.Router<Text>) {
+pub fn add_routes(edit router: http.Router<Bearer>) {
   router.query("GET /projects/:id/schedule", show_schedule)
   router.query("GET /tasks/:id", show_task)
 }
@@ -36,7 +36,7 @@ TaskView is Json { writes_null = true }
 data ScheduleView { today: Date, finish: Date?, tasks: List<TaskView> }
 ScheduleView is Json { writes_null = true }
 
-fn show_schedule(_: SignedIn<Text>, edit tx: Tx, id: Int) -> ScheduleView {
+fn show_schedule(_: SignedIn<Bearer>, edit tx: Tx, id: Int) -> ScheduleView {
   access.check_project(edit tx, id)
   found = forecast.load(edit tx, [id])
   var views = List<TaskView>()
@@ -52,7 +52,7 @@ fn show_schedule(_: SignedIn<Text>, edit tx: Tx, id: Int) -> ScheduleView {
   }
 }
 
-fn show_task(_: SignedIn<Text>, edit tx: Tx, id: Int) -> TaskView {
+fn show_task(_: SignedIn<Bearer>, edit tx: Tx, id: Int) -> TaskView {
   found = forecast.load(edit tx, [error.found(access.project_of(edit tx, id))])
   view(found, found.position_of(id))
 }

@@ -7,14 +7,14 @@ import server/db { Tx }
 import server/http { Created }
 import server/row
 import server/verbs { Verbs }
-import ../access { Editor }
+import ../access { Bearer, Editor }
 import ../core/task { WorkDays }
 import ../fields { Name, PlanDate }
 import ../forecast
 import ../moves { Moves }
 import ../recorded { Recorded }
 
-pub fn add_routes(edit router: http.Router<Text>) {
+pub fn add_routes(edit router: http.Router<Bearer>) {
   router.change("POST /projects/:id/tasks", add_task)
   router.change("PATCH /tasks/:id", change_task)
   router.change("DELETE /tasks/:id", delete_task)
