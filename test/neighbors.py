@@ -7,7 +7,21 @@ import time
 import urllib.request
 
 TOKEN = "the-admins-token-for-this-script"
-REQUESTS = [("GET", "/tasks/1", None)]
+MONDAYS = {"weekdays": ["mon"], "days_off": []}
+REQUESTS = [
+    ("GET", "/tasks/1", None),
+    ("GET", "/tasks/1/chain", None),
+    ("GET", "/projects/1/schedule", None),
+    ("GET", "/projects/1/moves", None),
+    ("GET", "/projects/1/links", None),
+    ("PATCH", "/projects/1", {"name": "Renamed"}),
+    ("PUT", "/projects/1/baseline", None),
+    ("PUT", "/projects/1/calendar", MONDAYS),
+    ("PUT", "/accounts/1/calendar", MONDAYS),
+    ("PATCH", "/tasks/1", {"name": "Renamed"}),
+    ("POST", "/tasks/1/progress", {"started_on": "2020-01-01"}),
+    ("POST", "/projects/1/tasks", {"name": "Pour", "duration_days": 1}),
+]
 
 
 def call(method, path, body=None):
