@@ -49,6 +49,10 @@ fn check_count(things: Literal, count: Int, most: Int) {
 
 // Reads these projects, and every other that a run of links in either direction leads to.
 pub fn load(edit tx: Tx, project_ids: [Int]) -> Linked {
+  // Postgres expects the search to find millions of rows, and would compile it on every call, which
+  // takes a hundred times as long as running it. This lasts until the transaction ends.
+  _ = tx.one<Text>("select set_config('jit', 'off', true)")
+
   projects = tx.all<ProjectRow>("""
     with recursive reached (id) as (
       select unnest({project_ids}::int8[])
