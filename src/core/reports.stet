@@ -22,13 +22,18 @@ spec fn known(end: End, work: Task, report: Report) -> Day? {
     else if end is :start and work.duration > 0 { report.started_on } else { report.finished_on }
 }
 
+// Whether this end has an actual date, and the reported one is different.
+spec fn would_move(end: End, work: Task, reported: Day?) -> Bool {
+  work.progress.actual(end) is some(actual) and reported is some(day) and day != actual
+}
+
 // Whether the report gives this reason to refuse it.
 spec fn has_fault(fault: Refusal, work: Task, report: Report, today: Int) -> Bool {
   (start, finish) = (known(:start, work, report), known(:finish, work, report))
   match fault {
-    :actual_date_recorded => (report.started_on is some(day) and start != day)
-      or (report.finished_on is some(day)
-        and (finish != day or (work.duration == 0 and start != day)))
+    :actual_date_recorded => would_move(:start, work, report.started_on)
+      or would_move(:finish, work, report.finished_on)
+      or (work.duration == 0 and would_move(:start, work, report.finished_on))
     :in_the_future => (report.started_on is some(day) and day > today)
       or (report.finished_on is some(day) and day > today)
     :not_started => start is none
