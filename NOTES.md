@@ -3,7 +3,14 @@
 ## Open questions about the spec
 - **Whose finish does slack protect?** Every project's. A task's slack ends where its own project, or any project that waits on it, would finish later.
 - **A milestone moves from what?** From two things. Each change replies with the milestones that it moved. A lead can also save a baseline, which shows moves that build up over many changes, or that come from days passing.
-- **Who is blamed when a task is pushed, and then slips further by itself?** If the link no longer sets its date, and that date is still ahead, the chain begins with that task. Once the date is due or has happened, the chain goes on to the task that pushed it, even by a day, since nothing records what it was really waiting for.
+- **Who is blamed when nothing records what a task really waited for?** Only dates are compared, which can mislead in three ways. Each could be settled by asking for a reason with a late report.
+  - A task is pushed by a day, and then slips much further by itself. While its date is still ahead, the chain begins with that task. Once it's due or has happened, the chain goes on to the task that pushed it.
+  - A task waits weeks for another, and then starts a day before that one finishes. It counts as having gone ahead, so the chain begins with it, and leaves the other out.
+  - A link to a task's finish puts off its start. Once it has started, a chain about that start begins with it, and leaves out the link's source.
+- **Does a new calendar apply to days gone by?** Yes, for work that's underway, back to its start or its last `days_left`. That's right for sick days that are entered late. But someone who goes part-time, or drops past days off from their list, has those days counted again until they report `days_left`. The alternative is for a change to count only from its own day, as a change of assignee does.
+- **Should a milestone cost a day?** It can, since it marks the end of a working day on its own calendar. After work that ends on a Saturday it's on Monday, and the next task starts on Tuesday. The alternative is to let it fall on a day off, which the spec seems to forbid.
+- **May a lead link to another's task without asking?** Yes, and only that lead or an admin can remove the link. Until then the task can't be deleted, and both projects share the limits below. So the other lead's new tasks, or even a report of a slip, can be refused as `too_large` or `too_late`. The alternative is to let either lead remove it.
+- **Should one account's use be limited?** It isn't, since an admin hands out every account. On the largest plan, a burst of sixty changes holds up everyone's changes for ten seconds or more, and some get 503 after 30 s. Two hundred reads at once slow other reads as much, and take over 1 GB. The alternative is a rate limit, which would also slow a plan's import.
 - **Can a mistyped actual date be corrected?** No, since "recorded actual dates never move". Not even an admin can, and the task can't be deleted.
 - **Who may read a project?** Everyone with an account. One deployment serves one organization, and a chain has to be shown across projects.
 
@@ -20,6 +27,7 @@
 - Any loop of tasks is refused, even one whose kinds of link could be kept together. The shortest is shown.
 - Two tasks may have one link of each kind. A link has no lag.
 - One person's tasks may overlap. A project's days off don't apply to a task that has an assignee.
+- Once a task has changed hands, a change to its last assignee's calendar no longer affects it, even for days gone by.
 - An actual date may be a day off, but can't be after today. Reporting the same one again is accepted.
 - A milestone is reported with `finished_on` alone.
 - Once a task has started, its duration can't be changed. Report `days_left` instead.
@@ -37,3 +45,4 @@
 - Projects that are linked to each other can have 200 projects, 1,000 assignees, 10,000 tasks and 30,000 links between them, counting finished work.
 - A name has up to 200 characters, a task up to 10,000 working days, and a calendar up to 1,000 days off.
 - Dates are entered in the years 1900 to 2999, and a change that would make a project finish after 2999 is refused.
+- `GET /healthz` needs no token. It says that the server is up, even if its database isn't.

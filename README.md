@@ -88,10 +88,11 @@ The proofs begin with the rows that a request has loaded, and end with the dates
 
 ## What's checked as it runs
 - Each time a plan is scheduled, it's checked that every task comes after those that it waits for. A change is scheduled before it commits, so one that left a loop would be undone.
-- The database refuses to change an actual date, or to delete a task that has one.
+- The database refuses to change an actual date, to delete a task that has one, or to store a token for account 1.
 
 ## What's only tested
-- Drawn runs of requests go to the real server and to a plain model (src/runs.tests). They add, change and delete tasks and links in three projects, report progress, change calendars, save baselines and let days pass. The model judges each reply's refusal, loop, moved milestones and chains, and then every task's dates and slack. That covers which projects are loaded, and the replies' JSON. src/blame.tests judges the chains between every two moments of many more runs.
+- Drawn runs of requests go to the real server and to a plain model (src/runs.tests). They add, change and delete tasks and links in three projects, report progress, change calendars, save baselines and let days pass. The model judges each reply's refusal, loop, moved milestones and chains, and then every task's dates and slack. That covers which projects are loaded, and the replies' JSON. src/blame.tests judges the chains between every two moments of many more runs, and of plans that are carried out day by day.
 - Leads who add links at once can't close a loop between them, and of two starts that are reported at once, one is kept.
-- Who may change what, on every route.
+- Who may change what, on every route, and that a token saves nothing once it has been replaced.
+- A small project stays quick beside large ones that it has no link to.
 - The largest plan that the limits in NOTES.md allow, where a request takes up to about a second. Changes take turns across the whole service, so a burst of changes to a plan of that size makes other requests wait.
