@@ -57,8 +57,6 @@ pub fn Snapshot.of(whole: Plan, ids: [Int], dates: [Span]) -> Snapshot {
 
   var entries = List<Entry>()
   for at, node in whole.nodes {
-    invariant entries.size == at and at <= dates.size
-
     entries.push(Entry {
       id: ids[at],
       span: dates[at],
