@@ -2,6 +2,7 @@
 // clock. The clock starts on Monday 2027-03-01.
 import json
 import keys { FakeKeys }
+import time { Date }
 import server/db { Schema }
 import server/scenarios { Reply, TestClient, as_user, day, kill, start, wait }
 import server/test_db
@@ -26,6 +27,13 @@ pub fn skip_days(count: Int) {
   kill()
   wait(day * count)
   start([])
+}
+
+// Sets the server's date. It reads the present one from project 1, which has to be there.
+pub fn set_today(date: Str) {
+  present = admin().get("/projects/1/schedule").text_at("today")
+  (some(from), some(to)) = (Date.parse(present), Date.parse(date)) else panic("both are dates")
+  scenarios.move_clock(day * (to.day_number() - from.day_number()))
 }
 
 fn with_token(name: Str, token: Str) -> TestClient {
