@@ -33,7 +33,7 @@ pub fn act(edit model: Model, action: Action) -> List<Str> {
     }
     :set_duration(id, days) => model.tasks[id].duration = days
     :set_assignee(id, person) => if person != model.tasks[id].assignee {
-      model.tasks[id].estimate = work_left(model, id)
+      model.tasks[id].estimate = work_left(model, id, model.calendar_of(id))
       model.tasks[id].assignee = person
     }
     :set_not_before(id, day) => model.tasks[id].not_before = day
@@ -45,25 +45,47 @@ pub fn act(edit model: Model, action: Action) -> List<Str> {
     :add_link(link) => model.links.push(link)
     :delete_link(link) => model.links.retain(other => other != link)
     :set_start(id, day) => model.projects[id].starts_on = day
-    :set_project_calendar(id, calendar) => model.projects[id].calendar = calendar
-    :set_person_calendar(id, calendar) => model.people[id] = calendar
+    :set_project_calendar(id, calendar) => {
+      settle(edit model, calendar, task => task.project == id and task.assignee is none)
+      model.projects[id].calendar = calendar
+    }
+    :set_person_calendar(id, calendar) => {
+      settle(edit model, calendar, task => task.assignee == id)
+      model.people[id] = calendar
+    }
     :pass_days(count) => model.today += count
   }
 
   []
 }
 
-// Ticks off each day that whoever has the task has worked on it. Open work has at least one left.
-fn work_left(model: Model, id: Int) -> (Day, Int)? {
+// Ticks off each day of this calendar that has gone by on the task. Open work has at least one left.
+fn work_left(model: Model, id: Int, own: Calendar) -> (Day, Int)? {
   task = model.tasks[id]
   if task.finished_on is not none { return none }
   (from, days) = task.estimate else (try task.started_on, task.duration)
   var left = days
   for day in from..model.today {
-    if left > 1 and model.calendar_of(id).works(day) { left -= 1 }
+    if left > 1 and own.works(day) { left -= 1 }
   }
 
   (model.today, left)
+}
+
+// Settles the days gone by, for each task on the calendar where the new one would recount them.
+fn settle(edit model: Model, next: Calendar, is_on_it: fn(Task) -> Bool) {
+  for id, task in copy model.tasks {
+    if not is_on_it(task) or task.finished_on is not none { continue }
+    from = task.estimate?.0 else task.started_on else continue
+    last = model.calendar_of(id)
+    unbroken = Calendar { weekdays: last.weekdays }
+    skipped = last.days_off.filter(day => from <= day < model.today and unbroken.works(day))
+    if Set.of(next.weekdays) != Set.of(last.weekdays)
+        or skipped.any(day => not next.days_off.has(day)) {
+      corrected = Calendar { weekdays: last.weekdays, days_off: last.days_off + next.days_off }
+      model.tasks[id].estimate = work_left(model, id, corrected)
+    }
+  }
 }
 
 fn reported(task: Task, report: Report, today: Day) -> Task {
@@ -144,8 +166,15 @@ pub fn draw(edit rng: Rng, model: Model) -> Action {
     11 | 12 => :add_link(draw_link(edit rng, ids))
     13 => :delete_link(rng.choice(model.links) else return :add_link(draw_link(edit rng, ids)))
     14 => :set_start(1 + rng.below(3), near(edit rng, model.today))
-    15 => :set_project_calendar(1 + rng.below(3), draw_calendar(edit rng, model.today))
-    16 => :set_person_calendar(2 + rng.below(2), draw_calendar(edit rng, model.today))
+    15 => {
+      project = 1 + rng.below(3)
+      last = model.projects[project].calendar
+      :set_project_calendar(project, draw_next_calendar(edit rng, last, model.today))
+    }
+    16 => {
+      person = 2 + rng.below(2)
+      :set_person_calendar(person, draw_next_calendar(edit rng, model.people[person], model.today))
+    }
     else => :pass_days(1 + rng.below(4))
   }
 }
@@ -200,6 +229,14 @@ pub fn draw_calendar(edit rng: Rng, today: Day) -> Calendar {
     weekdays: rng.sample(Weekday.all, 2 + rng.below(6)),
     days_off: List.filled_by(rng.below(4), _ => near(edit rng, today)),
   }
+}
+
+// Half keep their weekdays. Any of the days off may be dropped, and others are added.
+pub fn draw_next_calendar(edit rng: Rng, last: Calendar, today: Day) -> Calendar {
+  var next = draw_calendar(edit rng, today)
+  if rng.chance(0.5) { next.weekdays = last.weekdays }
+  next.days_off += rng.sample(last.days_off, rng.below(last.days_off.size + 1))
+  next
 }
 
 // Most reports are the next that the task could have. The rest have any fields, up to tomorrow.

@@ -229,3 +229,54 @@ test "however a task changes hands, it takes its duration in days that its holde
     }
   })
 }
+
+test "however its calendar changes, a task takes its duration in days that were really worked" (
+  seed: u32,
+) {
+  set_time_limit(5m)
+  with_server(() => {
+    var rng = random.new(seed), team = set_up_team(), model = Model {}
+
+    // Member 2 works in two projects that aren't linked, and member 3's calendar is left alone.
+    var left = Map<Int, Int>()
+    holders: List<(Int, Int?)> = [(1, none), (1, 2), (2, 2), (1, 3), (2, none)]
+    for (project, assignee) in holders {
+      task = plain.Task { project, duration: 1 + rng.below(25), assignee }
+      take_action(edit team, edit model, :add_task(task))
+      id = model.last_task_id
+      take_action(edit team, edit model, :report(id, actions.Report { started_on: 0 }))
+      left[id] = task.duration
+    }
+
+    for _ in 0..8 {
+      changed = 1 + rng.below(2)
+      days = 1 + rng.below(6)
+      today = model.today + days
+      last = copy model.calendar_of(changed)
+      var next = actions.draw_next_calendar(edit rng, last, today)
+
+      // Sick days are entered late, but never for days that an earlier change may have settled.
+      next.days_off.retain(day => day >= model.today or last.days_off.has(day))
+      for id, task in model.tasks {
+        is_affected = if changed == 1 { id == 1 } else { task.assignee == 2 }
+        for day in model.today..today {
+          was_sick = is_affected and next.days_off.has(day)
+          if model.calendar_of(id).works(day) and not was_sick { left[id] -= 1 }
+        }
+      }
+
+      take_action(edit team, edit model, :pass_days(days))
+      change: Action = if changed == 1 {
+        :set_project_calendar(1, next)
+      } else {
+        :set_person_calendar(2, next)
+      }
+
+      take_action(edit team, edit model, change)
+      for id, count in left {
+        expect team.lead.get("/tasks/{id}").text_at("earliest_finish")
+          == "{date_of(model.calendar_of(id).last_of(max(count, 1), today))}"
+      }
+    }
+  })
+}
