@@ -7,7 +7,6 @@
   - A task is pushed by a day, and then slips much further by itself. While its date is still ahead, the chain begins with that task. Once it's due or has happened, the chain goes on to the task that pushed it.
   - A task waits weeks for another, and then starts a day before that one finishes. It counts as having gone ahead, so the chain begins with it, and leaves the other out.
   - A link to a task's finish puts off its start. Once it has started, a chain about that start begins with it, and leaves out the link's source.
-- **Does a new calendar apply to days gone by?** Yes, for work that's underway, back to its start or its last `days_left`. That's right for sick days that are entered late. But someone who goes part-time, or drops past days off from their list, has those days counted again until they report `days_left`. The alternative is for a change to count only from its own day, as a change of assignee does.
 - **Should a milestone cost a day?** It can, since it marks the end of a working day on its own calendar. After work that ends on a Saturday it's on Monday, and the next task starts on Tuesday. The alternative is to let it fall on a day off, which the spec seems to forbid.
 - **May a lead link to another's task without asking?** Yes, and only that lead or an admin can remove the link. Until then the task can't be deleted, and both projects share the limits below. So the other lead's new tasks, or even a report of a slip, can be refused as `too_large` or `too_late`. The alternative is to let either lead remove it.
 - **Should one account's use be limited?** It isn't, since an admin hands out every account. On the largest plan, a burst of sixty changes holds up everyone's changes for ten seconds or more, and some get 503 after 30 s. Two hundred reads at once slow other reads as much, and take over 1 GB. The alternative is a rate limit, which would also slow a plan's import.
@@ -21,6 +20,7 @@
 4. A recorded actual date never moves.
 5. When my milestone moves, I'm shown linked tasks that led to the move, and no task is blamed that had nothing to do with it.
 6. Only a project's lead changes its plan, and only a task's assignee or that lead reports on it. An admin can stand in for either. A sponsor changes nothing.
+7. Changing my weekdays, or dropping a past day off, never changes how many days of work I have left.
 
 ## Other rules
 - A link can't hold back a start or a finish that has already happened, so work may be reported out of order.
@@ -28,6 +28,7 @@
 - Two tasks may have one link of each kind. A link has no lag.
 - One person's tasks may overlap. A project's days off don't apply to a task that has an assignee.
 - Once a task has changed hands, a change to its last assignee's calendar no longer affects it, even for days gone by.
+- A task has skipped a day off if that's on one of the old weekdays, before today, and no earlier than the day that its work is counted from: its start, its last `days_left` or the day it was last settled. Dropping any other day off settles nothing.
 - An actual date may be a day off, but can't be after today. Reporting the same one again is accepted.
 - A milestone is reported with `finished_on` alone.
 - Once a task has started, its duration can't be changed. Report `days_left` instead.

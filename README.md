@@ -57,6 +57,8 @@ A change to a plan or a calendar replies with `moved_milestones`, and with an `i
 - With `finish_to_start`, the default kind, a task starts the day after the other finishes at the soonest. With `start_to_start`, `finish_to_finish` and `start_to_finish`, the two ends may share a day.
 - A task of 0 days is a milestone. It marks the end of its day, so it can share the last day of the task before it. For work to begin on a kick-off's own day, link it `start_to_start`.
 - A task that's underway takes its duration from its actual start, or `days_left` working days from the day of that report, counting that day. It can't be forecast to finish before today. If its assignee changes, the days that were left are counted from that day, on the new calendar.
+- When a calendar changes, a past day that's newly listed as off gives that day's work back to each task that's underway on it, so sick days can be entered late. This goes by the old weekdays. Then, if the weekdays have changed, or a past day off that the task had skipped is dropped, its days gone by are settled: the days that were left, at least one, are counted from today on the new calendar.
+- Later calendar changes don't affect days that were settled, by a calendar or by a change of assignee. **To correct them, report `days_left`.** A start that's reported late is counted on the calendar as it stands at that report.
 - Slack is how many of its own working days a task can slip before any project finishes later. A finished task's is null.
 
 ## What's proved
@@ -78,6 +80,7 @@ The proofs begin with the rows that a request has loaded, and end with the dates
 - An accepted report records the dates that it gives, makes none up and changes none. The days left are as reported, from today. If none are reported, the last estimate stands, or else the duration.
 - Sending a report again on the same day changes nothing, and a task that has started can always be finished today.
 - The progress that's handed over with a task has the same actual dates and the same work left, counted from today on. That a change of assignee saves it is only tested.
+- The progress that a new calendar leaves a task with has the same actual dates. It has the same days of work left too, except that a past working day that's newly listed as off no longer counts as worked, unless it was settled. Which tasks get that progress, just when their days are settled, and saving it, are only tested.
 
 **Moves and chains**, for any two schedules
 - The milestones that are found to have moved are just those that are in both with different dates. A task's chain is empty just when its finish is the same in both.

@@ -160,9 +160,20 @@ pub fn own_projects(editor: Editor) -> sql.Writable<Projects, sql.Everyone> {
 
 fn Editor.can_act_as(self, account_id: Int) -> Bool { @id == account_id or @role is :admin }
 
-pub fn Editor.set_calendar(self, account_id: Int, days: WorkingDays) -> sql.Statement {
+// The right to change one person's calendar, and to settle the work that's counted on it.
+pub check CalendarOwner { account_id: Int }
+
+pub fn Editor.as_calendar_owner(self, account_id: Int) -> CalendarOwner {
   if not @can_act_as(account_id) { fail error.forbidden("that's someone else's calendar") }
-  "update {Accounts.rows()} set {days.columns<Accounts>()} where id = {account_id}"
+  CalendarOwner { account_id }
+}
+
+pub fn CalendarOwner.set_calendar(self, days: WorkingDays) -> sql.Statement {
+  "update {Accounts.rows()} set {days.columns<Accounts>()} where id = {@account_id}"
+}
+
+pub fn CalendarOwner.tasks(self) -> sql.Writable<Tasks, sql.Everyone> {
+  Tasks.rows().restrict_to("assignee_id = {@account_id}")
 }
 
 // The right to change one project's plan.

@@ -59,7 +59,8 @@ pub fn act(edit model: Model, action: Action) -> List<Str> {
   []
 }
 
-// Ticks off each day of this calendar that has gone by on the task. Open work has at least one left.
+// Ticks off each day of this calendar that has gone by on the task. Open work has at least one
+// left.
 fn work_left(model: Model, id: Int, own: Calendar) -> (Day, Int)? {
   task = model.tasks[id]
   if task.finished_on is not none { return none }

@@ -2,6 +2,7 @@
 import json { Json }
 import sql { Row }
 import ./core/calendar { Calendar, day_of }
+import ./core/settling { Change }
 import ./fields { PlanDate }
 
 pub type Weekday = mon | tue | wed | thu | fri | sat | sun
@@ -41,4 +42,8 @@ pub fn WorkingDays.calendar(self) -> Calendar {
   }
 
   Calendar.of(week, @days_off.map(date => day_of(date))) else panic("a week has a working day")
+}
+
+pub fn WorkingDays.change_to(self, next: WorkingDays) -> Change {
+  Change.of(@calendar(), next.calendar().week, next.days_off.map(date => day_of(date)))
 }

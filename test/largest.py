@@ -14,6 +14,7 @@ from concurrent.futures import ThreadPoolExecutor
 
 TOKEN = "the-admins-token-for-this-script"
 TASKS, LINKS, PROJECTS, PEOPLE = 10_000, 30_000, 200, 1_000
+WEEK = ["mon", "tue", "wed", "thu", "fri", "sat", "sun"]
 
 
 def call(method, path, body=None, status=200):
@@ -128,12 +129,34 @@ def check_many_at_once():
         list(pool.map(act, range(12)))
 
 
-server = subprocess.Popen([os.environ["PROGRAM"]], env={**os.environ, "ADMIN_TOKEN": TOKEN})
+def check_settling():
+    """Changes a calendar on which nearly every task is underway: a project's, then a person's."""
+    today = datetime.date.fromisoformat(call("GET", f"/projects/{PROJECTS}/schedule")["today"])
+    start = today - datetime.timedelta(1400)
+    days_off = [str(start - datetime.timedelta(1 + n)) for n in range(1000)]
+    for owner, assignee in [("projects/1", "null"), ("accounts/2", "2")]:
+        sql(f"""
+            update task set assignee_id = {assignee}, duration_days = 500,
+              started_on = '{start}', counted_from = '{start}', days_left = 500
+            where id > 1
+            """)
+        call("PUT", f"/{owner}/calendar", {"weekdays": WEEK, "days_off": days_off})
+
+        # They've worked two days a week for 200 weeks, so 100 days are left.
+        finishes = {task["earliest_finish"] for task in call("GET", "/projects/1/schedule")["tasks"]}
+        assert finishes == {str(today + datetime.timedelta(99))}, finishes
+
+
+# It's about noon for the server, so its date doesn't change while this runs.
+zone = f"Etc/GMT{time.gmtime().tm_hour - 12:+d}"
+settings = {"ADMIN_TOKEN": TOKEN, "TIME_ZONE": zone}
+server = subprocess.Popen([os.environ["PROGRAM"]], env={**os.environ, **settings})
 try:
     wait_for_server()
     fill()
     check_routes(*check_limits())
     check_many_at_once()
+    check_settling()
 finally:
     server.terminate()
     server.wait()

@@ -19,7 +19,7 @@ pub fn date_of(day: Day) -> Date? {
 // Whether each weekday is worked, from Monday.
 pub type Week = [Bool; 7]
 
-pub type Calendar { week: Week, days_off: List<Day> }
+pub type Calendar { pub readonly week: Week, pub readonly days_off: List<Day> }
   claim weekdays_before(@week, 7) > 0
   claim every i in 0..@days_off.size {
     every j in 0..i { @days_off[j] < @days_off[i] }

@@ -1,13 +1,16 @@
 // Each person has a working calendar. So does each project, for the tasks that nobody has.
 import error
+import sql
 import server/db { Tx }
 import server/http { SignedIn }
 import server/verbs { Verbs }
 import ../access { Bearer, Editor }
+import ../core/settling { Change }
 import ../dates
-import ../forecast
-import ../linked
+import ../forecast { Forecast }
+import ../linked { TaskRow }
 import ../moves { Moves }
+import ../recorded { Recorded }
 import ../working_days { WorkingDays }
 
 pub fn add_routes(edit router: http.Router<Bearer>) {
@@ -32,7 +35,8 @@ fn show_for_project(_: SignedIn<Bearer>, id: Int) -> WorkingDays {
 // A person may work in many projects that aren't linked. Each linked group is worked out by itself,
 // so that only one is in memory at a time.
 fn set_for_person(editor: Editor, edit tx: Tx, id: Int, sent: WorkingDays) -> Moves {
-  update = editor.set_calendar(id, sent)
+  owner = editor.as_calendar_owner(id)
+  change = error.found(tx.find<linked.PersonRow>(access.accounts(), id)).days.change_to(sent)
   project_ids = tx.all<Int>("""
     select distinct project_id from {access.tasks()}
     where assignee_id = {id} and finished_on is null order by project_id
@@ -44,6 +48,11 @@ fn set_for_person(editor: Editor, edit tx: Tx, id: Int, sent: WorkingDays) -> Mo
     if done.has(project_id) { continue }
     var stored = linked.load(edit tx, [project_id])
     before = forecast.of(stored, today)
+    settled = settle(edit tx, owner.tasks(), before, change, row => row.assignee_id == id)
+    for edit row in stored.tasks {
+      if settled.get(row.id) is some(progress) { row.recorded = progress }
+    }
+
     for edit person in stored.people {
       if person.id == id { person.days = sent }
     }
@@ -52,13 +61,44 @@ fn set_for_person(editor: Editor, edit tx: Tx, id: Int, sent: WorkingDays) -> Mo
     done.extend(before.project_ids)
   }
 
-  tx.must_change(update)
+  tx.must_change(owner.set_calendar(sent))
   found
 }
 
 fn set_for_project(editor: Editor, edit tx: Tx, id: Int, sent: WorkingDays) -> Moves {
   lead = editor.as_lead(edit tx, id)
+  change = error.found(tx.find<linked.ProjectRow>(access.projects(), id)).days.change_to(sent)
   before = forecast.load(edit tx, [id])
+  _ = settle(edit tx, lead.tasks(), before, change, row => {
+    row.project_id == id and row.assignee_id is none
+  })
+
   tx.must_change("update {lead.project()} set {sent.columns<access.Projects>()} where id = {id}")
   moves.since(edit tx, before)
+}
+
+// Saves the progress of each task whose past days the change settles, and returns it by task id.
+fn settle(
+  edit tx: Tx,
+  tasks: sql.Writable<access.Tasks, sql.Everyone>,
+  before: Forecast,
+  change: Change,
+  is_on_calendar: fn(TaskRow) -> Bool,
+) -> Map<Int, Recorded> {
+  var settled = Map<Int, Recorded>()
+  for row in before.rows {
+    if not is_on_calendar(row) { continue }
+    work = before.task(row.id)
+    progress = change.settle(work, before.plan.today)
+    if progress == work.progress { continue }
+    kept = Recorded.of(progress)
+    tx.must_change("""
+      update {tasks} set counted_from = {kept.counted_from}, days_left = {kept.days_left}
+      where id = {row.id}
+      """)
+
+    settled[row.id] = kept
+  }
+
+  settled
 }

@@ -25,3 +25,17 @@ pub proof fn ranks_are_in_order(calendar: Calendar) {
     rank_keeps_order(calendar, a, b)
   }
 }
+
+pub proof fn same_days_count_the_same(one: Calendar, other: Calendar, from: Int, to: Int) {
+  claim if from <= to and every day in from..to { one.works(day) == other.works(day) } {
+    one.rank(to) - one.rank(from) == other.rank(to) - other.rank(from)
+  }
+
+  decreases to - from
+
+  if from < to {
+    rank_counts_working_days(one, to - 1)
+    rank_counts_working_days(other, to - 1)
+    same_days_count_the_same(one, other, from, to - 1)
+  }
+}
