@@ -1,7 +1,7 @@
 import server/scenarios { TestClient }
 import ../scenes {
-  add_account, add_lead, enter_chain, enter_task, ints_at, link, moves_in, report, skip_days,
-  start_project, with_server,
+  add_account, add_lead, enter_chain, enter_task, ints_at, link, moves_in, report, set_today,
+  skip_days, start_project, with_server,
 }
 
 with scenarios
@@ -108,6 +108,49 @@ test "a task that held a finish for weeks is still blamed once it's done" {
     expect moves_in(lea.get("/projects/1/moves")) == ["03-15 to 04-07 by [3,2,4]"]
     _ = report(lea, 2, `{"finished_on":"2027-04-07"}`)
     expect moves_in(lea.get("/projects/1/moves")) == ["03-15 to 04-07 by [3,2,4]"]
+  })
+}
+
+// The baseline has Dig (5 days), Pour (10 days) and then Done, on 2026-12-29. Dig started on time,
+// and it's now 2027-01-06.
+fn plan_dig_and_pour(lea: TestClient) {
+  project = start_project(lea, starts_on: "2026-12-09")
+  set_today("2026-12-09")
+  _ = enter_chain(lea, project, [5, 10, 0])
+  _ = lea.put("/projects/1/baseline", "")
+  set_today("2027-01-06")
+  _ = report(lea, 1, `{"started_on":"2026-12-09"}`)
+}
+
+test "a task that overran is still blamed when the next one starts just before it ends" {
+  with_server(() => {
+    lea = add_lead()
+    plan_dig_and_pour(lea)
+    _ = report(lea, 1, each(`{"finished_on":"2027-01-04"}`, `{"days_left":2}`))
+    _ = report(lea, 2, `{"started_on":"2027-01-01"}`)
+    expect moves_in(lea.get("/projects/1/moves")) == ["2026-12-29 to 01-14 by [1,2,3]"]
+    expect ints_at(lea.get("/tasks/3/chain"), "chain", ".id") == [1, 2, 3]
+  })
+}
+
+test "a task that started on time doesn't blame the one that overran before it" {
+  with_server(() => {
+    lea = add_lead()
+    plan_dig_and_pour(lea)
+    _ = report(lea, 1, `{"finished_on":"2027-01-04"}`)
+    _ = report(lea, 2, `{"started_on":"2026-12-16","days_left":7}`)
+    expect moves_in(lea.get("/projects/1/moves")) == ["2026-12-29 to 01-14 by [2,3]"]
+  })
+}
+
+test "going ahead clears a link that isn't in the baseline" {
+  with_server(() => {
+    lea = add_lead()
+    plan_dig_and_pour(lea)
+    _ = report(lea, 1, `{"finished_on":"2026-12-15"}`)
+    _ = link(lea, enter_task(lea, 1, 2), 2)
+    _ = report(lea, 2, `{"started_on":"2027-01-01"}`)
+    expect moves_in(lea.get("/projects/1/moves")) == ["2026-12-29 to 01-14 by [2,3]"]
   })
 }
 
