@@ -181,19 +181,20 @@ pub fn draw(edit rng: Rng, model: Model) -> Action {
 }
 
 // Returns one day's reports, and then the night. Most work starts and ends on the day that it's
-// due, and the rest is late, or gets a new estimate.
+// due. The rest is late, or gets a new estimate, or goes ahead a few days before it's due.
 pub fn draw_working_day(edit rng: Rng, model: Model) -> List<Action> {
   var actions = List<Action>()
   for id, span in model.earliest() {
     task = model.tasks[id]
-    if task.finished_on is not none or span.start > model.today or rng.chance(0.2) { continue }
+    horizon = model.today + if rng.chance(0.2) { 3 } else { 0 }
+    if task.finished_on is not none or span.start > horizon or rng.chance(0.2) { continue }
     started_on = if task.duration > 0 { task.started_on else model.today } else { none }
     report = if task.duration > 0 and rng.chance(0.3) {
       Report { started_on, days_left: 1 + rng.below(6) }
     } else {
       Report {
         started_on,
-        finished_on: if span.finish == model.today { model.today } else { none },
+        finished_on: if span.finish <= horizon { model.today } else { none },
       }
     }
 

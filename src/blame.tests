@@ -9,6 +9,7 @@ import ./linked { LinkRow, Linked, PersonRow, ProjectRow, TaskRow }
 import ./plain { Calendar, Day, Link, Model, Span, date_of }
 import ./recorded { Recorded }
 import ./working_days { WorkingDays }
+import ./core/plan
 
 // The model at one moment, with its dates.
 pub data Outlook { model: Model, spans: Map<Int, Span> }
@@ -44,7 +45,7 @@ pub fn check_chain(chain: [Int], id: Int, before: Outlook, after: Outlook) {
 
 // Whether the chain accounts for this end of its last task. If a link that passed on a delay sets
 // that date, the chain has to go on by such a link. If none does, it has to go on by one that kept
-// the task waiting longest, or else stop.
+// the task waiting longest. It stops only where no link passed on a delay.
 fn explains(chain: [Int], end: End, late: Outlook, early: Outlook) -> Bool {
   id = chain[chain.size - 1]
   is_fixed = end is :start and late.model.tasks[id].started_on is not none
@@ -55,7 +56,7 @@ fn explains(chain: [Int], end: End, late: Outlook, early: Outlook) -> Bool {
       and passes_on_delay(link, late, early)
   })
 
-  if chain.size == 1 { return not pushes.any(link => sets_date(link, late)) }
+  if chain.size == 1 { return pushes.is_empty() }
 
   // Once a task has started, the link that set its start no longer sets its finish.
   has_left_start = end is :finish and late.model.tasks[id].started_on is not none
@@ -99,7 +100,13 @@ fn holds_until(link: Link, day: Day, at: Outlook) -> Bool {
   forbids(link, sooner, at)
 }
 
-fn sets_date(link: Link, at: Outlook) -> Bool { holds_until(link, day_held(link, at), at) }
+fn has_gone_ahead(link: Link, at: Outlook) -> Bool {
+  day_held(link, at) < day_at(at.spans[link.from], end_followed(link))
+}
+
+fn sets_date(link: Link, at: Outlook) -> Bool {
+  not has_gone_ahead(link, at) and holds_until(link, day_held(link, at), at)
+}
 
 // Counts the days, from the task's other date to its date now, that the link was against.
 fn days_waited(link: Link, late: Outlook, early: Outlook) -> Int {
@@ -110,21 +117,18 @@ fn days_waited(link: Link, late: Outlook, early: Outlook) -> Int {
 }
 
 fn passes_on_delay(link: Link, late: Outlook, early: Outlook) -> Bool {
-  day = day_held(link, late)
-  has_gone_ahead = day < day_at(late.spans[link.from], end_followed(link))
-  if has_gone_ahead { return false }
-
   has_source_slipped = has_slipped(link.from, end_followed(link), late, early)
   if not early.spans.has(link.to) { return has_source_slipped and sets_date(link, late) }
 
   // With the source where it is, the task couldn't have kept its other date.
-  other_day = day_held(link, early)
+  (day, other_day) = (day_held(link, late), day_held(link, early))
+  if not (other_day < day and forbids(link, other_day, late)) { return false }
+  if has_gone_ahead(link, late) { return has_source_slipped and early.model.links.has(link) }
+
   is_due = day <= late.model.calendar_of(link.to).last_of(1, late.model.today)
   opening = late.model.opening_of(link.to)
   is_overtaken = opening <= day and not holds_until(link, opening, late)
   (has_source_slipped or not early.model.links.has(link))
-    and other_day < day
-    and forbids(link, other_day, late)
     and (sets_date(link, late) or (is_due and not is_overtaken))
 }
 
@@ -230,4 +234,26 @@ test "as a drawn plan is carried out, each chain leads back to a real cause" (se
       expect actions.act(edit model, action).is_empty()
     }
   }
+}
+
+// This takes nothing from the rules above. Task 2 is late only because it waited for task 1.
+test "a crew that waited for an overrun doesn't take the blame, however long they then overlap" (
+  kind: plan.Kind,
+  seed: u32,
+) {
+  var rng = random.new(seed), model = Model {}
+  link = Link { from: 1, to: 2, kind }
+  model.tasks[1] = plain.Task { project: 1, duration: 1 + rng.below(5), not_before: 7 }
+  model.tasks[2] = plain.Task { project: 1, duration: 1 + rng.below(5) }
+  model.links.push(link)
+  (planned, baseline) = (Outlook.of(model), side_of(model))
+
+  // Task 2 waits for a week or more, and then goes ahead.
+  ahead = day_held(link, planned) + 7 + rng.below(20)
+  model.today = ahead + 1 + rng.below(10)
+  model.tasks[1].started_on = if link.follows_start() { model.today } else { 7 }
+  model.tasks[1].finished_on = if rng.chance(0.5) { model.today } else { none }
+  model.tasks[2].started_on = if link.holds_start() { ahead } else { planned.spans[2].start }
+  model.tasks[2].finished_on = if link.holds_start() { none } else { ahead }
+  expect chains.responsible_for(2, baseline, side_of(model)).map(step => step.id) == [1, 2]
 }

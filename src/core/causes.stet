@@ -71,6 +71,34 @@ pub proof fn a_chain_begins_at_a_cause(
   }
 }
 
+// A task that started on time never passes blame back through a link to its start.
+pub proof fn a_start_on_time_blames_nobody(id: Int, steps: [Step], late: Side, early: Side) {
+  require is_chain_to(id, steps, late, early)
+  claim every i in 1..steps.size {
+    if late.find(steps[i].id) is some(now)
+        and early.find(steps[i].id) is some(was)
+        and now.span.start <= was.span.start {
+      steps[i - 1].link is some(:finish_to_finish | :start_to_finish)
+    }
+  }
+}
+
+// A task that waited past its date for a late one, and then went ahead of it, isn't left with the
+// blame for its finish. This holds for each kind of link that's on both sides.
+pub proof fn an_overlap_lets_nobody_off(late: Version, early: Side, at: Size, tie: Tie) {
+  require late.is_sound() and at < late.side.entries.size and late.side.entries[at].ties.has(tie)
+
+  spec entry = late.side.entries[at]
+  spec source = late.side.entries[tie.from]
+
+  require has_link(early.entries, source.id, entry.id, tie.kind)
+  require has_slipped(source, tie.kind.from_end, early)
+  require has_slipped(entry, tie.kind.to_end, early) and has_slipped(entry, :finish, early)
+  require entry.span.at(tie.kind.to_end) < source.span.at(tie.kind.from_end)
+
+  claim not is_origin(Step { id: entry.id, link: none }, late.side, early)
+}
+
 // Whether the link is holding the task up: the end that it holds is still a forecast, and is as
 // soon as the link allows.
 pub spec fn is_holding(tie: Tie, work: Task, span: Span) -> Bool {
