@@ -3,10 +3,6 @@
 ## Open questions about the spec
 - **Whose finish does slack protect?** Every project's. A task's slack ends where its own project, or any project that waits on it, would finish later.
 - **A milestone moves from what?** From two things. Each change replies with the milestones that it moved. A lead can also save a baseline, which shows moves that build up over many changes, or that come from days passing.
-- **Who is blamed when nothing records what a task really waited for?** Only dates are compared, which can mislead in three ways. Each could be settled by asking for a reason with a late report.
-  - A task is pushed by a day, and then slips much further by itself. While its date is still ahead, the chain begins with that task. Once it's due or has happened, the chain goes on to the task that pushed it.
-  - A task waits weeks for another, and then starts a day before that one finishes. It counts as having gone ahead, so the chain begins with it, and leaves the other out.
-  - A link to a task's finish puts off its start. Once it has started, a chain about that start begins with it, and leaves out the link's source.
 - **Should a milestone cost a day?** It can, since it marks the end of a working day on its own calendar. After work that ends on a Saturday it's on Monday, and the next task starts on Tuesday. The alternative is to let it fall on a day off, which the spec seems to forbid.
 - **May a lead link to another's task without asking?** Yes, and only that lead or an admin can remove the link. Until then the task can't be deleted, and both projects share the limits below. So the other lead's new tasks, or even a report of a slip, can be refused as `too_large` or `too_late`. The alternative is to let either lead remove it.
 - **Should one account's use be limited?** It isn't, since an admin hands out every account. On the largest plan, a burst of sixty changes holds up everyone's changes for ten seconds or more, and some get 503 after 30 s. Two hundred reads at once slow other reads as much, and take over 1 GB. The alternative is a rate limit, which would also slow a plan's import.
@@ -21,6 +17,7 @@
 5. When my milestone moves, I'm shown linked tasks that led to the move, and no task is blamed that had nothing to do with it.
 6. Only a project's lead changes its plan, and only a task's assignee or that lead reports on it. An admin can stand in for either. A sponsor changes nothing.
 7. Changing my weekdays, or dropping a past day off, never changes how many days of work I have left.
+8. A task that started on time never passes blame back through a link to its start.
 
 ## Other rules
 - A link can't hold back a start or a finish that has already happened, so work may be reported out of order.
@@ -37,6 +34,8 @@
 - Once a token has been replaced, it saves nothing more. A change that was still waiting gets 401.
 - Where several links pushed a task, its chain follows the one that sets its date. If several do, or none, it follows the one that pushed furthest. Once a task has started, a link to its start no longer counts as setting its finish.
 - A link isn't blamed if its task had to wait longer for its `not_before` or its project's `starts_on`.
+- A task has gone ahead of a link if the end that the link holds back happened on an earlier day than the source's. Starting on the day that the source finishes still counts as waiting for it.
+- Going ahead clears a link that's in only one of the two schedules. One that's in both may be blamed when its source has slipped, the end that it holds back has slipped, and it rules out that end's earlier date. Its push counts only up to the actual date, and it doesn't count as setting that date.
 - A milestone that moves earlier gets the chain that used to hold it back.
 - If a link was added or removed, the chain has that link's source, even if that task hasn't moved. It begins there, unless the source was pushed too, or its project is on only one side of the comparison.
 - A task that was added or deleted only passes on a delay by a link that sets its date.

@@ -61,6 +61,12 @@ A change to a plan or a calendar replies with `moved_milestones`, and with an `i
 - Later calendar changes don't affect days that were settled, by a calendar or by a change of assignee. **To correct them, report `days_left`.** A start that's reported late is counted on the calendar as it stands at that report.
 - Slack is how many of its own working days a task can slip before any project finishes later. A finished task's is null.
 
+## How blame is judged
+Blame is judged from dates alone, since a report gives no reason. A chain goes back through each link that ruled out a task's earlier date, even if the two crews overlapped in the end. NOTES.md has the exact rules. They can mislead in three ways:
+- A task is late for its own reasons, and goes ahead of another that's also late. The chain blames that other task, though nobody was waiting for it. But a task that started on time never passes blame back through a link to its start.
+- A task is pushed by a day, and then slips much further by itself. While its date is still ahead, the chain begins with that task. Once it's due or has happened, the chain goes on to the task that pushed it.
+- A link to a task's finish puts off its start. Once it has started, a chain about that start begins with it, and leaves out the link's source.
+
 ## What's proved
 The proofs begin with the rows that a request has loaded, and end with the dates, loops and chains that are worked out from them. They're about calls that return. The SQL, and the handlers that pass those answers on as JSON, are only tested.
 
@@ -86,6 +92,7 @@ The proofs begin with the rows that a request has loaded, and end with the dates
 - The milestones that are found to have moved are just those that are in both with different dates. A task's chain is empty just when its finish is the same in both.
 - Each task in a chain has a real link to the next. It has moved the same way, or it or that link is in just one of the schedules. Where the next task is in both, the link rules out the earlier of its two dates.
 - Of the links that may be blamed, the chain follows the one that NOTES.md says, and it goes back until there's none. If one of them is still holding the task up, it follows one that is.
+- A chain never goes back through a link to a start that hasn't slipped. If a task's finish is late, its chain doesn't begin with it when it waited past its date for a late task and then went ahead, by a link that's in both schedules.
 - A chain begins at a real cause. Its first task, or that task's link to the second, is in just one of the schedules, or else the task couldn't have had its earlier dates even with no links. In that case it has been changed or reported on, or it's overdue.
 - It isn't proved that the first task accounts for the whole move, since a later one may have added to it. That the routes compare the right two schedules, and that a baseline reads back, are only tested.
 

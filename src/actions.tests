@@ -192,10 +192,7 @@ pub fn draw_working_day(edit rng: Rng, model: Model) -> List<Action> {
     report = if task.duration > 0 and rng.chance(0.3) {
       Report { started_on, days_left: 1 + rng.below(6) }
     } else {
-      Report {
-        started_on,
-        finished_on: if span.finish <= horizon { model.today } else { none },
-      }
+      Report { started_on, finished_on: if span.finish <= horizon { model.today } else { none } }
     }
 
     actions.push(:report(id, report))

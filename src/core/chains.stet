@@ -151,19 +151,28 @@ pub spec fn days_lost(tie: Tie, entry: Entry, early: Side) -> Int {
   }
 }
 
+// Whether the end that the link holds back came before the end that it was to wait for.
+pub spec fn went_ahead(tie: Tie, entry: Entry, source: Entry) -> Bool {
+  entry.span.at(tie.kind.to_end) < source.span.at(tie.kind.from_end)
+}
+
 // Whether this end of the task has slipped, and the link may be blamed for it. Its source has to
 // have slipped too, unless the link itself is new, and has to have cost the task its other date.
+// Going ahead clears a new link, but not one that's on both sides.
 pub spec fn may_blame(tie: Tie, entry: Entry, end: End, late: Side, early: Side) -> Bool {
   source = late.entries.get(tie.from) else return false
   has_source_slipped = has_slipped(source, tie.kind.from_end, early)
+  is_old_link = has_link(early.entries, source.id, entry.id, tie.kind)
   has_slipped(entry, end, early)
     and (end is :finish or tie.kind.to_end is :start or not entry.has_started)
     and if early.find(entry.id) is none {
       tie.grip is :tight and has_source_slipped
+    } else if went_ahead(tie, entry, source) {
+      days_lost(tie, entry, early) > 0 and has_source_slipped and is_old_link
     } else {
       tie.grip is not :loose
         and days_lost(tie, entry, early) > 0
-        and (has_source_slipped or not has_link(early.entries, source.id, entry.id, tie.kind))
+        and (has_source_slipped or not is_old_link)
     }
 }
 
@@ -287,6 +296,15 @@ fn days_pushed(entry: Entry, tie: Tie, source: Entry, early: Side) -> Int? {
 
   end = tie.kind.to_end
   days = min(tie.first_day, entry.span.at(end)) - other.at(end)
-  if tie.grip is :loose or days <= 0 { return none }
-  if is_source_late or not early.links.has((source.id, entry.id, tie.kind)) { days } else { none }
+  if days <= 0 { return none }
+
+  is_old_link = early.links.has((source.id, entry.id, tie.kind))
+  has_gone_ahead = entry.span.at(end) < source.span.at(tie.kind.from_end)
+  is_to_blame = if has_gone_ahead {
+    is_source_late and is_old_link
+  } else {
+    tie.grip is not :loose and (is_source_late or not is_old_link)
+  }
+
+  if is_to_blame { days } else { none }
 }

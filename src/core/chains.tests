@@ -75,10 +75,10 @@ test "a delay is traced through work that's already done" {
   expect chain_of(2, before, after) == [0, 1, 2]
 }
 
-test "a task that went ahead doesn't blame the one that it should have waited for" {
+test "a task that went ahead, but late, blames the one that it was waiting for" {
   before = [taking(1, [], :done(5, 0)), taking(1, [0], :done(4, 0)), taking(0, [0], :done(4, 0))]
   after = [taking(5), taking(1, [0], :done(1, 0)), taking(0, [0])]
-  expect chain_of(2, before, after) == [1, 2]
+  expect chain_of(2, before, after) == [0, 1, 2]
 }
 
 test "with nothing to compare, the chain is the one that sets the date" {
