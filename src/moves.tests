@@ -1,7 +1,7 @@
 import server/scenarios
 import ./scenes {
-  add_account, add_lead, dates_of, enter_chain, enter_task, link, moves_in, report, start_project,
-  with_server,
+  add_account, add_lead, dates_of, enter_chain, enter_task, link, moves_in, report, set_today,
+  start_project, with_server,
 }
 
 with scenarios
@@ -85,5 +85,54 @@ test "a change that would end a project after 2999 is refused, and saves nothing
     }
 
     expect dates_of(lea, first) == "2999-12-30 to 2999-12-31, slack 0"
+  })
+}
+
+test "a report may push another lead's project past 2999, and they can still shorten it" {
+  with_server(() => {
+    (lea, max) = (add_lead(), add_lead("max"))
+    project = start_project(lea, starts_on: "2027-01-06")
+    set_today("2027-01-06")
+    mine = enter_task(lea, project, 5)
+    durations = List.filled(25, 10_000) + [3835]
+    theirs = enter_chain(max, start_project(max, starts_on: "2027-01-06"), durations)
+    _ = link(max, mine, theirs[0])
+    expect max.get("/projects/2/schedule").text_at("finish") == "2999-12-31"
+
+    expect report(lea, mine, `{"started_on":"2027-01-06","days_left":9}`).status() == 200
+    expect dates_of(lea, mine) == "01-06 to 01-18, slack 0"
+    expect max.get("/projects/2/schedule").text_at("finish") == "3000-01-06"
+
+    longer = max.patch("/tasks/{theirs[25]}", `{"duration_days":3836}`)
+    expect longer.status() == 409 and longer.text_at("code") == "too_late"
+    expect max.patch("/tasks/{theirs[25]}", `{"duration_days":3834}`).status() == 200
+    expect max.get("/projects/2/schedule").text_at("finish") == "3000-01-03"
+  })
+}
+
+test "reports can carry a project past 9999, and it can still be read and shortened" {
+  with_server(() => {
+    lea = add_lead()
+    project = start_project(lea)
+    _ = lea.put("/projects/1/calendar", `{"weekdays":["mon"],"days_off":[]}`)
+    var first = enter_task(lea, project, 0)
+    _ = lea.put("/projects/1/baseline", "")
+
+    // Each report adds 191 years, which leaves room for the next two tasks.
+    for _ in 0..42 {
+      added = enter_chain(lea, project, [1, 9_999])
+      expect link(lea, added[1], first).status() == 201
+      expect report(lea, added[0], `{"started_on":"2027-03-01","days_left":10000}`).status() == 200
+      first = added[1]
+    }
+
+    expect lea.get("/projects/1/schedule").text_at("finish") == "10267-06-10"
+    expect lea.get("/tasks/1").text_at("latest_finish") == "10267-06-10"
+    expect lea.get("/projects/1/moves").text_at("moved_milestones.0.now") == "10267-06-10"
+    expect lea.get("/tasks/1/chain").text_at("chain.43.now.finish") == "10267-06-10"
+    expect lea.put("/projects/1/baseline", "").status() == 204
+    expect lea.patch("/tasks/3", `{"duration_days":10000}`).text_at("code") == "too_late"
+    expect moves_in(lea.patch("/tasks/3", `{"duration_days":9998}`))
+      == ["10267-06-10 to 10267-06-03 by [3,1]"]
   })
 }

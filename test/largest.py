@@ -119,6 +119,17 @@ def check_routes(spare_task, spare_link):
     call("DELETE", f"/tasks/{spare_task}")
 
 
+def check_report_over_the_limits():
+    """No request makes a group too large, but a report has to be accepted even in one that is."""
+    sql("""
+        insert into task (project_id, name, duration_days)
+        select 1, 'extra', 1 from generate_series(1, 2)
+        """)
+    assert call("PATCH", "/tasks/2", {"duration_days": 4}, 409)["code"] == "too_large"
+    assert call("POST", "/tasks/1/progress", {"days_left": 6})["moved_milestones"] == []
+    sql("delete from task where name = 'extra'")
+
+
 def check_many_at_once():
     def act(n):
         if n % 2:
@@ -155,6 +166,7 @@ try:
     wait_for_server()
     fill()
     check_routes(*check_limits())
+    check_report_over_the_limits()
     check_many_at_once()
     check_settling()
 finally:
