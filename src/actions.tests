@@ -239,7 +239,7 @@ pub fn draw_next_calendar(edit rng: Rng, last: Calendar, today: Day) -> Calendar
 }
 
 // Most reports are the next that the task could have. The rest have any fields, up to tomorrow.
-fn draw_report(edit rng: Rng, task: Task, today: Day) -> Report {
+pub fn draw_report(edit rng: Rng, task: Task, today: Day) -> Report {
   (day, days) = (today - rng.below(3), 1 + rng.below(5))
   if rng.chance(0.25) {
     return Report {

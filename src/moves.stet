@@ -31,6 +31,9 @@ pub fn since(edit tx: Tx, before: Forecast, added_id: Int? = none) -> Moves {
 }
 
 pub fn Moves.add_change(edit self, before: Forecast, after: Forecast) {
+  // Whatever the plans hold, saying what has moved is never a reason to refuse a request.
+  claim succeeds
+
   check_finishes(before, after)
   (old_side, new_side) = (Side.of(before.snapshot()), Side.of(after.snapshot()))
   for move in chains.moved_milestones(old_side, new_side) { @add(move, old_side, new_side) }
