@@ -18,6 +18,7 @@
 6. Only a project's lead changes its plan, and only a task's assignee or that lead reports on it. An admin can stand in for either. A sponsor changes nothing.
 7. Changing my weekdays, or dropping a past day off, never changes how many days of work I have left.
 8. A task that started on time never passes blame back through a link to its start.
+9. Whether my report is accepted never depends on anyone else's project.
 
 ## Other rules
 - A link can't hold back a start or a finish that has already happened, so work may be reported out of order.
@@ -44,5 +45,6 @@
 - A reply has chains for its first 100 moved milestones, and only dates for the rest.
 - Projects that are linked to each other can have 200 projects, 1,000 assignees, 10,000 tasks and 30,000 links between them, counting finished work.
 - A name has up to 200 characters, a task up to 10,000 working days, and a calendar up to 1,000 days off.
-- Dates are entered in the years 1900 to 2999, and a change that would make a project finish after 2999 is refused.
+- Dates are entered in the years 1900 to 2999, and a change that would make a project finish after 2999 is refused. One that's past 2999 already can be changed in any way that doesn't make it finish later.
+- A progress report is never refused as `too_late` or `too_large`. If reports carry a forecast past 9999, its year is shown with more digits, as in 10000-01-03.
 - `GET /healthz` needs no token. It says that the server is up, even if its database isn't.

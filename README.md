@@ -102,6 +102,7 @@ The proofs begin with the rows that a request has loaded, and end with the dates
 
 ## What's only tested
 - Drawn runs of requests go to the real server and to a plain model (src/runs.tests). They add, change and delete tasks and links in three projects, report progress, change calendars, save baselines and let days pass. The model judges each reply's refusal, loop, moved milestones and chains, and then every task's dates and slack. That covers which projects are loaded, and the replies' JSON. src/blame.tests judges the chains between every two moments of many more runs, and of plans that are carried out day by day.
+- A report is accepted however late or large the projects that wait for its task, and they can still be read and shortened.
 - Leads who add links at once can't close a loop between them, and of two starts that are reported at once, one is kept.
 - Who may change what, on every route, and that a token saves nothing once it has been replaced.
 - A small project stays quick beside large ones that it has no link to.

@@ -1,5 +1,4 @@
 // Between the scheduler's days and the dates that people see.
-import error
 import settings
 import time { Date }
 import zone { Zone }
@@ -10,7 +9,20 @@ pub fn today() -> Day {
   calendar.day_of(settings.Given<Zone>.get().to_local(Clock.now()).date)
 }
 
-pub fn shown(day: Day) -> Date {
-  calendar.date_of(day)
-    else fail error.conflict("the plan runs past the year 9999", code: "too_late")
+pub fn stored(day: Day) -> Date {
+  calendar.date_of(day) else panic("only today and dates that were entered are stored")
 }
+
+// After these, the months and days repeat.
+const days_in_400_years = 146_097
+
+// Reports have no limit, so a forecast can run past 9999, where a Date ends. Its year gets longer.
+pub fn shown(day: Day) -> Text {
+  date = calendar.date_of(day.floor_mod(days_in_400_years)) else panic("it's by the year 400")
+  year = date.year + 400 * day.floor_div(days_in_400_years)
+  "{year.zero_pad(4)}-{date.month.zero_pad(2)}-{date.day.zero_pad(2)}"
+}
+
+expect shown(calendar.day_of(Date { year: 9999, month: 12, day: 31 }) + 60) == "10000-02-29"
+
+test "a day is shown as its date" (date: Date) { expect shown(calendar.day_of(date)) == "{date}" }

@@ -4,6 +4,7 @@ import error
 import json { Json }
 import time { Date }
 import server/db { Tx }
+import server/row_ids
 import ./core/calendar
 import ./core/chains { Side }
 import ./dates
@@ -15,7 +16,13 @@ import ./linked
 const max_chains = 100
 
 // `chain` has the tasks' ids, from the cause to the milestone.
-pub data MovedMilestone is Json { task_id: Int, was: Date, now: Date, chain: List<Int>? }
+pub data MovedMilestone is Json { task_id: Int, was: Text, now: Text, chain: List<Int>? }
+
+// These are dates, and not a row's text, so a repeat may show them after the task has been deleted.
+pub MovedMilestone is row_ids.Searchable {
+  skip was
+  skip now
+}
 
 // `id` is that of the row that the change added, if any.
 pub data Moves is Json { id: Int? = none, moved_milestones: List<MovedMilestone> = [] }
@@ -25,7 +32,16 @@ pub fn since(edit tx: Tx, before: Forecast, added_id: Int? = none) -> Moves {
   stored = linked.load(edit tx, before.project_ids)
   stored.check_size()
   after = forecast.of(stored, before.plan.today)
+  check_finishes(before, after)
   var found = Moves { id: added_id }
+  found.add_change(before, after)
+  found
+}
+
+// The same after a report of progress. That says what's happening, so no limit can refuse it.
+pub fn since_report(edit tx: Tx, before: Forecast) -> Moves {
+  after = forecast.of(linked.load(edit tx, before.project_ids), before.plan.today)
+  var found = Moves {}
   found.add_change(before, after)
   found
 }
@@ -34,7 +50,6 @@ pub fn Moves.add_change(edit self, before: Forecast, after: Forecast) {
   // Whatever the plans hold, saying what has moved is never a reason to refuse a request.
   claim succeeds
 
-  check_finishes(before, after)
   (old_side, new_side) = (Side.of(before.snapshot()), Side.of(after.snapshot()))
   for move in chains.moved_milestones(old_side, new_side) { @add(move, old_side, new_side) }
 }
@@ -50,8 +65,9 @@ pub fn Moves.add(edit self, move: chains.Move, before: Side, after: Side) {
   @moved_milestones.push(MovedMilestone { task_id: move.id, was, now, chain })
 }
 
-// A project that the passing days have carried over the limit can still be changed and shortened.
-fn check_finishes(before: Forecast, after: Forecast) {
+// A project that reports or passing days have carried over the limit can still be changed and
+// shortened.
+pub fn check_finishes(before: Forecast, after: Forecast) {
   last_day = calendar.day_of(Date { year: fields.last_year, month: 12, day: 31 })
   for id, finish in after.schedule.finishes {
     if finish > max(last_day, before.schedule.finishes.get(id) else last_day) {

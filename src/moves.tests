@@ -21,6 +21,18 @@ test "a change to a task replies with the milestones that it moved, in any proje
   })
 }
 
+test "a repeat under the same idempotency key gets the same moves" {
+  with_server(() => {
+    lea = add_lead()
+    _ = enter_chain(lea, start_project(lea), [1, 0])
+    once = lea.with_header("idempotency-key", "first-report")
+    for _ in 0..2 {
+      expect moves_in(report(once, 1, `{"started_on":"2027-03-01","days_left":2}`))
+        == ["03-01 to 03-02 by [1,2]"]
+    }
+  })
+}
+
 test "adding or removing a link or a task moves a milestone" {
   with_server(() => {
     lea = add_lead()

@@ -28,18 +28,18 @@ pub spec fn Recorded.says(self, progress: Progress) -> Bool {
 }
 
 pub fn Recorded.of(progress: Progress) -> Recorded {
-  claim if succeeds { result.says(progress) }
+  claim result.says(progress)
 
   match progress {
     :unstarted => Recorded {}
     :underway(work) => Recorded {
-      started_on: dates.shown(work.started_on),
-      counted_from: dates.shown(work.counted_from),
+      started_on: dates.stored(work.started_on),
+      counted_from: dates.stored(work.counted_from),
       days_left: work.days_left,
     }
     :finished(actual) => Recorded {
-      started_on: dates.shown(actual.start),
-      finished_on: dates.shown(actual.finish),
+      started_on: dates.stored(actual.start),
+      finished_on: dates.stored(actual.finish),
     }
   }
 }

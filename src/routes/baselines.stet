@@ -46,7 +46,7 @@ fn save_baseline(editor: Editor, edit tx: Tx, id: Int) {
   tx.execute("delete from {lead.baseline()} where project_id = {id}")
   tx.execute("""
     insert into {lead.baseline()} (project_id, saved_on, content)
-    values ({id}, {dates.shown(found.plan.today)}, {content})
+    values ({id}, {dates.stored(found.plan.today)}, {content})
     """)
 }
 
@@ -67,7 +67,7 @@ fn show_moves(_: SignedIn<Bearer>, edit tx: Tx, id: Int) -> MovesView {
   MovesView { baseline_saved_on: saved.saved_on, moved_milestones: own.moved_milestones }
 }
 
-data SpanView { start: Date, finish: Date }
+data SpanView { start: Text, finish: Text }
 data StepView { id: Int, project_id: Int, name: Text, was: SpanView?, now: SpanView?, link: Kind? }
 StepView is Json { writes_null = true }
 

@@ -57,7 +57,9 @@ fn set_for_person(editor: Editor, edit tx: Tx, id: Int, sent: WorkingDays) -> Mo
       if person.id == id { person.days = sent }
     }
 
-    found.add_change(before, forecast.of(stored, today))
+    after = forecast.of(stored, today)
+    moves.check_finishes(before, after)
+    found.add_change(before, after)
     done.extend(before.project_ids)
   }
 

@@ -35,7 +35,7 @@ fn report_progress(editor: Editor, edit tx: Tx, id: Int, sent: SentReport) -> Mo
   }
 
   tx.must_change(reporter.record(Recorded.of(progress)))
-  moves.since(edit tx, before)
+  moves.since_report(edit tx, before)
 }
 
 fn explained(refusal: Refusal) -> error.Error {

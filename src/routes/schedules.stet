@@ -24,16 +24,16 @@ data TaskView {
   not_before: Date?,
   started_on: Date?,
   finished_on: Date?,
-  earliest_start: Date,
-  earliest_finish: Date,
-  latest_start: Date,
-  latest_finish: Date,
+  earliest_start: Text,
+  earliest_finish: Text,
+  latest_start: Text,
+  latest_finish: Text,
   slack_days: Int?,
 }
 
 TaskView is Json { writes_null = true }
 
-data ScheduleView { today: Date, finish: Date?, tasks: List<TaskView> }
+data ScheduleView { today: Text, finish: Text?, tasks: List<TaskView> }
 ScheduleView is Json { writes_null = true }
 
 fn show_schedule(_: SignedIn<Bearer>, edit tx: Tx, id: Int) -> ScheduleView {
