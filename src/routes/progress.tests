@@ -52,6 +52,21 @@ test "only the assignee, the lead or an admin reports" {
   })
 }
 
+test "an empty report is told what its own kind of task needs" {
+  with_server(() => {
+    lea = add_lead()
+    project = start_project(lea)
+    (milestone, work) = (enter_task(lea, project, 0), enter_task(lea, project, 3))
+    for (id, code) in [(milestone, "milestone_only_finishes"), (work, "not_started")] {
+      refused = report(lea, id, `{}`)
+      expect refused.status() == 409 and refused.text_at("code") == code
+    }
+
+    _ = report(lea, milestone, `{"finished_on":"2027-03-01"}`)
+    expect report(lea, milestone, `{}`).status() == 200
+  })
+}
+
 test "no change moves an actual date" {
   with_server(() => {
     lea = add_lead()
