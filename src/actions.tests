@@ -127,7 +127,7 @@ fn objections(model: Model, action: Action) -> List<(Str, Bool)> {
             or (finish is not none and finish != task.finished_on),
         ),
         ("in_the_future", [start, finish].any(sent => sent is some(day) and day > model.today)),
-        ("not_started", task.started_on is none),
+        ("not_started", task.duration > 0 and task.started_on is none),
         (
           "finish_before_start",
           task.started_on is some(first) and task.finished_on is some(last) and last < first,
@@ -135,7 +135,8 @@ fn objections(model: Model, action: Action) -> List<(Str, Bool)> {
         ("nothing_left", task.finished_on is not none and report.days_left is not none),
         (
           "milestone_only_finishes",
-          task.duration == 0 and (start is not none or report.days_left is not none),
+          task.duration == 0
+            and (start is not none or report.days_left is not none or task.finished_on is none),
         ),
       ]
     }

@@ -122,6 +122,18 @@ pub proof fn can_always_be_finished(work: Task, today: Day) {
   claim apply(work, Report { finished_on: today }, today).actual(:finish) == today
 }
 
+// Whoever is told to send a date can send it. An unstarted task then takes today's.
+pub proof fn a_refusal_can_be_acted_on(work: Task, report: Report, today: Day) {
+  require work.progress is :unstarted
+  claim if apply(work, report, today) fails :not_started {
+    apply(work, Report { started_on: today }, today) returns _
+  }
+
+  claim if apply(work, report, today) fails :milestone_only_finishes {
+    apply(work, Report { finished_on: today }, today) returns _
+  }
+}
+
 // A report that's sent twice in a day is accepted twice, and the second changes nothing.
 pub proof fn a_repeat_is_harmless(work: Task, report: Report, today: Day) {
   claim if apply(work, report, today) returns progress {
