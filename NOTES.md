@@ -28,7 +28,7 @@
 - Once a task has changed hands, a change to its last assignee's calendar no longer affects it, even for days gone by.
 - A task has skipped a day off if that's on one of the old weekdays, before today, and no earlier than the day that its work is counted from: its start, its last `days_left` or the day it was last settled. Dropping any other day off settles nothing.
 - An actual date may be a day off, but can't be after today. Reporting the same one again is accepted.
-- A milestone is reported with `finished_on` alone.
+- A milestone is reported with `finished_on` alone. Until it has been reached, an empty report on it gets `milestone_only_finishes`.
 - Once a task has started, its duration can't be changed. Report `days_left` instead.
 - Deleting a task deletes its links. It's refused while a task in another project waits for it.
 - A sponsor can't be assigned a task. Accounts and projects can't be deleted, and a role can't be changed.

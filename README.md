@@ -82,7 +82,7 @@ The proofs begin with the rows that a request has loaded, and end with the dates
 - A loop is found just when the new link would close one. It's made of that link and real ones, and no such loop is shorter. If none is found, the plan with the link has no loop anywhere. That the route then refuses the link, and names those tasks, is only tested.
 
 **Reports**
-- A report is refused just when it would change an actual date, has a date after today, leaves the task with no start, finishes it before its start, gives days left to a finished task, or gives a milestone anything but `finished_on`. The reason that's given is a true one.
+- A report is refused just when it would change an actual date, has a date after today, leaves the task with no start, finishes it before its start, gives days left to a finished task, or gives a milestone anything but `finished_on`. The reason that's given is a true one. An unstarted task that's told to send `started_on`, or a milestone that's told to send `finished_on`, accepts today's.
 - An accepted report records the dates that it gives, makes none up and changes none. The days left are as reported, from today. If none are reported, the last estimate stands, or else the duration.
 - Sending a report again on the same day changes nothing, and a task that has started can always be finished today.
 - The progress that's handed over with a task has the same actual dates and the same work left, counted from today on. That a change of assignee saves it is only tested.

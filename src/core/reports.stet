@@ -36,11 +36,11 @@ spec fn has_fault(fault: Refusal, work: Task, report: Report, today: Int) -> Boo
       or (work.duration == 0 and would_move(:start, work, report.finished_on))
     :in_the_future => (report.started_on is some(day) and day > today)
       or (report.finished_on is some(day) and day > today)
-    :not_started => start is none
+    :not_started => work.duration > 0 and start is none
     :finish_before_start => start is some(first) and finish is some(last) and last < first
     :nothing_left => finish is not none and report.days_left is not none
-    :milestone_only_finishes =>
-      work.duration == 0 and (report.started_on is not none or report.days_left is not none)
+    :milestone_only_finishes => work.duration == 0
+      and (start is none or report.started_on is not none or report.days_left is not none)
   }
 }
 
@@ -91,8 +91,9 @@ pub fn apply(work: Task, report: Report, today: Day) -> Progress {
   }
 
   reported_start = if work.is_milestone() { report.finished_on } else { report.started_on }
-  start =
-    recorded(work.progress.actual(:start), reported_start, today) else fail Refusal.not_started
+  start = recorded(work.progress.actual(:start), reported_start, today) else {
+    fail if work.is_milestone() { Refusal.milestone_only_finishes } else { Refusal.not_started }
+  }
 
   if recorded(work.progress.actual(:finish), report.finished_on, today) is some(finish) {
     if finish < start { fail Refusal.finish_before_start }
