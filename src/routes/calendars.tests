@@ -1,4 +1,5 @@
 import json
+import tasks
 import server/scenarios { Reply, TestClient }
 import ../scenes {
   add_account, add_lead, admin, enter_task, link, moves_in, report, set_today, start_project,
@@ -134,5 +135,18 @@ test "nothing is settled by reordering weekdays, or by dropping a day off that w
     expect finish_of(1) == "2027-01-07"
     _ = owner.send(full_time, sick_days)
     expect finish_of(1) == "2027-01-11"
+  })
+}
+
+test "a report that's sent along with a new calendar isn't overwritten by the settling" {
+  with_server(() => {
+    owner = begin_work(full_time)
+    first = each(0, 1)
+    statuses = tasks.map_index(2, i => {
+      if i == first { return owner.send(part_time).status() }
+      report(owner.client, 1, `{"days_left":3}`).status()
+    })
+
+    expect statuses == [200, 200] and finish_of(1) == "2027-01-18"
   })
 }
