@@ -1,38 +1,40 @@
 # Notes
 
 ## Open questions about the spec
-- **Whose finish does slack protect?** Every project's. A task's slack ends where its own project, or any project that waits on it, would finish later.
-- **A milestone moves from what?** From two things. Each change replies with the milestones that it moved. A lead can also save a baseline, which shows moves that build up over many changes, or that come from days passing.
-- **Should a milestone cost a day?** It can, since it marks the end of a working day on its own calendar. After work that ends on a Saturday it's on Monday, and the next task starts on Tuesday. The alternative is to let it fall on a day off, which the spec seems to forbid.
-- **May a lead link to another's task without asking?** Yes, and only that lead or an admin can remove the link. Until then the task can't be deleted, and both projects share the limits below. So the other lead's new tasks, or even a report of a slip, can be refused as `too_large` or `too_late`. The alternative is to let either lead remove it.
-- **Should one account's use be limited?** It isn't, since an admin hands out every account. On the largest plan, a burst of sixty changes holds up everyone's changes for ten seconds or more, and some get 503 after 30 s. Two hundred reads at once slow other reads as much, and take over 1 GB. The alternative is a rate limit, which would also slow a plan's import.
-- **Can a mistyped actual date be corrected?** No, since "recorded actual dates never move". Not even an admin can, and the task can't be deleted.
-- **Who may read a project?** Everyone with an account. One deployment serves one organization, and a chain has to be shown across projects.
+None.
 
 ## Rules that always hold
 1. My plan never has a loop. A link that would close one is refused, and I'm shown the loop.
 2. No unstarted task is scheduled before its links allow, on a day off, or in the past. Nor is it scheduled later than it has to be.
 3. If I slip a task by its slack, in whole working days, no project finishes later. One more day, and one does.
 4. A recorded actual date never moves.
-5. When my milestone moves, I'm shown linked tasks that led to the move, and no task is blamed that had nothing to do with it.
+5. When my milestone moves, I'm shown linked tasks that led to the move, and no task is blamed whose dates had nothing to do with it.
 6. Only a project's lead changes its plan, and only a task's assignee or that lead reports on it. An admin can stand in for either. A sponsor changes nothing.
 7. Changing my weekdays, or dropping a past day off, never changes how many days of work I have left.
 8. A task that started on time never passes blame back through a link to its start.
 9. Whether my report is accepted never depends on anyone else's project.
 
 ## Other rules
+- Slack protects every linked project's finish. It ends where the task's own project, or any that waits on it, would finish later.
+- A move is measured for each change, in its reply, and against the baseline, which also shows moves that build up or come from days passing.
+- A milestone stays on a working day of its own calendar, even where that costs days.
+- A lead may link to another's task without asking. Only the waiting task's lead or an admin removes the link. Until then, both projects share the limits below.
 - A link can't hold back a start or a finish that has already happened, so work may be reported out of order.
 - Any loop of tasks is refused, even one whose kinds of link could be kept together. The shortest is shown.
 - Two tasks may have one link of each kind. A link has no lag.
 - One person's tasks may overlap. A project's days off don't apply to a task that has an assignee.
 - Once a task has changed hands, a change to its last assignee's calendar no longer affects it, even for days gone by.
 - A task has skipped a day off if that's on one of the old weekdays, before today, and no earlier than the day that its work is counted from: its start, its last `days_left` or the day it was last settled. Dropping any other day off settles nothing.
-- An actual date may be a day off, but can't be after today. Reporting the same one again is accepted.
+- An actual date may be a day off, but can't be after today. Reporting the same one again is accepted. It can't be corrected, even by an admin, and its task can't be deleted.
 - A milestone is reported with `finished_on` alone. Until it has been reached, an empty report on it gets `milestone_only_finishes`.
 - Once a task has started, its duration can't be changed. Report `days_left` instead.
 - Deleting a task deletes its links. It's refused while a task in another project waits for it.
+- Every account reads every project, and there's no rate limit.
 - A sponsor can't be assigned a task. Accounts and projects can't be deleted, and a role can't be changed.
 - Once a token has been replaced, it saves nothing more. A change that was still waiting gets 401.
+- Blame is judged from dates alone, and a report gives no reason.
+- If a task was pushed, and then slipped further by itself, its chain begins with it while its date is still ahead. Once it's due or has happened, the chain goes on to the task that pushed it.
+- Once a task has started, a link to its finish isn't blamed for its start.
 - Where several links pushed a task, its chain follows the one that sets its date. If several do, or none, it follows the one that pushed furthest. Once a task has started, a link to its start no longer counts as setting its finish.
 - A link isn't blamed if its task had to wait longer for its `not_before` or its project's `starts_on`.
 - A task has gone ahead of a link if the end that the link holds back happened on an earlier day than the source's. Starting on the day that the source finishes still counts as waiting for it.

@@ -49,13 +49,14 @@ Each takes a bearer token. Any account may use each GET, and an admin may do any
 | `GET /accounts`, `/projects`, `/projects/:id/links` | | A page of `items`. Pass its `next` as `?after=` |
 | `GET /projects/:id`, and either `/calendar` | | What was entered |
 
-A change to a plan or a calendar replies with `moved_milestones`, and with an `id` if it added a task or a link. Each `chain` there runs from the cause to the milestone. To make a retry safe, send an `idempotency-key` header. A refusal is JSON, with an `error` and often a `code`.
+A change to a plan or a calendar replies with `moved_milestones`, and with an `id` if it added a task or a link. Each `chain` there runs from the cause to the milestone. To make a retry safe, send an `idempotency-key` header. A change is refused if it passes the limits in NOTES.md, but a progress report never is. A refusal is JSON, with an `error` and often a `code`.
 
 ## How dates are worked out
 - A task takes whole working days, on its assignee's calendar, or on its project's if it has no assignee. A new calendar is Monday to Friday.
 - An unstarted task begins as soon as its links allow, but not before today, its project's `starts_on` or its own `not_before`.
 - With `finish_to_start`, the default kind, a task starts the day after the other finishes at the soonest. With `start_to_start`, `finish_to_finish` and `start_to_finish`, the two ends may share a day.
 - A task of 0 days is a milestone. It marks the end of its day, so it can share the last day of the task before it. For work to begin on a kick-off's own day, link it `start_to_start`.
+- A milestone stays on a working day of its own calendar, which can cost days. After work that ends on a Saturday, a milestone on a Monday to Friday calendar is on Monday, and the next task starts on Tuesday. To avoid that, give the milestone the assignee of the work before it.
 - A task that's underway takes its duration from its actual start, or `days_left` working days from the day of that report, counting that day. It can't be forecast to finish before today. If its assignee changes, the days that were left are counted from that day, on the new calendar.
 - When a calendar changes, a past day that's newly listed as off gives that day's work back to each task that's underway on it, so sick days can be entered late. This goes by the old weekdays. Then, if the weekdays have changed, or a past day off that the task had skipped is dropped, its days gone by are settled: the days that were left, at least one, are counted from today on the new calendar.
 - Later calendar changes don't affect days that were settled, by a calendar or by a change of assignee. **To correct them, report `days_left`.** A start that's reported late is counted on the calendar as it stands at that report.
