@@ -8,7 +8,7 @@ None.
 2. No unstarted task is scheduled before its links allow, on a day off, or in the past. Nor is it scheduled later than it has to be.
 3. If I slip a task by its slack, in whole working days, no project finishes later. One more day, and one does.
 4. A recorded actual date never moves.
-5. When my milestone moves, I'm shown linked tasks that led to the move, and no task is blamed whose dates had nothing to do with it.
+5. When my milestone moves, I'm shown linked tasks that led to the move, and no task is blamed that had nothing to do with it.
 6. Only a project's lead changes its plan, and only a task's assignee or that lead reports on it. An admin can stand in for either. A sponsor changes nothing.
 7. Changing my weekdays, or dropping a past day off, never changes how many days of work I have left.
 8. A task that started on time never passes blame back through a link to its start.

@@ -87,13 +87,13 @@ The proofs begin with the rows that a request has loaded, and end with the dates
 - An accepted report records the dates that it gives, makes none up and changes none. The days left are as reported, from today. If none are reported, the last estimate stands, or else the duration.
 - Sending a report again on the same day changes nothing, and a task that has started can always be finished today.
 - The progress that's handed over with a task has the same actual dates and the same work left, counted from today on. That a change of assignee saves it is only tested.
-- The progress that a new calendar leaves a task with has the same actual dates. It has the same days of work left too, except that a past working day that's newly listed as off no longer counts as worked, unless it was settled. Which tasks get that progress, just when their days are settled, and saving it, are only tested.
+- The progress that a new calendar leaves a task with has the same actual dates. It has the same days of work left too, except that a past working day that's newly listed as off no longer counts as worked, unless it was settled or came before the last `days_left`. Which tasks get that progress, just when their days are settled, and saving it, are only tested.
 
 **Moves and chains**, for any two schedules
 - The milestones that are found to have moved are just those that are in both with different dates. A task's chain is empty just when its finish is the same in both.
 - Each task in a chain has a real link to the next. It has moved the same way, or it or that link is in just one of the schedules. Where the next task is in both, the link rules out the earlier of its two dates.
 - Of the links that may be blamed, the chain follows the one that NOTES.md says, and it goes back until there's none. If one of them is still holding the task up, it follows one that is.
-- A chain never goes back through a link to a start that hasn't slipped. If a task's finish is late, its chain doesn't begin with it when it waited past its date for a late task and then went ahead, by a link that's in both schedules.
+- A delay's chain never goes back through a link to a start that's no later than it was. If a task's finish is late, its chain doesn't begin with it when it waited past its date for a late task and then went ahead, by a link that's in both schedules.
 - A chain begins at a real cause. Its first task, or that task's link to the second, is in just one of the schedules, or else the task couldn't have had its earlier dates even with no links. In that case it has been changed or reported on, or it's overdue.
 - It isn't proved that the first task accounts for the whole move, since a later one may have added to it. That the routes compare the right two schedules, and that a baseline reads back, are only tested.
 
