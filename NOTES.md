@@ -13,6 +13,9 @@ None.
 7. Changing my weekdays, or dropping a past day off, never changes how many days of work I have left.
 8. A task that started on time never passes blame back through a link to its start.
 9. Whether my report is accepted never depends on anyone else's project.
+10. If my task's `due_slack_days` is 0 or more, slipping that far makes nothing late or later against a due date. With one day more, some due date is missed.
+11. Some task has negative `due_slack_days` just when some unfinished work misses a due date.
+12. A due date never changes a scheduled date, `slack_days` or a move's chain.
 
 ## Other rules
 - Slack protects every linked project's finish. It ends where the task's own project, or any that waits on it, would finish later.
@@ -44,9 +47,15 @@ None.
 - A task that was added or deleted only passes on a delay by a link that sets its date.
 - A task's chain is empty if its finish is as in the baseline. If it's in no baseline, the chain is the one that sets its finish.
 - In a chain, `was` or `now` is null for a task that has been added or deleted since the baseline, or whose project has been linked or unlinked.
-- A reply has chains for its first 100 moved milestones, and only dates for the rest.
+- A due date may be a past day or a day off, and may be set on finished work. Nothing is refused for missing one.
+- A link carries no due date back once either of the two ends that it joins has happened.
+- If several due dates set a task's `needed_by`, `needed_for` may name any of their tasks.
+- Finished work keeps its `days_late`, and can be in `late_changes`, but isn't in `late`. Nor is a project whose tasks have all finished.
+- A chain in `late` goes back through links whose two ends are both forecasts, where the held end is on the first working day that the link allows. A project's ends at an unfinished task that has its finish. Wherever there's a choice of task, it takes the lowest id.
+- `late` has the most days late first, then the project's own date, then the lowest id. `late_changes` is sorted by project id, then the project's own date, then task id.
+- A reply has chains for its first 100 moved milestones, or the first 100 due dates in `late`. The rest have no `chain` field.
 - Projects that are linked to each other can have 200 projects, 1,000 assignees, 10,000 tasks and 30,000 links between them, counting finished work.
 - A name has up to 200 characters, a task up to 10,000 working days, and a calendar up to 1,000 days off.
 - Dates are entered in the years 1900 to 2999, and a change that would make a project finish after 2999 is refused. One that's past 2999 already can be changed in any way that doesn't make it finish later.
-- A progress report is never refused as `too_late` or `too_large`. If reports carry a forecast past 9999, its year is shown with more digits, as in 10000-01-03.
+- A progress report is never refused as `too_late` or `too_large`. If reports carry a forecast past 9999, its year is shown with more digits, as in 10000-01-03. Working back through such a plan can put `needed_by` before the year 0, which is shown with a minus sign, as in -0001-12-31.
 - `GET /healthz` needs no token. It says that the server is up, even if its database isn't.
