@@ -12,11 +12,13 @@ pub type Action =
   | set_duration(Int, Int)
   | set_assignee(Int, Int?)
   | set_not_before(Int, Day?)
+  | set_task_due(Int, Day?)
   | delete_task(Int)
   | report(Int, Report)
   | add_link(Link)
   | delete_link(Link)
   | set_start(Int, Day)
+  | set_project_due(Int, Day?)
   | set_project_calendar(Int, Calendar)
   | set_person_calendar(Int, Calendar)
   | pass_days(Int)
@@ -37,6 +39,7 @@ pub fn act(edit model: Model, action: Action) -> List<Str> {
       model.tasks[id].assignee = person
     }
     :set_not_before(id, day) => model.tasks[id].not_before = day
+    :set_task_due(id, day) => model.tasks[id].due_on = day
     :delete_task(id) => {
       model.tasks.retain((other, _) => other != id)
       model.links.retain(link => link.from != id and link.to != id)
@@ -45,6 +48,7 @@ pub fn act(edit model: Model, action: Action) -> List<Str> {
     :add_link(link) => model.links.push(link)
     :delete_link(link) => model.links.retain(other => other != link)
     :set_start(id, day) => model.projects[id].starts_on = day
+    :set_project_due(id, day) => model.projects[id].due_on = day
     :set_project_calendar(id, calendar) => {
       settle(edit model, calendar, task => task.project == id and task.assignee is none)
       model.projects[id].calendar = calendar
@@ -152,13 +156,17 @@ pub fn draw_plan(edit rng: Rng) -> List<Action> {
   ids = List.filled_by(rng.between(3, 8), at => at + 1)
   var actions: List<Action> = ids.map(_ => :add_task(draw_task(edit rng, 0)))
   for _ in 0..rng.between(2, 12) { actions.push(:add_link(draw_link(edit rng, ids))) }
+  for project in 1..=3 {
+    actions.push(:set_project_due(project, draw_due(edit rng, 0.4, 0)))
+  }
+
   actions
 }
 
 pub fn draw(edit rng: Rng, model: Model) -> Action {
   ids = model.tasks.keys()
   id = rng.choice(ids) else return :add_task(draw_task(edit rng, model.today))
-  match rng.below(20) {
+  match rng.below(22) {
     0 | 1 => :add_task(draw_task(edit rng, model.today))
     2 | 3 => :set_duration(id, rng.below(7))
     4 => :set_assignee(id, draw_assignee(edit rng))
@@ -177,6 +185,8 @@ pub fn draw(edit rng: Rng, model: Model) -> Action {
       person = 2 + rng.below(2)
       :set_person_calendar(person, draw_next_calendar(edit rng, model.people[person], model.today))
     }
+    17 => :set_task_due(id, draw_due(edit rng, 0.8, model.today))
+    18 => :set_project_due(1 + rng.below(3), draw_due(edit rng, 0.8, model.today))
     else => :pass_days(1 + rng.below(4))
   }
 }
@@ -208,6 +218,10 @@ fn maybe(edit rng: Rng, chance: F64, value: Int) -> Int? {
 
 fn near(edit rng: Rng, today: Day) -> Day { today - 2 + rng.below(12) }
 
+fn draw_due(edit rng: Rng, chance: F64, today: Day) -> Day? {
+  maybe(edit rng, chance, today - 4 + rng.below(25))
+}
+
 pub fn draw_assignee(edit rng: Rng) -> Int? { maybe(edit rng, 0.5, 2 + rng.below(2)) }
 
 fn draw_task(edit rng: Rng, today: Day) -> Task {
@@ -216,6 +230,7 @@ fn draw_task(edit rng: Rng, today: Day) -> Task {
     duration: if rng.chance(0.3) { 0 } else { 1 + rng.below(4) },
     assignee: draw_assignee(edit rng),
     not_before: maybe(edit rng, 0.2, near(edit rng, today)),
+    due_on: draw_due(edit rng, 0.3, today),
   }
 }
 

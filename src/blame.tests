@@ -162,6 +162,7 @@ fn row_of(id: Int, task: plain.Task) -> TaskRow {
     duration_days: task.duration,
     assignee_id: task.assignee,
     not_before: task.not_before.map(day => date_of(day)),
+    due_on: task.due_on.map(day => date_of(day)),
     recorded: Recorded {
       started_on: task.started_on.map(day => date_of(day)),
       finished_on: task.finished_on.map(day => date_of(day)),
@@ -176,6 +177,7 @@ fn side_of(model: Model) -> Side {
     projects: model.projects.map((id, project) => ProjectRow {
       id,
       starts_on: date_of(project.starts_on),
+      due_on: project.due_on.map(day => date_of(day)),
       days: days_in(project.calendar),
     }),
     people: model.people.map((id, own) => PersonRow { id, days: days_in(own) }),

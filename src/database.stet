@@ -122,5 +122,9 @@ pub Migrations is db.Schema {
           check (id <> 1 or token_hash is null)
         """,
     ),
+    db.step(
+      "add_due_dates",
+      "alter table project add due_on date; alter table task add due_on date",
+    ),
   ]
 }

@@ -10,7 +10,7 @@ import ./core/task { WorkDays }
 import ./recorded { Recorded }
 import ./working_days { WorkingDays }
 
-pub data ProjectRow is Row { id: Int, starts_on: Date, days: WorkingDays }
+pub data ProjectRow is Row { id: Int, starts_on: Date, due_on: Date?, days: WorkingDays }
 pub data PersonRow is Row { id: Int, days: WorkingDays }
 
 pub data TaskRow is Row {
@@ -20,6 +20,7 @@ pub data TaskRow is Row {
   duration_days: WorkDays,
   assignee_id: Int?,
   not_before: Date?,
+  due_on: Date?,
   recorded: Recorded,
 }
 
@@ -61,7 +62,7 @@ pub fn load(edit tx: Tx, project_ids: [Int]) -> Linked {
         select to_project_id as id from {access.links()} where from_project_id = reached.id
         union
         select from_project_id from {access.links()} where to_project_id = reached.id) other)
-    select id, starts_on, weekdays, days_off from {access.projects()}
+    select id, starts_on, due_on, weekdays, days_off from {access.projects()}
     where id in (select id from reached) order by id
     """)
 

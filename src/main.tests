@@ -20,6 +20,8 @@ fn set_up_team(name: Str) -> Customer {
   ids = enter_chain(lead, project, [2, 1, 0])
   assigned = enter_task(lead, project, 3, member_id)
   _ = link(lead, assigned, ids[2])
+  _ = lead.patch("/projects/{project}", `{"due_on":"2027-03-02"}`)
+  _ = lead.patch("/tasks/{assigned}", `{"due_on":"2027-03-02"}`)
   _ = lead.put("/projects/{project}/baseline", "")
   _ = report(member, assigned, `{"started_on":"2027-03-01","days_left":5}`)
   _ = report(lead, ids[0], `{"started_on":"2027-02-26","finished_on":"2027-03-01"}`)
@@ -39,7 +41,10 @@ fn set_up_team(name: Str) -> Customer {
       (not_leading, "select * from link where to_project_id = {project}"),
       (not_leading, "select * from baseline where project_id = {project}"),
       (not_leading, "select * from task where project_id = {project} and id <> {assigned}"),
-      (not_leading, "select name, duration_days, assignee_id from task where id = {assigned}"),
+      (
+        not_leading,
+        "select name, duration_days, assignee_id, due_on from task where id = {assigned}",
+      ),
       (outsiders, "select * from task where id = {assigned}"),
       ([lead, rival, sponsor], "select weekdays, days_off from account where id = {member_id}"),
     ],

@@ -31,7 +31,7 @@ pub fn Calendar.last_of(self, count: Int, from: Day) -> Day {
   day
 }
 
-pub data Project { starts_on: Day = 0, calendar: Calendar = Calendar {} }
+pub data Project { starts_on: Day = 0, due_on: Day? = none, calendar: Calendar = Calendar {} }
 
 // `estimate` is the day of the last report of `days_left`, and that number.
 pub data Task {
@@ -39,6 +39,7 @@ pub data Task {
   duration: Int,
   assignee: Int? = none,
   not_before: Day? = none,
+  due_on: Day? = none,
   started_on: Day? = none,
   finished_on: Day? = none,
   estimate: (Day, Int)? = none,

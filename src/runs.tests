@@ -30,7 +30,14 @@ fn set_up_team() -> Team {
   Team { lead, members }
 }
 
-data SentTask is Json { name: Text, duration_days: Int, assignee_id: Int?, not_before: Date? }
+data SentTask is Json {
+  name: Text,
+  duration_days: Int,
+  assignee_id: Int?,
+  not_before: Date?,
+  due_on: Date?,
+}
+
 data SentReport is Json { started_on: Date?, finished_on: Date?, days_left: Int? }
 
 fn on(day: plain.Day?) -> Date? { date_of(try day) }
@@ -48,10 +55,12 @@ fn Team.send(edit self, action: Action, model: Model) -> Reply? {
       duration_days: task.duration,
       assignee_id: task.assignee,
       not_before: on(task.not_before),
+      due_on: on(task.due_on),
     }))
     :set_duration(id, days) => @patch("/tasks/{id}", "duration_days", json.encode(days))
     :set_assignee(id, person) => @patch("/tasks/{id}", "assignee_id", json.encode(person))
     :set_not_before(id, day) => @patch("/tasks/{id}", "not_before", json.encode(on(day)))
+    :set_task_due(id, day) => @patch("/tasks/{id}", "due_on", json.encode(on(day)))
     :delete_task(id) => @lead.delete("/tasks/{id}")
     :report(id, report) => {
       reporter = if model.tasks[id].assignee is some(person) { @members[person] } else { @lead }
@@ -66,6 +75,7 @@ fn Team.send(edit self, action: Action, model: Model) -> Reply? {
     }
     :delete_link(link) => @lead.delete("/links/{@link_ids[link]}")
     :set_start(id, day) => @patch("/projects/{id}", "starts_on", json.encode(date_of(day)))
+    :set_project_due(id, day) => @patch("/projects/{id}", "due_on", json.encode(on(day)))
     :set_project_calendar(id, days) => @lead.put("/projects/{id}/calendar", body_of(days))
     :set_person_calendar(id, days) => @members[id].put("/accounts/{id}/calendar", body_of(days))
     :pass_days(count) => {
@@ -84,6 +94,7 @@ data ShownTask is Json {
   duration_days: Int,
   assignee_id: Int?,
   not_before: Date?,
+  due_on: Date?,
   started_on: Date?,
   finished_on: Date?,
   earliest_start: Date,
@@ -101,6 +112,7 @@ fn check_schedules(reader: TestClient, model: Model) {
     duration_days: model.tasks[id].duration,
     assignee_id: model.tasks[id].assignee,
     not_before: on(model.tasks[id].not_before),
+    due_on: on(model.tasks[id].due_on),
     started_on: on(model.tasks[id].started_on),
     finished_on: on(model.tasks[id].finished_on),
     earliest_start: date_of(dates.earliest.start),

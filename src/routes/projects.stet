@@ -20,13 +20,15 @@ pub fn add_routes(edit router: http.Router<Bearer>) {
   router.change("PATCH /projects/:id", change_project)
 }
 
-data Project is Json, Row { id: Id<Projects>, name: Text, lead_id: Int, starts_on: Date }
-data NewProject is Json { name: Name, starts_on: PlanDate }
+data Project is Row { id: Id<Projects>, name: Text, lead_id: Int, starts_on: Date, due_on: Date? }
+Project is Json { writes_null = true }
+
+data NewProject is Json { name: Name, starts_on: PlanDate, due_on: PlanDate? = none }
 
 fn add_project(editor: Editor, edit tx: Tx, new: NewProject) -> Created<Project> {
   Created(row.required(tx.execute_one<Project>("""
-    insert into {access.own_projects(editor)} (name, lead_id, starts_on)
-    values ({new.name}, {editor.id}, {new.starts_on}) returning *
+    insert into {access.own_projects(editor)} (name, lead_id, starts_on, due_on)
+    values ({new.name}, {editor.id}, {new.starts_on}, {new.due_on}) returning *
     """)))
 }
 
@@ -38,7 +40,7 @@ fn show_project(_: SignedIn<Bearer>, id: Int) -> Project {
   error.found(db.find<Project>(access.projects(), id))
 }
 
-data Details is Json, Row { name: Name, lead_id: Int, starts_on: PlanDate }
+data Details is Json, Row { name: Name, lead_id: Int, starts_on: PlanDate, due_on: PlanDate? }
 data Editable is Row { id: Int, details: Details }
 
 fn change_project(editor: Editor, edit tx: Tx, id: Int, patch: http.Patch<Details>) -> Moves {

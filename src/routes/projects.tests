@@ -42,3 +42,15 @@ test "a lead hands a project to another lead, and then can't change it" {
     expect mo.get("/projects").int_at("items.0.lead_id") == max_id
   })
 }
+
+test "a project may be started with a due date, which is shown wherever its start is" {
+  with_server(() => {
+    lea = add_lead()
+    due = `{"name":"Bridge","starts_on":"2027-03-01","due_on":"2020-01-01"}`
+    expect lea.post("/projects", due).text_at("due_on") == "2020-01-01"
+    expect lea.post("/projects", bridge).json_at("due_on") == "null"
+    expect lea.post("/projects", due.replace("2020", "3000")).status() == 400
+    expect lea.get("/projects/1").text_at("due_on") == "2020-01-01"
+    expect lea.get("/projects").text_at("items.0.due_on") == "2020-01-01"
+  })
+}

@@ -22,6 +22,7 @@ data TaskView {
   duration_days: Int,
   assignee_id: Int?,
   not_before: Date?,
+  due_on: Date?,
   started_on: Date?,
   finished_on: Date?,
   earliest_start: Text,
@@ -67,6 +68,7 @@ fn view(found: Forecast, at: Size) -> TaskView {
     duration_days: row.duration_days,
     assignee_id: row.assignee_id,
     not_before: row.not_before,
+    due_on: row.due_on,
     started_on: row.recorded.started_on,
     finished_on: row.recorded.finished_on,
     earliest_start: dates.shown(earliest.start),

@@ -25,6 +25,7 @@ data Details is Json, Row {
   duration_days: WorkDays,
   assignee_id: Int? = none,
   not_before: PlanDate? = none,
+  due_on: PlanDate? = none,
 }
 
 data Editable is Row { id: Int, project_id: Int, started_on: Date?, details: Details }
@@ -34,8 +35,9 @@ fn add_task(editor: Editor, edit tx: Tx, id: Int, new: Details) -> Created<Moves
   check_assignee(edit tx, new)
   before = forecast.load(edit tx, [id])
   task_id = row.required(tx.execute_one<Int>("""
-    insert into {lead.tasks()} (project_id, name, duration_days, assignee_id, not_before)
-    values ({id}, {new.name}, {new.duration_days}, {new.assignee_id}, {new.not_before})
+    insert into {lead.tasks()} (project_id, name, duration_days, assignee_id, not_before, due_on)
+    values ({id}, {new.name}, {new.duration_days}, {new.assignee_id}, {new.not_before},
+      {new.due_on})
     returning id
     """))
 

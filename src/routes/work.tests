@@ -77,3 +77,45 @@ test "a retry doesn't add a task twice, even if a reply is lost" {
     expect lea.get("{path}/schedule").int_at("tasks.size") == 1
   })
 }
+
+test "a task may be added with a due date" {
+  with_server(() => {
+    lea = add_lead()
+    path = "/projects/{start_project(lea)}"
+    body = `{"name":"Dig","duration_days":1,"due_on":"2027-03-07"}`
+    expect lea.post("{path}/tasks", body.replace("2027", "3000")).status() == 400
+    expect lea.post("{path}/tasks", body).status() == 201
+    expect lea.get("{path}/schedule").text_at("tasks.0.due_on") == "2027-03-07"
+  })
+}
+
+test "only its lead or an admin sets or clears a due date, even on finished work" {
+  with_server(() => {
+    (lea, (mo, mo_id)) = (add_lead(), add_account("mo", "member"))
+    id = enter_task(lea, start_project(lea), 2, mo_id)
+    if each(false, true) {
+      expect report(mo, id, `{"started_on":"2027-03-01","finished_on":"2027-03-01"}`).status()
+        == 200
+    }
+
+    others = [mo, add_account("sam", "sponsor").0, add_lead("max")]
+    for path in ["/tasks/1", "/projects/1"] {
+      expect lea.patch(path, `{"due_on":"1900-01-01"}`).status() == 200
+      for other in others {
+        expect other.patch(path, `{"due_on":"2040-01-29"}`).status() == 403
+      }
+
+      for date in ["1899-12-31", "3000-01-01", "2040-02-30"] {
+        refused = lea.patch(path, "\{\"due_on\":\"{date}\"}")
+        expect refused.status() == 400 and refused.text_at("field") == "due_on"
+      }
+
+      expect lea.patch(path, `{"name":"Renamed"}`).status() == 200
+      expect mo.get(path).text_at("due_on") == "1900-01-01"
+      expect scenes.admin().patch(path, `{"due_on":"2999-12-31"}`).status() == 200
+      expect mo.get(path).text_at("due_on") == "2999-12-31"
+      expect lea.patch(path, `{"due_on":null}`).status() == 200
+      expect mo.get(path).json_at("due_on") == "null"
+    }
+  })
+}
