@@ -7,11 +7,12 @@ import ./core/slack { Schedule }
 import ./core/snapshot { Snapshot }
 import ./core/task { Task }
 import ./dates
-import ./linked { LinkRow, Linked, TaskRow }
+import ./linked { LinkRow, Linked, ProjectRow, TaskRow }
 
 // `rows` is in the order of the plan's nodes, and `positions` finds a task there by its id.
 pub data Forecast {
   project_ids: List<Int>,
+  projects_due_on: Map<Int, Day>,
   rows: List<TaskRow>,
   positions: Map<Int, Size>,
   plan: Plan,
@@ -111,7 +112,24 @@ pub fn of(stored: Linked, today: Day) -> Forecast {
 
   whole = Plan { nodes, today }
   project_ids = stored.projects.map(project => project.id)
-  Forecast { project_ids, schedule: slack.schedule(whole), rows, positions, plan: whole }
+  projects_due_on = due_dates_of(stored.projects)
+  Forecast {
+    project_ids,
+    projects_due_on,
+    schedule: slack.schedule(whole),
+    rows,
+    positions,
+    plan: whole,
+  }
+}
+
+fn due_dates_of(projects: [ProjectRow]) -> Map<Int, Day> {
+  var due_dates = Map<Int, Day>()
+  for project in projects {
+    if project.due_on is some(date) { due_dates[project.id] = day_of(date) }
+  }
+
+  due_dates
 }
 
 // Tasks that have the same calendar share one copy of it.

@@ -140,6 +140,24 @@ pub fn Model.finish_of(self, project: Int, spans: Map<Int, Span>) -> Day? {
     .max()
 }
 
+// Returns how late each due date is that has a finish. Its key is the project's id and the task's,
+// which is none for the project's own date.
+pub fn Model.days_late(self, spans: Map<Int, Span>) -> Map<(Int, Int?), Int> {
+  var late = Map<(Int, Int?), Int>()
+  for project_id, project in @projects {
+    if project.due_on is some(day) and @finish_of(project_id, spans) is some(finish) {
+      late[(project_id, none)] = if finish <= day { 0 } else { finish - day }
+    }
+  }
+
+  for id, task in @tasks {
+    (day, finish) = (task.due_on else continue, spans[id].finish)
+    late[(task.project, id)] = if finish <= day { 0 } else { finish - day }
+  }
+
+  late
+}
+
 pub data Dates { earliest: Span, latest: Span, slack: Int? }
 
 // Finds each task's slack by slipping it until some project finishes later.

@@ -102,11 +102,13 @@ data ShownTask is Json {
   latest_start: Date,
   latest_finish: Date,
   slack_days: Int?,
+  days_late: Int?,
 }
 
-data ShownSchedule is Json { today: Date, finish: Date?, tasks: List<ShownTask> }
+data ShownSchedule is Json { today: Date, finish: Date?, days_late: Int?, tasks: List<ShownTask> }
 
 fn check_schedules(reader: TestClient, model: Model) {
+  late = model.days_late(model.earliest())
   tasks = model.dates().map((id, dates) => ShownTask {
     id,
     duration_days: model.tasks[id].duration,
@@ -120,6 +122,7 @@ fn check_schedules(reader: TestClient, model: Model) {
     latest_start: date_of(dates.latest.start),
     latest_finish: date_of(dates.latest.finish),
     slack_days: dates.slack,
+    days_late: late.get((model.tasks[id].project, id)),
   })
 
   for project, _ in model.projects {
@@ -128,6 +131,7 @@ fn check_schedules(reader: TestClient, model: Model) {
       == ShownSchedule {
         today: date_of(model.today),
         finish: own.map(task => task.earliest_finish).max(),
+        days_late: late.get((project, none)),
         tasks: own.sorted_by(task => (task.earliest_start, task.id)),
       }
   }

@@ -9,6 +9,7 @@ import ../access { Bearer }
 import ../core/slack
 import ../dates
 import ../forecast { Forecast }
+import ../lateness
 
 pub fn add_routes(edit router: http.Router<Bearer>) {
   router.query("GET /projects/:id/schedule", show_schedule)
@@ -30,11 +31,12 @@ data TaskView {
   latest_start: Text,
   latest_finish: Text,
   slack_days: Int?,
+  days_late: Int?,
 }
 
 TaskView is Json { writes_null = true }
 
-data ScheduleView { today: Text, finish: Text?, tasks: List<TaskView> }
+data ScheduleView { today: Text, finish: Text?, days_late: Int?, tasks: List<TaskView> }
 ScheduleView is Json { writes_null = true }
 
 fn show_schedule(_: SignedIn<Bearer>, edit tx: Tx, id: Int) -> ScheduleView {
@@ -49,6 +51,7 @@ fn show_schedule(_: SignedIn<Bearer>, edit tx: Tx, id: Int) -> ScheduleView {
   ScheduleView {
     today: dates.shown(found.plan.today),
     finish: found.schedule.finishes.get(id).map(day => dates.shown(day)),
+    days_late: lateness.of_project(found, id).map(own => own.days_late()),
     tasks: views,
   }
 }
@@ -76,5 +79,6 @@ fn view(found: Forecast, at: Size) -> TaskView {
     latest_start: dates.shown(latest.start),
     latest_finish: dates.shown(latest.finish),
     slack_days: slack.days_of_slack(found.plan.nodes[at], earliest, latest),
+    days_late: lateness.of_task(found, at).map(own => own.days_late()),
   }
 }
