@@ -1,4 +1,5 @@
 // How a forecast stands against its projects' and its tasks' due dates.
+import json { Json }
 import ./core/calendar { Day, day_of }
 import ./core/due
 import ./forecast { Forecast }
@@ -27,4 +28,32 @@ pub fn of_project(found: Forecast, project_id: Int) -> Standing? {
     due_on: try found.projects_due_on.get(project_id),
     finish: try found.schedule.finishes.get(project_id),
   }
+}
+
+pub data LateChange { project_id: Int, task_id: Int?, was: Int, now: Int }
+pub LateChange is Json { writes_null = true }
+
+// Returns each `days_late` that differs. One that isn't there counts as 0.
+pub fn changes(before: Forecast, after: Forecast) -> List<LateChange> {
+  (old_days, new_days) = (days_late_in(before), days_late_in(after))
+  keys = old_days.keys() + new_days.keys().filter(key => not old_days.has(key))
+  in_order(keys.filter_map(key => {
+    (was, now) = (old_days.get(key) else 0, new_days.get(key) else 0)
+    if was == now { return none }
+    LateChange { project_id: key.0, task_id: key.1, was, now }
+  }))
+}
+
+pub fn in_order(changed: [LateChange]) -> List<LateChange> {
+  changed.sorted_by(change => (change.project_id, place_of(change.task_id)))
+}
+
+// A project's own date sorts before its tasks', whose ids begin at 1.
+fn place_of(task_id: Int?) -> Int { task_id else 0 }
+
+// Each key is a Standing's two ids.
+fn days_late_in(found: Forecast) -> Map<(Int, Int?), Int> {
+  var standings = found.project_ids.filter_map(id => of_project(found, id))
+  for at in 0..found.rows.size { standings.push(of_task(found, at) else continue) }
+  Map.of(standings, each => ((each.project_id, each.task_id), each.days_late()))
 }

@@ -1,6 +1,9 @@
 import json
-import server/scenarios { TestClient }
-import ./scenes { add_lead, enter_task, link, report, set_today, start_project, with_server }
+import tasks
+import server/scenarios { Reply, TestClient }
+import ./scenes {
+  add_account, add_lead, enter_task, ints_at, link, report, set_today, start_project, with_server,
+}
 
 with scenarios
 
@@ -22,6 +25,15 @@ fn site_plan(starts_on: Str = "2040-01-02") -> TestClient {
 fn due_by(date: Str) -> Text { json.object().put("due_on", date).finish() }
 
 fn days_late_at(client: TestClient, path: Str) -> Text { client.get(path).json_at("days_late") }
+
+// Returns each as its project, its task and its days late, as in "1/4: 0 to 5".
+fn changes_in(reply: Reply) -> List<Text> {
+  List.filled_by(reply.int_at("late_changes.size"), i => {
+    at = "late_changes.{i}"
+    ids = "{reply.int_at("{at}.project_id")}/{reply.json_at("{at}.task_id")}"
+    "{ids}: {reply.int_at("{at}.was")} to {reply.int_at("{at}.now")}"
+  })
+}
 
 test "a task is late by calendar days, and only against its own due date" {
   with_server(() => {
@@ -56,5 +68,72 @@ test "finished work stays as late as it was" {
     _ = lea.patch("/projects/1", due_by("2027-02-26"))
     expect days_late_at(lea, "/tasks/{id}") == "2"
     expect days_late_at(lea, "/projects/1/schedule") == "1"
+  })
+}
+
+test "a change replies with each days_late that it changed" {
+  with_server(() => {
+    lea = site_plan()
+    expect changes_in(lea.patch("/tasks/{done}", due_by("2040-01-29"))) == []
+    sooner = lea.patch("/tasks/{done}", due_by("2040-01-15"))
+    expect scenes.moves_in(sooner) == [] and changes_in(sooner) == ["1/4: 0 to 5"]
+    expect changes_in(lea.patch("/tasks/{pour}", `{"duration_days":5}`)) == ["1/4: 5 to 3"]
+
+    mended = match each(0..3) {
+      0 => lea.patch("/tasks/{done}", `{"due_on":null}`)
+      1 => lea.delete("/tasks/{done}")
+      else => lea.patch("/tasks/{fence}", `{"duration_days":10}`)
+    }
+
+    expect changes_in(mended) == ["1/4: 3 to 0"]
+  })
+}
+
+test "a report replies with each days_late that it changed" {
+  with_server(() => {
+    lea = site_plan(starts_on: "2026-12-28")
+    for id in [dig, fence] { _ = report(lea, id, `{"started_on":"2026-12-28"}`) }
+    _ = lea.patch("/tasks/{dig}", due_by("2027-01-01"))
+    _ = lea.patch("/tasks/{done}", due_by("2027-01-15"))
+
+    expect changes_in(report(lea, dig, `{"days_left":3}`)) == ["1/1: 5 to 7", "1/4: 5 to 7"]
+    expect changes_in(report(lea, pour, `{"started_on":"2027-01-04"}`)) == ["1/4: 7 to 0"]
+    expect changes_in(report(lea, dig, `{"finished_on":"2027-01-06"}`)) == ["1/1: 7 to 5"]
+    expect days_late_at(lea, "/tasks/{dig}") == "5"
+  })
+}
+
+test "a person's calendar lists its changes by project, across groups that aren't linked" {
+  with_server(() => {
+    (lea, (mo, mo_id)) = (add_lead(), add_account("mo", "member"))
+    for _ in 0..3 {
+      project = start_project(lea)
+      _ = lea.patch("/projects/{project}", due_by("2027-03-01"))
+      _ = enter_task(lea, project, 1, mo_id)
+    }
+
+    _ = link(lea, 1, 3, "start_to_start")
+    _ = lea.patch("/tasks/1", due_by("2027-02-28"))
+    once = mo.with_header("idempotency-key", "tuesdays")
+    for _ in 0..2 {
+      reply = once.put("/accounts/{mo_id}/calendar", `{"weekdays":["tue"],"days_off":[]}`)
+      expect changes_in(reply)
+        == ["1/null: 0 to 1", "1/1: 1 to 2", "2/null: 0 to 1", "3/null: 0 to 1"]
+    }
+  })
+}
+
+test "of reports that arrive together, each is told just the lateness that it added" {
+  with_server(() => {
+    lea = add_lead()
+    project = start_project(lea)
+    ids = [1, 1, 1].map(days => enter_task(lea, project, days))
+    _ = lea.patch("/projects/{project}", due_by("2027-03-01"))
+    added = tasks.map(ids, id => {
+      reply = report(lea, id, "\{\"started_on\":\"2027-03-01\",\"days_left\":{id + 1}}")
+      ints_at(reply, "late_changes", ".now").sum() - ints_at(reply, "late_changes", ".was").sum()
+    })
+
+    expect added.sum() == 3 and days_late_at(lea, "/projects/1/schedule") == "3"
   })
 }

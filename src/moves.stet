@@ -1,5 +1,5 @@
 // The milestones that have moved, each with the chain responsible. Every change to a plan replies
-// with these.
+// with these, and with the due dates that it has made more or less late.
 import error
 import json { Json }
 import time { Date }
@@ -10,6 +10,7 @@ import ./core/chains { Side }
 import ./dates
 import ./fields
 import ./forecast { Forecast }
+import ./lateness { LateChange }
 import ./linked
 
 // Thousands of milestones could each have a chain of thousands of tasks.
@@ -25,7 +26,11 @@ pub MovedMilestone is row_ids.Searchable {
 }
 
 // `id` is that of the row that the change added, if any.
-pub data Moves is Json { id: Int? = none, moved_milestones: List<MovedMilestone> = [] }
+pub data Moves is Json {
+  id: Int? = none,
+  moved_milestones: List<MovedMilestone> = [],
+  late_changes: List<LateChange> = [],
+}
 
 // Call this after a write, with the forecast from before it. It fails if the plan no longer fits.
 pub fn since(edit tx: Tx, before: Forecast, added_id: Int? = none) -> Moves {
@@ -52,6 +57,7 @@ pub fn Moves.add_change(edit self, before: Forecast, after: Forecast) {
 
   (old_side, new_side) = (Side.of(before.snapshot()), Side.of(after.snapshot()))
   for move in chains.moved_milestones(old_side, new_side) { @add(move, old_side, new_side) }
+  @late_changes += lateness.changes(before, after)
 }
 
 pub fn Moves.add(edit self, move: chains.Move, before: Side, after: Side) {

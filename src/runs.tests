@@ -159,6 +159,24 @@ fn check_moves(reply: Reply, projects: [Int], before: Outlook, after: Outlook) {
   for move in shown { blame.check_chain(move.chain, move.task_id, before, after) }
 }
 
+data ShownChange { project_id: Int, task_id: Int?, was: Int, now: Int }
+data ShownChanges is Json { late_changes: List<ShownChange> }
+
+fn check_late_changes(reply: Reply, before: Model, after: Model) {
+  (old_days, new_days) = (before.days_late(before.earliest()), after.days_late(after.earliest()))
+  var changes = List<ShownChange>()
+  for project_id in 1..=3 {
+    for id in 0..=after.last_task_id {
+      task_id: Int? = if id == 0 { none } else { id }
+      key = (project_id, task_id)
+      (was, now) = (old_days.get(key) else 0, new_days.get(key) else 0)
+      if was != now { changes.push(ShownChange { project_id, task_id, was, now }) }
+    }
+  }
+
+  expect json.decode<ShownChanges>(reply.body).late_changes == changes
+}
+
 data ShownSpan { start: Date, finish: Date }
 data ShownStep { id: Int, was: ShownSpan?, now: ShownSpan?, link: Kind? }
 data ShownChain is Json { chain: List<ShownStep> }
@@ -200,6 +218,7 @@ fn take_action(edit team: Team, edit model: Model, action: Action) {
 
   expect reply.status() == if action is :add_task(_) | :add_link(_) { 201 } else { 200 }
   check_moves(reply, model.projects.keys(), Outlook.of(before), Outlook.of(model))
+  check_late_changes(reply, before, model)
 }
 
 test "after each request of a drawn run, the dates, slack and moves are the model's" (seed: u32) {

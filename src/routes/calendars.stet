@@ -8,6 +8,7 @@ import ../access { Bearer, Editor }
 import ../core/settling { Change }
 import ../dates
 import ../forecast { Forecast }
+import ../lateness
 import ../linked { TaskRow }
 import ../moves { Moves }
 import ../recorded { Recorded }
@@ -64,6 +65,7 @@ fn set_for_person(editor: Editor, edit tx: Tx, id: Int, sent: WorkingDays) -> Mo
   }
 
   tx.must_change(owner.set_calendar(sent))
+  found.late_changes = lateness.in_order(found.late_changes)
   found
 }
 
