@@ -1,8 +1,9 @@
 // How a forecast stands against its projects' and its tasks' due dates.
 import json { Json }
 import ./core/calendar { Day, day_of }
-import ./core/due
+import ./core/due { Need }
 import ./forecast { Forecast }
+import ./linked { TaskRow }
 
 // A due date, and the finish that it's judged by. `task_id` is none for a project's own.
 pub data Standing { project_id: Int, task_id: Int?, due_on: Day, finish: Day }
@@ -28,6 +29,18 @@ pub fn of_project(found: Forecast, project_id: Int) -> Standing? {
     due_on: try found.projects_due_on.get(project_id),
     finish: try found.schedule.finishes.get(project_id),
   }
+}
+
+// Returns what the due dates need of each task, in the order of the plan's nodes.
+pub fn needs(found: Forecast) -> List<Need?> {
+  due.needs(found.plan, found.rows.map(row => first_due(found, row)))
+}
+
+// Returns the sooner of the task's own due date and its project's.
+fn first_due(found: Forecast, row: TaskRow) -> Day? {
+  for_project = found.projects_due_on.get(row.project_id)
+  own = day_of(row.due_on else return for_project)
+  min(own, for_project else own)
 }
 
 pub data LateChange { project_id: Int, task_id: Int?, was: Int, now: Int }

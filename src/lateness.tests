@@ -35,6 +35,15 @@ fn changes_in(reply: Reply) -> List<Text> {
   })
 }
 
+// Returns what a task needs in 2040, as in "01-13 (5) for 4".
+fn need_of(client: TestClient, id: Int) -> Text {
+  task = client.get("/tasks/{id}")
+  day = task.json_at("needed_by").replace(`"`, "").trim_prefix("2040-")
+  "{day} ({task.json_at("due_slack_days")}) for {task.json_at("needed_for")}"
+}
+
+const no_need: Str = "null (null) for null"
+
 test "a task is late by calendar days, and only against its own due date" {
   with_server(() => {
     lea = site_plan()
@@ -97,9 +106,10 @@ test "a report replies with each days_late that it changed" {
     _ = lea.patch("/tasks/{done}", due_by("2027-01-15"))
 
     expect changes_in(report(lea, dig, `{"days_left":3}`)) == ["1/1: 5 to 7", "1/4: 5 to 7"]
+    expect need_of(lea, dig).starts_with("2027-01-01 (-5)")
     expect changes_in(report(lea, pour, `{"started_on":"2027-01-04"}`)) == ["1/4: 7 to 0"]
     expect changes_in(report(lea, dig, `{"finished_on":"2027-01-06"}`)) == ["1/1: 7 to 5"]
-    expect days_late_at(lea, "/tasks/{dig}") == "5"
+    expect days_late_at(lea, "/tasks/{dig}") == "5" and need_of(lea, dig) == no_need
   })
 }
 
@@ -135,5 +145,75 @@ test "of reports that arrive together, each is told just the lateness that it ad
     })
 
     expect added.sum() == 3 and days_late_at(lea, "/projects/1/schedule") == "3"
+  })
+}
+
+test "a milestone's due date gives time to the work before it, or takes it away" {
+  with_server(() => {
+    lea = site_plan()
+    all = [dig, pour, fence, done]
+    for id in all {
+      expect need_of(lea, id) == no_need and days_late_at(lea, "/tasks/{id}") == "null"
+    }
+
+    _ = lea.patch("/tasks/{done}", due_by("2040-01-29"))
+    expect all.map(id => need_of(lea, id))
+      == ["01-13 (5) for 4", "01-27 (5) for 4", "01-27 (7) for 4", "01-27 (5) for 4"]
+
+    _ = lea.patch("/tasks/{done}", due_by("2040-01-15"))
+    expect all.map(id => need_of(lea, id))
+      == ["2039-12-30 (-5) for 4", "01-13 (-5) for 4", "01-13 (-3) for 4", "01-13 (-5) for 4"]
+    expect all.map(id => lea.get("/tasks/{id}").int_at("slack_days")) == [0, 0, 2, 0]
+
+    _ = lea.patch("/tasks/{pour}", `{"duration_days":5}`)
+    expect need_of(lea, dig) == "01-06 (0) for 4"
+  })
+}
+
+test "a task is needed by the sooner of its own due date and its project's" {
+  with_server(() => {
+    lea = site_plan()
+    _ = lea.patch("/projects/1", due_by("2040-01-18"))
+    _ = lea.patch("/tasks/{dig}", due_by("2040-01-03"))
+    expect need_of(lea, dig) == "01-03 (-3) for 1"
+    expect need_of(lea, pour).starts_with("01-18 (-2)")
+    expect need_of(lea, fence).starts_with("01-18 (0)")
+  })
+}
+
+test "a supplier sees when another lead's project needs their work" {
+  with_server(() => {
+    (lea, max, (mo, mo_id)) = (add_lead(), add_lead("max"), add_account("mo", "member"))
+    _ = mo.put("/accounts/{mo_id}/calendar", `{"weekdays":["mon","tue"],"days_off":[]}`)
+    steel = enter_task(lea, start_project(lea, starts_on: "2040-01-02"), 3, mo_id)
+    erect = enter_task(max, start_project(max, starts_on: "2040-01-02"), 5)
+    _ = max.patch("/projects/2", due_by("2040-03-09"))
+    _ = max.patch("/tasks/{erect}", `{"not_before":"2040-03-01"}`)
+    _ = link(max, steel, erect)
+    expect scenes.dates_of(lea, steel) == "2040-01-02 to 2040-01-09, slack 0"
+    expect need_of(lea, steel) == "02-28 (15) for 2"
+
+    expect changes_in(lea.patch("/tasks/{steel}", `{"duration_days":18}`)) == []
+    longer = lea.patch("/tasks/{steel}", `{"duration_days":19}`)
+    expect longer.status() == 200 and changes_in(longer) == ["2/null: 0 to 3"]
+    expect need_of(lea, steel) == "02-28 (-1) for 2"
+  })
+}
+
+test "each kind of link carries a due date back" {
+  with_server(() => {
+    lea = add_lead()
+    project = start_project(lea, starts_on: "2040-01-02")
+    for (kind, need) in [
+      ("finish_to_start", "01-10 (2)"),
+      ("start_to_start", "01-17 (7)"),
+      ("finish_to_finish", "01-13 (5)"),
+      ("start_to_finish", "01-19 (9)"),
+    ] {
+      (first, second) = (enter_task(lea, project, 5), enter_task(lea, project, 3))
+      _ = lea.patch("/tasks/{second}", due_by("2040-01-13"))
+      _ = link(lea, first, second, kind)
+      expect need_of(lea, first) == "{need} for {second}"
+    }
   })
 }

@@ -146,5 +146,9 @@ test "reports can carry a project past 9999, and it can still be read and shorte
     expect lea.patch("/tasks/3", `{"duration_days":10000}`).text_at("code") == "too_late"
     expect moves_in(lea.patch("/tasks/3", `{"duration_days":9998}`))
       == ["10267-06-10 to 10267-06-03 by [3,1]"]
+
+    // Working back through those 42 * 9,999 - 1 Mondays ends long before the year 0.
+    expect lea.patch("/tasks/1", `{"due_on":"1900-01-01"}`).status() == 200
+    expect lea.get("/tasks/{first - 1}").text_at("needed_by") == "-6149-05-19"
   })
 }

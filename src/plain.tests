@@ -31,6 +31,12 @@ pub fn Calendar.last_of(self, count: Int, from: Day) -> Day {
   day
 }
 
+fn Calendar.day_before(self, from: Day) -> Day {
+  var day = from - 1
+  while not @works(day) { day -= 1 }
+  day
+}
+
 pub data Project { starts_on: Day = 0, due_on: Day? = none, calendar: Calendar = Calendar {} }
 
 // `estimate` is the day of the last report of `days_left`, and that number.
@@ -179,6 +185,56 @@ pub fn Model.dates(self) -> Map<Int, Dates> {
 
     (id, Dates { earliest, latest, slack })
   })
+}
+
+// Whether both of the ends that the link joins are still to come.
+fn Model.is_open(self, link: Link) -> Bool {
+  source = @tasks[link.from]
+  (if link.follows_start() { source.started_on } else { source.finished_on }) is none
+    and not @is_spent(link)
+}
+
+// Returns an unfinished task's days if it finishes on this working day, which may be any.
+fn Model.ending_on(self, id: Int, finish: Day) -> Span {
+  task = @tasks[id]
+  var start = finish
+  for _ in 1..task.duration { start = @calendar_of(id).day_before(start) }
+  Span { start: task.started_on else start, finish }
+}
+
+// Returns the tasks that couldn't meet a due date if this one finished on this working day. It
+// works forward, where the real code works back.
+pub fn Model.made_late(self, id: Int, finish: Day) -> List<Int> {
+  task = @tasks[id]
+  dues = [task.due_on, @projects[task.project].due_on]
+  var late: List<Int> = if dues.any(due => due is some(day) and finish > day) { [id] } else { [] }
+  span = @ending_on(id, finish)
+  for link in @links.filter(link => link.from == id and @is_open(link)) {
+    own = @calendar_of(link.to)
+    var next = own.last_of(1, span.start)
+    while @is_against(link, span, @ending_on(link.to, next)) { next = own.last_of(2, next) }
+    late += @made_late(link.to, next)
+  }
+
+  late
+}
+
+pub data Need { finish: Day, slack: Int }
+
+// Moves the task a working day at a time from its earliest finish, to the last that makes nothing
+// late.
+pub fn Model.need_of(self, id: Int, earliest: Day) -> Need? {
+  own = @calendar_of(id)
+  years_later = own.last_of(1, earliest + 5_000)
+  if @tasks[id].finished_on is not none or @made_late(id, years_later).is_empty() { return none }
+
+  var finish = earliest, slack = 0
+  while @made_late(id, finish).is_empty() { (finish, slack) = (own.last_of(2, finish), slack + 1) }
+  while not @made_late(id, finish).is_empty() {
+    (finish, slack) = (own.day_before(finish), slack - 1)
+  }
+
+  Need { finish, slack }
 }
 
 // Returns the fewest links that lead from one task to the other.

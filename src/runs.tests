@@ -103,12 +103,16 @@ data ShownTask is Json {
   latest_finish: Date,
   slack_days: Int?,
   days_late: Int?,
+  needed_by: Date?,
+  due_slack_days: Int?,
 }
 
 data ShownSchedule is Json { today: Date, finish: Date?, days_late: Int?, tasks: List<ShownTask> }
 
 fn check_schedules(reader: TestClient, model: Model) {
-  late = model.days_late(model.earliest())
+  spans = model.earliest()
+  late = model.days_late(spans)
+  needs = Map.of(spans.keys(), id => (id, model.need_of(id, spans[id].finish)))
   tasks = model.dates().map((id, dates) => ShownTask {
     id,
     duration_days: model.tasks[id].duration,
@@ -123,17 +127,29 @@ fn check_schedules(reader: TestClient, model: Model) {
     latest_finish: date_of(dates.latest.finish),
     slack_days: dates.slack,
     days_late: late.get((model.tasks[id].project, id)),
+    needed_by: on(needs[id]?.finish),
+    due_slack_days: needs[id]?.slack,
   })
 
   for project, _ in model.projects {
     own = tasks.filter(task => model.tasks[task.id].project == project)
-    expect json.decode<ShownSchedule>(reader.get("/projects/{project}/schedule").body)
-      == ShownSchedule {
-        today: date_of(model.today),
-        finish: own.map(task => task.earliest_finish).max(),
-        days_late: late.get((project, none)),
-        tasks: own.sorted_by(task => (task.earliest_start, task.id)),
+    reply = reader.get("/projects/{project}/schedule")
+    expect json.decode<ShownSchedule>(reply.body) == ShownSchedule {
+      today: date_of(model.today),
+      finish: own.map(task => task.earliest_finish).max(),
+      days_late: late.get((project, none)),
+      tasks: own.sorted_by(task => (task.earliest_start, task.id)),
+    }
+
+    // `needed_for` may be any task that one more day would make late.
+    for at, id in ints_at(reply, "tasks", ".id") {
+      if needs[id] is some(need) {
+        too_late = model.calendar_of(id).last_of(2, need.finish)
+        expect model.made_late(id, too_late).has(reply.int_at("tasks.{at}.needed_for"))
+      } else {
+        expect reply.json_at("tasks.{at}.needed_for") == "null"
       }
+    }
   }
 }
 

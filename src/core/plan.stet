@@ -87,6 +87,11 @@ pub fn Node.first_day(self, link: Link, dates: [Span]) -> Day {
   dates[link.from].at(link.kind.from_end) + gap(link.kind, @task)
 }
 
+// Whether neither of the two ends that the node's link joins has happened.
+pub fn Plan.joins_forecasts(self, node: Node, link: Link) -> Bool {
+  @nodes[link.from].task.can_move(link.kind.from_end) and node.task.can_move(link.kind.to_end)
+}
+
 pub fn Plan.earliest(self) -> List<Span> {
   claim @allows(result) and @has_reasons_for(result)
   claim every other: [Span] {

@@ -141,6 +141,15 @@ pub fn Task.latest(self, ceiling: Span) -> Span {
   @ending_on(min(by_finish, last_start + max(@duration, 1) - 1))
 }
 
+// Returns the latest days that the task could take with this end on or before `day`, even if
+// they're in the past.
+pub fn Task.latest_by(self, end: End, day: Day) -> Span {
+  require @can_move(end)
+
+  number = @calendar.number_of(day + 1) - 1
+  @ending_on(if end is :start { number + max(@duration, 1) - 1 } else { number })
+}
+
 // Returns the progress to hand over with the task: the work that's left, counted from today. The
 // days gone by were worked on this calendar, and mustn't be counted again on the next holder's.
 pub fn Task.handed_over(self, today: Day) -> Progress {

@@ -6,6 +6,7 @@ import server/db { Tx }
 import server/http { SignedIn }
 import server/verbs { Verbs }
 import ../access { Bearer }
+import ../core/due { Need }
 import ../core/slack
 import ../dates
 import ../forecast { Forecast }
@@ -32,6 +33,9 @@ data TaskView {
   latest_finish: Text,
   slack_days: Int?,
   days_late: Int?,
+  needed_by: Text?,
+  due_slack_days: Int?,
+  needed_for: Int?,
 }
 
 TaskView is Json { writes_null = true }
@@ -42,9 +46,10 @@ ScheduleView is Json { writes_null = true }
 fn show_schedule(_: SignedIn<Bearer>, edit tx: Tx, id: Int) -> ScheduleView {
   access.check_project(edit tx, id)
   found = forecast.load(edit tx, [id])
+  needs = lateness.needs(found)
   var views = List<TaskView>()
   for at, row in found.rows {
-    if row.project_id == id { views.push(view(found, at)) }
+    if row.project_id == id { views.push(view(found, at, needs[at])) }
   }
 
   views.sort_by(each => (each.earliest_start, each.id))
@@ -58,11 +63,12 @@ fn show_schedule(_: SignedIn<Bearer>, edit tx: Tx, id: Int) -> ScheduleView {
 
 fn show_task(_: SignedIn<Bearer>, edit tx: Tx, id: Int) -> TaskView {
   found = forecast.load(edit tx, [error.found(access.project_of(edit tx, id))])
-  view(found, found.position_of(id))
+  at = found.position_of(id)
+  view(found, at, lateness.needs(found)[at])
 }
 
-fn view(found: Forecast, at: Size) -> TaskView {
-  row = found.rows[at]
+fn view(found: Forecast, at: Size, need: Need?) -> TaskView {
+  (row, node) = (found.rows[at], found.plan.nodes[at])
   (earliest, latest) = (found.schedule.earliest[at], found.schedule.latest[at])
   TaskView {
     id: row.id,
@@ -78,7 +84,14 @@ fn view(found: Forecast, at: Size) -> TaskView {
     earliest_finish: dates.shown(earliest.finish),
     latest_start: dates.shown(latest.start),
     latest_finish: dates.shown(latest.finish),
-    slack_days: slack.days_of_slack(found.plan.nodes[at], earliest, latest),
+    slack_days: slack.days_of_slack(node, earliest, latest),
     days_late: lateness.of_task(found, at).map(own => own.days_late()),
+    needed_by: need.map(last => dates.shown(last.span.finish)),
+    due_slack_days: if need is some(last) {
+      slack.days_of_slack(node, earliest, last.span)
+    } else {
+      none
+    },
+    needed_for: need.map(last => found.rows[last.set_by].id),
   }
 }
