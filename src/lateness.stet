@@ -31,6 +31,24 @@ pub fn of_project(found: Forecast, project_id: Int) -> Standing? {
   }
 }
 
+// Returns the project's due dates that unfinished work misses, with the most days late first. Each
+// comes with the position of the task that its chain ends at.
+pub fn misses(found: Forecast, project_id: Int) -> List<(Standing, Size)> {
+  var unfinished = List<Size>()
+  for at, node in found.plan.nodes {
+    if node.project_id == project_id and node.task.can_move(:finish) { unfinished.push(at) }
+  }
+
+  var missed = unfinished.filter_map(at => (try of_task(found, at), at))
+
+  // No forecast is before today, and no actual date after it, so this has the project's finish.
+  last = unfinished.min_by(at => (-found.schedule.earliest[at].finish, found.rows[at].id))
+  if last is some(at) and of_project(found, project_id) is some(own) { missed.push((own, at)) }
+
+  missed.retain(((standing, _)) => standing.days_late() > 0)
+  missed.sorted_by(((standing, _)) => (-standing.days_late(), place_of(standing.task_id)))
+}
+
 // Returns what the due dates need of each task, in the order of the plan's nodes.
 pub fn needs(found: Forecast) -> List<Need?> {
   due.needs(found.plan, found.rows.map(row => first_due(found, row)))

@@ -44,6 +44,16 @@ fn need_of(client: TestClient, id: Int) -> Text {
 
 const no_need: Str = "null (null) for null"
 
+// Returns each of a project's missed dates in 2040, as in "4: 01-15 to 01-20 (5) by [1,2,4]".
+fn late_in(client: TestClient, project: Int) -> List<Text> {
+  reply = client.get("/projects/{project}/late")
+  List.filled_by(reply.int_at("late.size"), i => {
+    (due_on, finish) = (reply.text_at("late.{i}.due_on"), reply.text_at("late.{i}.finish"))
+    (id, days) = (reply.json_at("late.{i}.task_id"), reply.int_at("late.{i}.days_late"))
+    "{id}: {due_on} to {finish} ({days}) by {reply.json_at("late.{i}.chain")}".replace("2040-", "")
+  })
+}
+
 test "a task is late by calendar days, and only against its own due date" {
   with_server(() => {
     lea = site_plan()
@@ -64,11 +74,11 @@ test "a project with no tasks isn't late" {
   with_server(() => {
     lea = add_lead()
     _ = lea.patch("/projects/{start_project(lea)}", due_by("2020-01-01"))
-    expect days_late_at(lea, "/projects/1/schedule") == "null"
+    expect days_late_at(lea, "/projects/1/schedule") == "null" and late_in(lea, 1) == []
   })
 }
 
-test "finished work stays as late as it was" {
+test "finished work stays as late as it was, but isn't there to chase" {
   with_server(() => {
     lea = add_lead()
     id = enter_task(lea, start_project(lea), 5)
@@ -77,6 +87,7 @@ test "finished work stays as late as it was" {
     _ = lea.patch("/projects/1", due_by("2027-02-26"))
     expect days_late_at(lea, "/tasks/{id}") == "2"
     expect days_late_at(lea, "/projects/1/schedule") == "1"
+    expect late_in(lea, 1) == []
   })
 }
 
@@ -94,7 +105,7 @@ test "a change replies with each days_late that it changed" {
       else => lea.patch("/tasks/{fence}", `{"duration_days":10}`)
     }
 
-    expect changes_in(mended) == ["1/4: 3 to 0"]
+    expect changes_in(mended) == ["1/4: 3 to 0"] and late_in(lea, 1) == []
   })
 }
 
@@ -110,6 +121,7 @@ test "a report replies with each days_late that it changed" {
     expect changes_in(report(lea, pour, `{"started_on":"2027-01-04"}`)) == ["1/4: 7 to 0"]
     expect changes_in(report(lea, dig, `{"finished_on":"2027-01-06"}`)) == ["1/1: 7 to 5"]
     expect days_late_at(lea, "/tasks/{dig}") == "5" and need_of(lea, dig) == no_need
+    expect late_in(lea, 1) == []
   })
 }
 
@@ -197,6 +209,7 @@ test "a supplier sees when another lead's project needs their work" {
     longer = lea.patch("/tasks/{steel}", `{"duration_days":19}`)
     expect longer.status() == 200 and changes_in(longer) == ["2/null: 0 to 3"]
     expect need_of(lea, steel) == "02-28 (-1) for 2"
+    expect late_in(lea, 2) == ["null: 03-09 to 03-12 (3) by [1,2]"] and late_in(lea, 1) == []
   })
 }
 
@@ -215,5 +228,61 @@ test "each kind of link carries a due date back" {
       _ = link(lea, first, second, kind)
       expect need_of(lea, first) == "{need} for {second}"
     }
+  })
+}
+
+test "a late milestone is listed with the work that's holding it now" {
+  with_server(() => {
+    lea = site_plan()
+    expect late_in(lea, 1) == []
+    _ = lea.patch("/tasks/{done}", due_by("2040-01-15"))
+    expect late_in(lea, 1) == ["4: 01-15 to 01-20 (5) by [1,2,4]"]
+    _ = lea.patch("/tasks/{pour}", `{"duration_days":5}`)
+    expect late_in(lea, 1) == ["4: 01-15 to 01-18 (3) by [3,4]"]
+
+    // Now Pour and Fence both hold it, and Pour has the lower id.
+    _ = lea.patch("/tasks/{pour}", `{"duration_days":8}`)
+    expect late_in(lea, 1) == ["4: 01-15 to 01-18 (3) by [1,2,4]"]
+  })
+}
+
+test "the most days late comes first, then the project's own date, then the lowest id" {
+  with_server(() => {
+    lea = site_plan()
+    _ = lea.patch("/projects/1", due_by("2040-01-18"))
+    _ = lea.patch("/tasks/{dig}", due_by("2040-01-03"))
+    worst: List<Text> = ["1: 01-03 to 01-06 (3) by [1]", "null: 01-18 to 01-20 (2) by [1,2]"]
+    expect late_in(lea, 1) == worst
+
+    _ = lea.patch("/tasks/{fence}", due_by("2040-01-16"))
+    _ = lea.patch("/tasks/{pour}", due_by("2040-01-18"))
+    expect late_in(lea, 1)
+      == worst + ["2: 01-18 to 01-20 (2) by [1,2]", "3: 01-16 to 01-18 (2) by [3]"]
+  })
+}
+
+test "any account reads what's late" {
+  with_server(() => {
+    _ = start_project(add_lead())
+    for role in ["member", "sponsor", "lead"] {
+      (reader, _) = add_account(role, role)
+      expect reader.get("/projects/1/late").status() == 200
+      expect reader.get("/projects/99/late").status() == 404
+    }
+  })
+}
+
+test "only the first 100 late dates have chains" {
+  with_server(() => {
+    lea = add_lead()
+    path = "/projects/{start_project(lea)}"
+    for _ in 0..101 {
+      _ = lea.post("{path}/tasks", `{"name":"Dig","duration_days":1,"due_on":"2027-02-28"}`)
+    }
+
+    reply = lea.get("{path}/late")
+    expect reply.json_at("late.99.chain") == "[100]"
+    expect reply.json_at("late.100")
+      == `{"task_id":101,"due_on":"2027-02-28","finish":"2027-03-01","days_late":1}`
   })
 }

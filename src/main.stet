@@ -20,6 +20,7 @@ import ./routes/links
 import ./routes/schedules
 import ./routes/work
 import ./routes/calendars
+import ./routes/late
 
 fn add_routes(edit router: http.Router<Bearer>) {
   accounts.add_routes(edit router)
@@ -30,6 +31,7 @@ fn add_routes(edit router: http.Router<Bearer>) {
   links.add_routes(edit router)
   progress.add_routes(edit router)
   baselines.add_routes(edit router)
+  late.add_routes(edit router)
   router.health("/healthz", () => true)
 }
 

@@ -14,7 +14,7 @@ import ./lateness { LateChange }
 import ./linked
 
 // Thousands of milestones could each have a chain of thousands of tasks.
-const max_chains = 100
+pub const max_chains = 100
 
 // `chain` has the tasks' ids, from the cause to the milestone.
 pub data MovedMilestone is Json { task_id: Int, was: Text, now: Text, chain: List<Int>? }

@@ -237,6 +237,17 @@ pub fn Model.need_of(self, id: Int, earliest: Day) -> Need? {
   Need { finish, slack }
 }
 
+// A link is holding its task if it would be against that task being one working day sooner.
+pub fn Model.holding_chain(self, id: Int, spans: Map<Int, Span>) -> List<Int> {
+  own = @calendar_of(id)
+  sooner = Span { start: own.day_before(spans[id].start), finish: own.day_before(spans[id].finish) }
+  holding = @links.filter(link => {
+    link.to == id and @is_open(link) and @is_against(link, spans[link.from], sooner)
+  })
+
+  @holding_chain(holding.map(link => link.from).min() else return [id], spans) + [id]
+}
+
 // Returns the fewest links that lead from one task to the other.
 pub fn Model.distance(self, from: Int, to: Int) -> Int? {
   if from == to { return 0 }

@@ -193,6 +193,35 @@ fn check_late_changes(reply: Reply, before: Model, after: Model) {
   expect json.decode<ShownChanges>(reply.body).late_changes == changes
 }
 
+data ShownMiss { task_id: Int?, due_on: Date?, finish: Date, days_late: Int, chain: List<Int> }
+data ShownLate is Json { late: List<ShownMiss> }
+
+fn check_late(reader: TestClient, model: Model) {
+  spans = model.earliest()
+  unfinished = model.tasks.keys().filter(id => model.tasks[id].finished_on is none)
+  for project, details in model.projects {
+    finish = model.finish_of(project, spans)
+    lasts =
+      unfinished.filter(id => model.tasks[id].project == project and spans[id].finish == finish)
+
+    // These have the project's own date first, and then its tasks' by id.
+    misses = model.days_late(spans).filter_map(((project_id, task_id), days_late) => {
+      id = try (task_id else lasts.min())
+      if project_id != project or days_late == 0 or not unfinished.has(id) { return none }
+      ShownMiss {
+        task_id,
+        due_on: on(if task_id is none { details.due_on } else { model.tasks[id].due_on }),
+        finish: date_of(spans[id].finish),
+        days_late,
+        chain: model.holding_chain(id, spans),
+      }
+    })
+
+    expect json.decode<ShownLate>(reader.get("/projects/{project}/late").body).late
+      == misses.sorted_by(miss => -miss.days_late)
+  }
+}
+
 data ShownSpan { start: Date, finish: Date }
 data ShownStep { id: Int, was: ShownSpan?, now: ShownSpan?, link: Kind? }
 data ShownChain is Json { chain: List<ShownStep> }
@@ -237,7 +266,9 @@ fn take_action(edit team: Team, edit model: Model, action: Action) {
   check_late_changes(reply, before, model)
 }
 
-test "after each request of a drawn run, the dates, slack and moves are the model's" (seed: u32) {
+test "after each request of a drawn run, the dates, slack, moves and lateness are the model's" (
+  seed: u32,
+) {
   set_time_limit(5m)
   with_server(() => {
     var rng = random.new(seed), team = set_up_team(), model = Model {}
@@ -249,6 +280,7 @@ test "after each request of a drawn run, the dates, slack and moves are the mode
       for count in 1..=15 {
         take_action(edit team, edit model, actions.draw(edit rng, model))
         check_schedules(team.lead, model)
+        check_late(team.lead, model)
         if count % 3 == 0 { check_baseline(team.lead, project, saved, model) }
       }
     }
