@@ -50,7 +50,7 @@ def fill():
     """Makes one chain through every project, one task and one link short of the limits.
 
     Project 1 has most of the tasks. The second half of them are milestones, every name is as long
-    as it can be, and every calendar has all the days off that it can.
+    as it can be, every calendar has all the days off that it can, and everything is late.
     """
     days_off = "array(select date '2100-01-01' + 3 * n + i from generate_series(1, 1000) n)"
     sql(f"""
@@ -67,6 +67,8 @@ def fill():
             case when step = 1 then 'finish_to_start' else 'start_to_start' end
           from generate_series(1, 4) step, task a, task b where b.id = a.id + step
           order by step, a.id limit {LINKS - 1};
+        update project set due_on = '1900-01-01';
+        update task set due_on = '1900-01-01';
         analyze account, project, task, link
         """)
 
@@ -119,6 +121,24 @@ def check_routes(spare_task, spare_link):
     call("DELETE", f"/tasks/{spare_task}")
 
 
+def check_due_dates():
+    end = TASKS - 1
+    late = call("GET", "/projects/1/late")["late"]
+    assert len(late) == TASKS - PROJECTS + 1
+    assert sum("chain" in missed for missed in late) == 100
+    assert late[0]["task_id"] is None and late[0]["chain"][0] == 2
+
+    tasks = call("GET", "/projects/1/schedule")["tasks"]
+    assert all(task["days_late"] > 0 > task["due_slack_days"] for task in tasks)
+
+    changes = call("PATCH", "/tasks/2", {"duration_days": 10_000})["late_changes"]
+    assert len(changes) == (end - 1) + (PROJECTS - 1)
+    assert changes == sorted(changes, key=lambda each: (each["project_id"], each["task_id"] or 0))
+    call("PATCH", "/tasks/2", {"duration_days": 3})
+    for path in [f"/tasks/{end}", "/projects/1"]:
+        assert len(call("PATCH", path, {"due_on": "1900-01-02"})["late_changes"]) == 1
+
+
 def check_report_over_the_limits():
     """No request makes a group too large, but a report has to be accepted even in one that is."""
     sql("""
@@ -166,6 +186,7 @@ try:
     wait_for_server()
     fill()
     check_routes(*check_limits())
+    check_due_dates()
     check_report_over_the_limits()
     check_many_at_once()
     check_settling()
