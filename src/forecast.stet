@@ -70,6 +70,16 @@ spec fn is_index(positions: Map<Int, Size>, rows: [TaskRow]) -> Bool {
     and every id, at in positions { at < rows.size and rows[at].id == id }
 }
 
+// Whether each project that has a due date is listed with it, and no other is.
+spec fn are_due_dates_of(due_dates: Map<Int, Day>, projects: [ProjectRow]) -> Bool {
+  (every project in projects { project.due_on is none or due_dates.has(project.id) })
+    and every id, day in due_dates {
+      any project in projects {
+        project.id == id and project.due_on is some(date) and day_of(date) == day
+      }
+    }
+}
+
 pub fn of(stored: Linked, today: Day) -> Forecast {
   // No task is lost, repeated or made up, and each is found by its id.
   claim result.rows.size == stored.tasks.size and is_index(result.positions, result.rows)
@@ -81,6 +91,7 @@ pub fn of(stored: Linked, today: Day) -> Forecast {
   claim every at, row in result.rows { stands_for(result.plan.nodes[at], row, stored) }
   claim has_just(result.plan.nodes, stored.links, result.positions)
   claim identical(result.schedule, slack.schedule(result.plan))
+  claim are_due_dates_of(result.projects_due_on, stored.projects)
 
   // So every link that a lead entered is kept, and nobody is told to start before their project
   // does, or before the day that their task was put off to.
@@ -124,6 +135,8 @@ pub fn of(stored: Linked, today: Day) -> Forecast {
 }
 
 fn due_dates_of(projects: [ProjectRow]) -> Map<Int, Day> {
+  claim are_due_dates_of(result, projects)
+
   var due_dates = Map<Int, Day>()
   for project in projects {
     if project.due_on is some(date) { due_dates[project.id] = day_of(date) }

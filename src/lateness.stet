@@ -51,11 +51,19 @@ pub fn misses(found: Forecast, project_id: Int) -> List<(Standing, Size)> {
 
 // Returns what the due dates need of each task, in the order of the plan's nodes.
 pub fn needs(found: Forecast) -> List<Need?> {
+  claim due.are_needs(found.plan, found.rows.map(row => first_due(found, row)), result)
+
   due.needs(found.plan, found.rows.map(row => first_due(found, row)))
 }
 
 // Returns the sooner of the task's own due date and its project's.
 fn first_due(found: Forecast, row: TaskRow) -> Day? {
+  claim every finish: Int {
+    (result is some(first) and finish > first)
+      == ((row.due_on is some(date) and finish > day_of(date))
+        or (found.projects_due_on.get(row.project_id) is some(day) and finish > day))
+  }
+
   for_project = found.projects_due_on.get(row.project_id)
   own = day_of(row.due_on else return for_project)
   min(own, for_project else own)

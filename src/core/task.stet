@@ -141,11 +141,38 @@ pub fn Task.latest(self, ceiling: Span) -> Span {
   @ending_on(min(by_finish, last_start + max(@duration, 1) - 1))
 }
 
+// Whether the task is unfinished, and its forecast ends could be these if it could be done at any
+// time.
+pub spec fn Task.could_span(self, span: Span) -> Bool {
+  match @progress {
+    :unstarted => @calendar.works(span.start)
+      and @calendar.works(span.finish)
+      and @calendar.rank(span.finish) - @calendar.rank(span.start) + 1 == max(@duration, 1)
+    :underway(_) => @calendar.works(span.finish)
+    :finished(_) => false
+  }
+}
+
+pub proof fn ends_move_together(task: Task) {
+  claim every one: Span, other: Span {
+    if task.could_span(one) and task.could_span(other) and task.can_move(:start) {
+      (one.start <= other.start) == (one.finish <= other.finish)
+    }
+  }
+
+  calendar.ranks_are_in_order(task.calendar)
+}
+
 // Returns the latest days that the task could take with this end on or before `day`, even if
 // they're in the past.
 pub fn Task.latest_by(self, end: End, day: Day) -> Span {
   require @can_move(end)
+  claim @could_span(result) and result.at(end) <= day
+  claim every other: Span {
+    if @could_span(other) and other.at(end) <= day { other.finish <= result.finish }
+  }
 
+  proof calendar.ranks_are_in_order(@calendar)
   number = @calendar.number_of(day + 1) - 1
   @ending_on(if end is :start { number + max(@duration, 1) - 1 } else { number })
 }
