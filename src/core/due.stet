@@ -7,7 +7,11 @@ import ./slack
 import ./task { End, Span, Task }
 
 // Returns the calendar days by which a finish misses a due date, or 0 if it meets it.
-pub fn days_late(due_on: Day, finish: Day) -> Int { max(finish - due_on, 0) }
+pub fn days_late(due_on: Day, finish: Day) -> Int {
+  claim if finish <= due_on { result == 0 } else { due_on + result == finish }
+
+  max(finish - due_on, 0)
+}
 
 expect days_late(10, 9) == 0 and days_late(10, 10) == 0 and days_late(10, 13) == 3
 
