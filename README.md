@@ -1,6 +1,6 @@
 # Project Slack Tracker
 
-An HTTP service on Postgres that follows chains of tasks across working calendars, to find each project's finish date, each task's slack and the chain behind a delay. Leads enter tasks and links, team members report progress, and sponsors read the results.
+An HTTP service on Postgres that follows chains of tasks across working calendars, to find each project's finish date, each task's slack, what's late and the chain behind a delay. Leads enter tasks and links, team members report progress, and sponsors read the results.
 
 ## Running it
 `stet build` writes tmp/main. It needs Postgres 14 or later, and creates its own tables.
@@ -20,9 +20,13 @@ On a new database, this plans five days of digging and a milestone, and then mak
     api POST /links '{"from_task_id": 1, "to_task_id": 2}'
     api PUT /projects/1/baseline
     api PATCH /tasks/1 '{"duration_days": 7}'
-    # {"moved_milestones":[{"task_id":2,"was":"2040-01-06","now":"2040-01-10","chain":[1,2]}]}
+    # {"moved_milestones":[{"task_id":2,"was":"2040-01-06","now":"2040-01-10","chain":[1,2]}],"late_changes":[]}
     api GET /tasks/2/chain
     api GET /projects/1/schedule
+    api PATCH /tasks/2 '{"due_on": "2040-01-08"}'
+    # {"moved_milestones":[],"late_changes":[{"project_id":1,"task_id":2,"was":0,"now":2}]}
+    api GET /projects/1/late
+    # {"late":[{"task_id":2,"due_on":"2040-01-08","finish":"2040-01-10","days_late":2,"chain":[1,2]}]}
     api POST /links '{"from_task_id": 2, "to_task_id": 1}'
     # {"error":"that link would close a loop","code":"loop","loop":[{"id":2,…},{"id":1,…},{"id":2,…}]}
 
@@ -34,22 +38,23 @@ Each takes a bearer token. Any account may use each GET, and an admin may do any
 | `POST /accounts` | An admin | `name`, and a `role` of `sponsor`, `member`, `lead` or `admin` |
 | `POST /accounts/:id/token` | An admin | Replies with a new token, and ends the last one. Account 1 is refused, since its only token is ADMIN_TOKEN |
 | `PUT /accounts/:id/calendar` | That person | `weekdays`, such as `["mon", "tue"]`, and a list of `days_off` |
-| `POST /projects` | Any lead | `name` and `starts_on` |
-| `PATCH /projects/:id` | Its lead | `name`, `starts_on` or `lead_id` |
+| `POST /projects` | Any lead | `name`, `starts_on`, and optionally `due_on` |
+| `PATCH /projects/:id` | Its lead | `name`, `starts_on`, `due_on` or `lead_id` |
 | `PUT /projects/:id/calendar` | Its lead | As for a person |
-| `POST /projects/:id/tasks`, `PATCH /tasks/:id` | Its lead | `name`, `duration_days`, and optionally `assignee_id` and `not_before` |
+| `POST /projects/:id/tasks`, `PATCH /tasks/:id` | Its lead | `name`, `duration_days`, and optionally `assignee_id`, `not_before` and `due_on` |
 | `DELETE /tasks/:id` | Its lead | |
 | `POST /links` | The lead of the task that waits | `from_task_id`, `to_task_id`, and optionally `kind` |
 | `DELETE /links/:id` | The same | |
 | `POST /tasks/:id/progress` | The assignee or its lead | Any of `started_on`, `days_left` and `finished_on` |
 | `PUT /projects/:id/baseline` | Its lead | Saves the schedule as it is now, in place of the last baseline |
-| `GET /projects/:id/schedule`, `GET /tasks/:id` | | The project's finish, and each task's earliest and latest dates and `slack_days` |
+| `GET /projects/:id/schedule`, `GET /tasks/:id` | | The project's finish and `days_late`, and each task's earliest and latest dates, `slack_days`, `days_late`, `needed_by`, `due_slack_days` and `needed_for` |
+| `GET /projects/:id/late` | | Its due dates that unfinished work misses, worst first, each with the chain that's holding it |
 | `GET /projects/:id/moves` | | Its milestones that have moved since the baseline, each with its chain |
 | `GET /tasks/:id/chain` | | A task's chain in full, with names, links, and dates in the baseline and now |
 | `GET /accounts`, `/projects`, `/projects/:id/links` | | A page of `items`. Pass its `next` as `?after=` |
 | `GET /projects/:id`, and either `/calendar` | | What was entered |
 
-A change to a plan or a calendar replies with `moved_milestones`, and with an `id` if it added a task or a link. Each `chain` there runs from the cause to the milestone. To make a retry safe, send an `idempotency-key` header. A change is refused if it passes the limits in NOTES.md, but a progress report never is. A refusal is JSON, with an `error` and often a `code`.
+A change to a plan or a calendar replies with `moved_milestones` and `late_changes`, and with an `id` if it added a task or a link. Each `chain` there runs from the cause to the milestone. To make a retry safe, send an `idempotency-key` header. A change is refused if it passes the limits in NOTES.md, but a progress report never is. A refusal is JSON, with an `error` and often a `code`.
 
 ## How dates are worked out
 - A task takes whole working days, on its assignee's calendar, or on its project's if it has no assignee. A new calendar is Monday to Friday.
@@ -61,6 +66,25 @@ A change to a plan or a calendar replies with `moved_milestones`, and with an `i
 - When a calendar changes, a past day that's newly listed as off gives that day's work back to each task that's underway on it, so sick days can be entered late. This goes by the old weekdays. Then, if the weekdays have changed, or a past day off that the task had skipped is dropped, its days gone by are settled: the days that were left, at least one, are counted from today on the new calendar.
 - Later calendar changes don't affect days that were settled, by a calendar or by a change of assignee. **To correct them, report `days_left`.** A start that's reported late is counted on the calendar as it stands at that report.
 - Slack is how many of its own working days a task can slip before any project finishes later. A finished task's is null.
+
+## Due dates, and the two slacks
+A project, task or milestone may have a `due_on`, which a PATCH with null clears. It's a date to measure against, so it moves nothing, and nothing is refused for missing it. `days_late` counts the calendar days from it to the finish, forecast or actual. That's 0 if the date is met, and null without a due date or a finish.
+
+Each task has two slacks, both in its own working days:
+
+| | `slack_days` | `due_slack_days` |
+|-|-|-|
+| It's how far the task can slip before | Any project finishes later than it's now forecast to | A due date is missed |
+| It counts from the earliest finish to | `latest_finish` | `needed_by` |
+| It's negative | Never | If the task has to be sooner |
+| It's null | Once the task has finished | Then, or if no due date depends on the task |
+
+Either can be the smaller. With a week to spare, a task that sets the project's finish has a `slack_days` of 0 and a `due_slack_days` of 5. With the plan a week late, a task with a `slack_days` of 2 has a `due_slack_days` of -3: it isn't what sets the finish, but it has to be sooner too. For both, an unstarted task slips as a whole, start and finish together.
+
+- `needed_by` is the last of the task's working days on which it could finish, and still let every due date that depends on it be met. Those are its own and its project's, and the same for each task that waits on it, however indirectly, in any project. It ignores today, `starts_on` and `not_before`, so it may be in the past. `needed_for` is the task whose due date, its own or its project's, sets it.
+- A `due_slack_days` of 0 or more says that this task isn't making anything late. The due date may still be missed because of other work.
+- `late` shows what to chase. Each chain has the work that's holding the date now, and ends at the late task. It needs no baseline.
+- `late_changes` has each `days_late` that a request changed, in any project, as `was` and `now`. Null, or a task that isn't there, counts as 0. There and in `late`, `task_id` is null for a project's own date.
 
 ## How blame is judged
 Blame is judged from dates alone, since a report gives no reason. A chain goes back through each link that ruled out a task's earlier date, even if the two crews overlapped in the end. NOTES.md has the exact rules. They can mislead in three ways:
@@ -78,6 +102,14 @@ The proofs begin with the rows that a request has loaded, and end with the dates
 - No unstarted task is scheduled before its links, its project or its `not_before` allow, or in the past, and none starts or finishes on a day off. None could be any earlier.
 - A project's finish is that of its last task. The latest dates keep every link and move no project's finish, and no task could be later without moving one. Slack is the count of working days between the earliest and the latest finish.
 - A schedule has each actual date as it was recorded.
+
+**Due dates**
+- The plan that's scheduled has no due dates in it, so none can change a date, `slack_days` or a move's chain.
+- If any tasks slip no further than their `needed_by`, and the rest are as soon as that allows, nothing becomes late or later against its own due date or its project's. A task with no `needed_by` can slip any distance. If a task finishes after its `needed_by`, then however the rest is done, the task that it's needed for is late.
+- Some task finishes after its `needed_by` just when some unfinished task misses its own due date or its project's.
+- `needed_by` is one of the task's working days, `due_slack_days` is the count of them that it takes to reach it, and a finished task has neither.
+- From the task that it ends at, a chain in `late` goes back through just the links that NOTES.md says, taking the lowest id, until there's none.
+- Which finish each `days_late` is counted to, what's listed in `late` and `late_changes` and in what order, and where a project's chain ends, are only tested.
 
 **Loops**
 - A loop is found just when the new link would close one. It's made of that link and real ones, and no such loop is shorter. If none is found, the plan with the link has no loop anywhere. That the route then refuses the link, and names those tasks, is only tested.
@@ -102,9 +134,9 @@ The proofs begin with the rows that a request has loaded, and end with the dates
 - The database refuses to change an actual date, to delete a task that has one, or to store a token for account 1.
 
 ## What's only tested
-- Drawn runs of requests go to the real server and to a plain model (src/runs.tests). They add, change and delete tasks and links in three projects, report progress, change calendars, save baselines and let days pass. The model judges each reply's refusal, loop, moved milestones and chains, and then every task's dates and slack. That covers which projects are loaded, and the replies' JSON. src/blame.tests judges the chains between every two moments of many more runs, and of plans that are carried out day by day.
+- Drawn runs of requests go to the real server and to a plain model (src/runs.tests). They add, change and delete tasks and links in three projects, report progress, change calendars and due dates, save baselines and let days pass. The model judges each reply's refusal, loop, moved milestones, chains and late changes, and then every task's dates, slacks and lateness, and each project's `late`. That covers which projects are loaded, and the replies' JSON. src/blame.tests judges the chains between every two moments of many more runs, and of plans that are carried out day by day.
 - A report is accepted however late or large the projects that wait for its task, and they can still be read and shortened.
 - Leads who add links at once can't close a loop between them, and of two starts that are reported at once, one is kept.
 - Who may change what, on every route, and that a token saves nothing once it has been replaced.
 - A small project stays quick beside large ones that it has no link to.
-- The largest plan that the limits in NOTES.md allow, where a request takes up to about a second. Changes take turns across the whole service, so a burst of changes to a plan of that size makes other requests wait.
+- The largest plan that the limits in NOTES.md allow, with every task late, where a request takes up to about a second. Changes take turns across the whole service, so a burst of changes to a plan of that size makes other requests wait.
