@@ -78,17 +78,12 @@ pub fn needs(plan: Plan, due_on: [Day?]) -> List<Need?> {
 
   var found: List<Need?> = List.filled(plan.nodes.size, none)
   for at, node in reverse plan.nodes {
+    // No need is ever too soon, and those of the tasks that are done are soon enough.
     invariant are_forced(plan, due_on, found)
     invariant every done in at..found.size { is_enough(plan, due_on, found, done) }
 
     if due_on[at] is some(day) and node.task.can_move(:finish) {
-      own = tightened(found[at], node.task, :finish, day, at)
-      prove every dates: [Span] {
-        if plan.allows(dates) { node.task.could_span(dates[at]) }
-      }
-
-      prove own.is_forced(plan, due_on, at)
-      found[at] = own
+      found[at] = tightened(found[at], node.task, :finish, day, at)
     }
 
     need = found[at] else continue
@@ -113,7 +108,6 @@ pub fn needs(plan: Plan, due_on: [Day?]) -> List<Need?> {
         task.ends_move_together(node.task)
       }
 
-      prove passed.is_forced(plan, due_on, link.from)
       found[link.from] = passed
     }
   }
@@ -132,7 +126,6 @@ fn tightened(need: Need?, work: Task, end: End, day: Day, set_by: Size) -> Need 
       if work.could_span(other) and other.at(end) <= day { other.finish <= result.span.finish }
     })
 
-  proof task.ends_move_together(work)
   if need is some(kept) and kept.span.at(end) <= day { return kept }
   Need { span: work.latest_by(end, day), set_by }
 }

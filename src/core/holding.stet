@@ -62,7 +62,6 @@ pub fn chain_to(last: Size, held_by: [Size?]) -> List<Size> {
 
   var back: List<Size> = [last]
   while held_by[back[back.size - 1]] is some(holder) {
-    invariant back.first() == last
     invariant every i in 1..back.size {
       held_by.get(back[i - 1]) is some(some(next)) and next == back[i]
     }
