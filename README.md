@@ -104,7 +104,7 @@ The proofs begin with the rows that a request has loaded, and end with the dates
 - A schedule has each actual date as it was recorded.
 
 **Due dates**
-- The plan that's scheduled has no due dates in it, so none can change a date, `slack_days` or a move's chain.
+- The plan that's scheduled has no due dates in it, so none can change a date or `slack_days`. That none changes a move's chain is only tested.
 - If any tasks slip no further than their `needed_by`, and the rest are as soon as that allows, nothing becomes late or later against its own due date or its project's. A task with no `needed_by` can slip any distance. If a task finishes after its `needed_by`, then however the rest is done, the task that it's needed for is late.
 - Some task finishes after its `needed_by` just when some unfinished task misses its own due date or its project's.
 - `needed_by` is one of the task's working days, `due_slack_days` is the count of them that it takes to reach it, and a finished task has neither.

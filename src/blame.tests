@@ -259,3 +259,14 @@ test "a crew that waited for an overrun doesn't take the blame, however long the
   model.tasks[2].finished_on = if link.holds_start() { none } else { ahead }
   expect chains.responsible_for(2, baseline, side_of(model)).map(step => step.id) == [1, 2]
 }
+
+test "the snapshot that chains are found in is the same without its due dates" (seed: u32) {
+  var rng = random.new(seed), model = Model {}
+  for action in actions.draw_plan(edit rng) { _ = actions.act(edit model, action) }
+  for _ in 0..30 { _ = actions.act(edit model, actions.draw(edit rng, model)) }
+
+  dated = side_of(model)
+  for id in model.tasks.keys() { model.tasks[id].due_on = none }
+  for id in model.projects.keys() { model.projects[id].due_on = none }
+  expect side_of(model).entries == dated.entries
+}
