@@ -286,3 +286,13 @@ test "only the first 100 late dates have chains" {
       == `{"task_id":101,"due_on":"2027-02-28","finish":"2027-03-01","days_late":1}`
   })
 }
+
+test "work that's underway can be needed before the day that it started" {
+  with_server(() => {
+    lea = add_lead()
+    ids = scenes.enter_chain(lea, start_project(lea), [2, 1])
+    _ = report(lea, ids[0], `{"started_on":"2027-03-01"}`)
+    _ = lea.patch("/tasks/{ids[1]}", due_by("2027-02-24"))
+    expect need_of(lea, ids[0]) == "2027-02-23 (-5) for 2"
+  })
+}

@@ -211,7 +211,7 @@ pub fn Model.made_late(self, id: Int, finish: Day) -> List<Int> {
   span = @ending_on(id, finish)
   for link in @links.filter(link => link.from == id and @is_open(link)) {
     own = @calendar_of(link.to)
-    var next = own.last_of(1, span.start)
+    var next = own.last_of(1, min(span.start, finish))
     while @is_against(link, span, @ending_on(link.to, next)) { next = own.last_of(2, next) }
     late += @made_late(link.to, next)
   }
