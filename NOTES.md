@@ -16,15 +16,18 @@ None.
 10. If my task's `due_slack_days` is 0 or more, slipping that far makes nothing late or later against a due date. With one day more, some due date is missed.
 11. Some task has negative `due_slack_days` just when some unfinished work misses a due date.
 12. A due date never changes a scheduled date, `slack_days` or a move's chain.
+13. No start or finish is forecast before the wait on a link to it is over.
+14. A plan whose lags are all 0 gets the same answers as it did before links had lags.
 
 ## Other rules
 - Slack protects every linked project's finish. It ends where the task's own project, or any that waits on it, would finish later.
 - A move is measured for each change, in its reply, and against the baseline, which also shows moves that build up or come from days passing.
 - A milestone stays on a working day of its own calendar, even where that costs days.
 - A lead may link to another's task without asking. Only the waiting task's lead or an admin removes the link. Until then, both projects share the limits below.
-- A link can't hold back a start or a finish that has already happened, so work may be reported out of order.
+- A link can't hold back a start or a finish that has already happened, so work may be reported out of order, or during a wait.
 - Any loop of tasks is refused, even one whose kinds of link could be kept together. The shortest is shown.
-- Two tasks may have one link of each kind. A link has no lag.
+- Two tasks may have one link of each kind, whatever the lags.
+- A link's `lag_days`, from 0 to 1,000, puts off the first day that it allows by that many calendar days, even if the end that's waited for has happened. Whoever may remove the link may change it, and a PATCH that leaves it out changes nothing.
 - One person's tasks may overlap. A project's days off don't apply to a task that has an assignee.
 - Once a task has changed hands, a change to its last assignee's calendar no longer affects it, even for days gone by.
 - A task has skipped a day off if that's on one of the old weekdays, before today, and no earlier than the day that its work is counted from: its start, its last `days_left` or the day it was last settled. Dropping any other day off settles nothing.
@@ -40,10 +43,11 @@ None.
 - Once a task has started, a link to its finish isn't blamed for its start.
 - Where several links pushed a task, its chain follows the one that sets its date. If several do, or none, it follows the one that pushed furthest. Once a task has started, a link to its start no longer counts as setting its finish.
 - A link isn't blamed if its task had to wait longer for its `not_before` or its project's `starts_on`.
-- A task has gone ahead of a link if the end that the link holds back happened on an earlier day than the source's. Starting on the day that the source finishes still counts as waiting for it.
+- A task has gone ahead of a link if the end that the link holds back happened on an earlier day than the source's plus the lag. Starting on the day that the source finishes, or with a lag on the last day of the wait, still counts as waiting for it.
 - Going ahead clears a link that's in only one of the two schedules. One that's in both may be blamed when its source has slipped, the end that it holds back has slipped, and it rules out that end's earlier date. Its push counts only up to the actual date, and it doesn't count as setting that date.
 - A milestone that moves earlier gets the chain that used to hold it back.
 - If a link was added or removed, the chain has that link's source, even if that task hasn't moved. It begins there, unless the source was pushed too, or its project is on only one side of the comparison.
+- The same goes for a link whose longer lag delayed a task, or whose shorter lag brought one forward. Going ahead clears the change of lag, but the link is still in both schedules, so it may be blamed for its source's slip.
 - A task that was added or deleted only passes on a delay by a link that sets its date.
 - A task's chain is empty if its finish is as in the baseline. If it's in no baseline, the chain is the one that sets its finish.
 - In a chain, `was` or `now` is null for a task that has been added or deleted since the baseline, or whose project has been linked or unlinked.
@@ -51,7 +55,7 @@ None.
 - A link carries no due date back once either of the two ends that it joins has happened.
 - If several due dates set a task's `needed_by`, `needed_for` may name any of their tasks.
 - Finished work keeps its `days_late`, and can be in `late_changes`, but isn't in `late`. Nor is a project whose tasks have all finished.
-- A chain in `late` goes back through links whose two ends are both forecasts, where the held end is on the first working day that the link allows. A project's ends at an unfinished task that has its finish. Wherever there's a choice of task, it takes the lowest id.
+- A chain in `late` goes back through links whose two ends are both forecasts, where the held end is on the first working day that the link allows. So it leaves out finished work whose wait is still running. A project's ends at an unfinished task that has its finish. Wherever there's a choice of task, it takes the lowest id.
 - `late` has the most days late first, then the project's own date, then the lowest id. `late_changes` is sorted by project id, then the project's own date, then task id.
 - A reply has chains for its first 100 moved milestones, or the first 100 due dates in `late`. The rest have no `chain` field.
 - Projects that are linked to each other can have 200 projects, 1,000 assignees, 10,000 tasks and 30,000 links between them, counting finished work.
