@@ -119,7 +119,7 @@ fn objections(model: Model, action: Action) -> List<(Str, Bool)> {
     ]
     :add_link(link) => [
       ("loop", model.distance(link.to, link.from) is not none),
-      ("already_linked", model.links.has(link)),
+      ("already_linked", model.lag_of(link) is not none),
     ]
     :report(id, report) => {
       task = reported(model.tasks[id], report, model.today)
@@ -236,7 +236,16 @@ fn draw_task(edit rng: Rng, today: Day) -> Task {
 
 fn draw_link(edit rng: Rng, ids: [Int]) -> Link {
   kind = if rng.chance(0.4) { Kind.finish_to_start } else { Kind.all[rng.below(4)] }
-  Link { from: ids[rng.below(ids.size)], to: ids[rng.below(ids.size)], kind }
+  Link {
+    from: ids[rng.below(ids.size)],
+    to: ids[rng.below(ids.size)],
+    kind,
+    lag: draw_lag(edit rng),
+  }
+}
+
+fn draw_lag(edit rng: Rng) -> Int {
+  if rng.chance(0.6) { 0 } else { 1 + rng.below(9) }
 }
 
 pub fn draw_calendar(edit rng: Rng, today: Day) -> Calendar {

@@ -39,7 +39,7 @@ pub fn check_chain(chain: [Int], id: Int, before: Outlook, after: Outlook) {
 
   // It begins where something was changed, or where the days ran out.
   expect has_own_reason(chain[0], late, early) or late.model.links.any(link => {
-    link.from == chain[0] and link.to == chain.get(1) and not early.model.links.has(link)
+    link.from == chain[0] and link.to == chain.get(1) and early.model.lag_of(link) is none
   })
 }
 
@@ -123,12 +123,14 @@ fn passes_on_delay(link: Link, late: Outlook, early: Outlook) -> Bool {
   // With the source where it is, the task couldn't have kept its other date.
   (day, other_day) = (day_held(link, late), day_held(link, early))
   if not (other_day < day and forbids(link, other_day, late)) { return false }
-  if has_gone_ahead(link, late) { return has_source_slipped and early.model.links.has(link) }
+  if has_gone_ahead(link, late) {
+    return has_source_slipped and early.model.lag_of(link) is not none
+  }
 
   is_due = day <= late.model.calendar_of(link.to).last_of(1, late.model.today)
   opening = late.model.opening_of(link.to)
   is_overtaken = opening <= day and not holds_until(link, opening, late)
-  (has_source_slipped or not early.model.links.has(link))
+  (has_source_slipped or early.model.lag_of(link) is none)
     and (sets_date(link, late) or (is_due and not is_overtaken))
 }
 
@@ -187,6 +189,7 @@ fn side_of(model: Model) -> Side {
       from_task_id: link.from,
       to_task_id: link.to,
       kind: link.kind,
+      lag_days: link.lag,
     }),
   }
 

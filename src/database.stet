@@ -126,5 +126,6 @@ pub Migrations is db.Schema {
       "add_due_dates",
       "alter table project add due_on date; alter table task add due_on date",
     ),
+    db.step("add_lag", "alter table link add lag_days bigint not null default 0"),
   ]
 }

@@ -45,6 +45,7 @@ spec fn stands_for(node: Node, row: TaskRow, stored: Linked) -> Bool {
 // Whether the link of the node at `to` joins the same tasks as the stored one, in the same way.
 spec fn is_same_link(link: Link, to: Int, entered: LinkRow, positions: Map<Int, Size>) -> Bool {
   link.kind == entered.kind
+    and link.lag_days == entered.lag_days
     and positions.get(entered.from_task_id) == link.from
     and positions.get(entered.to_task_id) is some(at)
     and at == to
@@ -99,7 +100,7 @@ pub fn of(stored: Linked, today: Day) -> Forecast {
     result.positions.get(link.from_task_id) is some(from)
       and result.positions.get(link.to_task_id) is some(to)
       and plan.is_kept(
-        link.kind,
+        Link { from, kind: link.kind, lag_days: link.lag_days },
         result.schedule.earliest[from],
         result.schedule.earliest[to],
         result.plan.nodes[to].task,
@@ -197,7 +198,8 @@ fn add_links(edit nodes: List<Node>, links: [LinkRow], positions: Map<Int, Size>
     invariant has_just(nodes, links[..count], positions)
 
     from = position(positions, link.from_task_id)
-    nodes[position(positions, link.to_task_id)].links.push(Link { from, kind: link.kind })
+    to = position(positions, link.to_task_id)
+    nodes[to].links.push(Link { from, kind: link.kind, lag_days: link.lag_days })
   }
 }
 

@@ -5,7 +5,7 @@ import sql { Row }
 import time { Date }
 import server/db { Tx }
 import ./access
-import ./core/plan { Kind }
+import ./core/plan { Kind, LagDays }
 import ./core/task { WorkDays }
 import ./recorded { Recorded }
 import ./working_days { WorkingDays }
@@ -24,7 +24,13 @@ pub data TaskRow is Row {
   recorded: Recorded,
 }
 
-pub data LinkRow is Json, Row { id: Int, from_task_id: Int, to_task_id: Int, kind: Kind }
+pub data LinkRow is Json, Row {
+  id: Int,
+  from_task_id: Int,
+  to_task_id: Int,
+  kind: Kind,
+  lag_days: LagDays,
+}
 
 // `people` are the tasks' assignees.
 pub data Linked {
@@ -75,7 +81,7 @@ pub fn load(edit tx: Tx, project_ids: [Int]) -> Linked {
   )
 
   links = tx.all<LinkRow>("""
-    select id, from_task_id, to_task_id, kind from {access.links()}
+    select id, from_task_id, to_task_id, kind, lag_days from {access.links()}
     where to_project_id = any({ids}) order by id
     """)
 

@@ -51,8 +51,11 @@ pub data Task {
   estimate: (Day, Int)? = none,
 }
 
-pub data Link { from: Int, to: Int, kind: Kind }
+pub data Link { from: Int, to: Int, kind: Kind, lag: Int = 0 }
 pub data Span { start: Day, finish: Day }
+
+// A link is the same one whatever its lag.
+pub fn Link.key(self) -> (Int, Int, Kind) { (@from, @to, @kind) }
 
 pub fn Link.holds_start(self) -> Bool { @kind is :finish_to_start | :start_to_start }
 pub fn Link.follows_start(self) -> Bool { @kind is :start_to_start | :start_to_finish }
@@ -70,6 +73,11 @@ pub data Model {
 pub fn Model.calendar_of(self, id: Int) -> Calendar {
   task = @tasks[id]
   if task.assignee is some(person) { @people[person] } else { @projects[task.project].calendar }
+}
+
+// Returns the lag of the link of this kind between these two tasks, if they have one.
+pub fn Model.lag_of(self, link: Link) -> Int? {
+  @links.first_where(other => other.key() == link.key())?.lag
 }
 
 // The first day that the task's lead has allowed for it.
@@ -95,7 +103,8 @@ fn Model.put_off(self, id: Int, days: Int) -> Span {
 }
 
 // Whether the link is against these dates for its two tasks, even if they've already happened.
-pub fn Model.is_against(self, link: Link, earlier: Span, later: Span) -> Bool {
+pub fn Model.is_against(self, link: Link, source: Span, later: Span) -> Bool {
+  earlier = Span { start: source.start + link.lag, finish: source.finish + link.lag }
   match link.kind {
     :finish_to_start if @tasks[link.to].duration == 0 => later.start < earlier.finish
     :finish_to_start => later.start <= earlier.finish

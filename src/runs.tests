@@ -17,7 +17,11 @@ import ./scenes { add_account, add_lead, ints_at, start_project, with_server }
 with scenarios
 
 // One lead has all three projects, and `link_ids` has what the server called each link.
-data Team { lead: TestClient, members: Map<Int, TestClient>, link_ids: Map<Link, Int> = Map() }
+data Team {
+  lead: TestClient,
+  members: Map<Int, TestClient>,
+  link_ids: Map<(Int, Int, Kind), Int> = Map(),
+}
 
 fn set_up_team() -> Team {
   members = Map.of(["mo", "max"], name => {
@@ -69,11 +73,11 @@ fn Team.send(edit self, action: Action, model: Model) -> Reply? {
       scenes.report(reporter, id, json.encode(sent))
     }
     :add_link(link) => {
-      reply = scenes.link(@lead, link.from, link.to, link.kind.name)
-      if reply.status() == 201 { @link_ids[link] = reply.int_at("id") }
+      reply = scenes.link(@lead, link.from, link.to, link.kind.name, link.lag)
+      if reply.status() == 201 { @link_ids[link.key()] = reply.int_at("id") }
       reply
     }
-    :delete_link(link) => @lead.delete("/links/{@link_ids[link]}")
+    :delete_link(link) => @lead.delete("/links/{@link_ids[link.key()]}")
     :set_start(id, day) => @patch("/projects/{id}", "starts_on", json.encode(date_of(day)))
     :set_project_due(id, day) => @patch("/projects/{id}", "due_on", json.encode(on(day)))
     :set_project_calendar(id, days) => @lead.put("/projects/{id}/calendar", body_of(days))
@@ -242,7 +246,7 @@ fn check_baseline(reader: TestClient, project: Int, saved: Outlook, model: Model
       expect step.was == span_in(saved, step.id) and step.now == span_in(now, step.id)
       next = steps.get(at + 1) else continue
       link = Link { from: step.id, to: next.id, kind: step.link else panic("it leads to the next") }
-      expect saved.model.links.has(link) or now.model.links.has(link)
+      expect saved.model.lag_of(link) is not none or now.model.lag_of(link) is not none
     }
   }
 }

@@ -74,8 +74,15 @@ pub fn dates_of(client: TestClient, id: Int) -> Text {
   "{first} to {last}, slack {task.json_at("slack_days")}".replace("2027-", "")
 }
 
-pub fn link(lead: TestClient, from: Int, to: Int, kind: Str = "finish_to_start") -> Reply {
-  body = json.object().put("from_task_id", from).put("to_task_id", to).put("kind", kind)
+pub fn link(
+  lead: TestClient,
+  from: Int,
+  to: Int,
+  kind: Str = "finish_to_start",
+  lag: Int? = none,
+) -> Reply {
+  var body = json.object().put("from_task_id", from).put("to_task_id", to).put("kind", kind)
+  if lag is some(days) { body = body.put("lag_days", days) }
   lead.post("/links", body.finish())
 }
 

@@ -157,15 +157,15 @@ proof fn a_link_is_blamed(end: End, late: Version, early: Version, at: Size, oth
     spec source = late.side.entries[tie.from]
     prove has_slipped(source, link.kind.from_end, early.side)
         or not has_link(early.side.entries, source.id, entry.id, link.kind) by {
-      an_old_link_was_kept(early, other_at, source.id, link.kind)
+      an_old_link_was_kept(early, other_at, source.id, link)
     }
   }
 }
 
-proof fn an_old_link_was_kept(version: Version, at: Size, source_id: Int, kind: Kind) {
+proof fn an_old_link_was_kept(version: Version, at: Size, source_id: Int, link: Link) {
   require version.is_sound() and at < version.side.entries.size
-  claim if has_link(version.side.entries, source_id, version.side.entries[at].id, kind) {
+  claim if has_link(version.side.entries, source_id, version.side.entries[at].id, link.kind) {
     version.side.find(source_id) is some(source)
-      and plan.is_kept(kind, source.span, version.dates[at], version.whole.nodes[at].task)
+      and plan.is_kept(link, source.span, version.dates[at], version.whole.nodes[at].task)
   }
 }

@@ -6,7 +6,7 @@
 part causes
 
 import ./calendar { Day }
-import ./plan { Kind, Plan }
+import ./plan { Kind, Link, Plan }
 import ./slack
 import ./snapshot { Entry, Snapshot, Tie }
 import ./task { End, Span, Task }

@@ -47,7 +47,7 @@ fn taking(duration: Few, back: [Few] = [], state: State = :waiting) -> Sketch {
     not_before: 5,
     is_in_second_project: false,
     state,
-    links: back.map(places => (places, Kind.finish_to_start)),
+    links: back.map(places => (places, Kind.finish_to_start, 0)),
   }
 }
 

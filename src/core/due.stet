@@ -56,7 +56,7 @@ spec fn is_passed_back(plan: Plan, found: [Need?], later: Task, need: Need, link
   not source.task.can_move(link.kind.from_end)
     or not later.can_move(link.kind.to_end)
     or (found.get(link.from) is some(some(earlier))
-      and is_kept(link.kind, earlier.span, need.span, later))
+      and is_kept(link, earlier.span, need.span, later))
 }
 
 spec fn are_forced(plan: Plan, due_on: [Day?], found: [Need?]) -> Bool {
@@ -95,7 +95,7 @@ pub fn needs(plan: Plan, due_on: [Day?]) -> List<Need?> {
       }
 
       if not plan.joins_forecasts(node, link) { continue }
-      last_day = need.span.at(link.kind.to_end) - gap(link.kind, node.task)
+      last_day = need.span.at(link.kind.to_end) - gap(link, node.task)
       source = plan.nodes[link.from].task
       passed = tightened(found[link.from], source, link.kind.from_end, last_day, need.set_by)
       prove every dates: [Span] {

@@ -8,7 +8,7 @@ spec fn holds(whole: Plan, dates: [Span], link: Link, at: Int) -> Bool {
   link.from < at < min(whole.nodes.size, dates.size)
     and whole.nodes[link.from].task.can_move(link.kind.from_end)
     and whole.nodes[at].task.is_held_to(
-      release_day(link.kind, dates[link.from], whole.nodes[at].task),
+      release_day(link, dates[link.from], whole.nodes[at].task),
       link.kind.to_end,
       dates[at],
     )

@@ -8,6 +8,7 @@ pub const today: Day = 10
 
 pub type Few = Int where 0 <= it <= 5
 pub type Soon = Int where 5 <= it <= 30
+pub type Wait = Int where 0 <= it <= 9
 pub type State = waiting | also_waiting | started(Few, Few) | done(Few, Few)
 
 // A link names its task by how far back in the list that is.
@@ -18,7 +19,7 @@ pub data Sketch {
   not_before: Soon,
   is_in_second_project: Bool,
   state: State,
-  links: List<(Few, Kind)>,
+  links: List<(Few, Kind, Wait)>,
 }
 
 // Everyone works on Thursdays, so that no week is empty.
@@ -27,7 +28,9 @@ pub fn Sketch.works(self, day: Day) -> Bool {
 }
 
 fn Sketch.links_at(self, at: Int) -> List<Link> {
-  @links.filter_map(((back, kind)) => Link { from: try Size.of(at - 1 - back), kind })
+  @links.filter_map(((back, kind, lag_days)) => {
+    Link { from: try Size.of(at - 1 - back), kind, lag_days }
+  })
 }
 
 fn Sketch.progress(self) -> Progress {
@@ -85,10 +88,11 @@ fn Sketch.put_off(self, days: Int) -> Span {
   }
 }
 
-fn Sketch.is_too_soon(self, span: Span, kind: Kind, earlier: Span) -> Bool {
+fn Sketch.is_too_soon(self, span: Span, link: Link, source: Span) -> Bool {
   if @state is :done(_, _) { return false }
   has_started = @state is :started(_, _)
-  match kind {
+  earlier = Span { start: source.start + link.lag_days, finish: source.finish + link.lag_days }
+  match link.kind {
     :finish_to_start if @duration == 0 => not has_started and span.start < earlier.finish
     :finish_to_start => not has_started and span.start <= earlier.finish
     :start_to_start => not has_started and span.start < earlier.start
@@ -103,7 +107,7 @@ pub fn dates_of(sketches: [Sketch], late: Int = 0, slip: Int = 0) -> List<Span> 
   for at, sketch in sketches {
     links = sketch.links_at(at)
     var days = 0
-    while links.any(link => sketch.is_too_soon(sketch.put_off(days), link.kind, dates[link.from])) {
+    while links.any(link => sketch.is_too_soon(sketch.put_off(days), link, dates[link.from])) {
       days += 1
     }
 

@@ -15,8 +15,11 @@ pub table Kind     | from_end: End | to_end: End {
 pub Kind is Json
 pub Kind is Row
 
+// A link's wait, in calendar days.
+pub type LagDays = Int where 0 <= it <= 1_000
+
 // `from` is the earlier task's position in the plan.
-pub data Link { from: Size, kind: Kind }
+pub data Link { from: Size, kind: Kind, lag_days: LagDays }
 
 pub data Node { task: Task, project_id: Int, links: List<Link> }
 
@@ -26,28 +29,29 @@ pub data Plan { nodes: List<Node>, today: Day }
     every link in node.links { link.from < at }
   }
 
-// The days between a link's two ends. Work begins the day after a finish, but a milestone marks
-// the end of its day, so it can share that day.
-pub fn gap(kind: Kind, later: Task) -> Int {
-  Int(kind is :finish_to_start and not later.is_milestone())
+// The days between a link's two ends. With no lag, work begins the day after a finish, but a
+// milestone marks the end of its day, so it can share that day.
+pub fn gap(link: Link, later: Task) -> Int {
+  link.lag_days + Int(link.kind is :finish_to_start and not later.is_milestone())
 }
 
 // Whether a link is kept. It can't hold back an end that has already happened.
-pub spec fn is_kept(kind: Kind, earlier: Span, later: Span, later_task: Task) -> Bool {
-  match kind {
+pub spec fn is_kept(link: Link, earlier: Span, later: Span, later_task: Task) -> Bool {
+  lag = link.lag_days
+  match link.kind {
     :finish_to_start => not later_task.can_move(:start)
-      or later.start > earlier.finish
-      or (later_task.duration == 0 and later.start == earlier.finish)
-    :start_to_start => not later_task.can_move(:start) or later.start >= earlier.start
-    :finish_to_finish => not later_task.can_move(:finish) or later.finish >= earlier.finish
-    :start_to_finish => not later_task.can_move(:finish) or later.finish >= earlier.start
+      or later.start > earlier.finish + lag
+      or (later_task.duration == 0 and later.start == earlier.finish + lag)
+    :start_to_start => not later_task.can_move(:start) or later.start >= earlier.start + lag
+    :finish_to_finish => not later_task.can_move(:finish) or later.finish >= earlier.finish + lag
+    :start_to_finish => not later_task.can_move(:finish) or later.finish >= earlier.start + lag
   }
 }
 
 // Whether the task could take this span, if the tasks before it had these dates.
 pub spec fn Node.allows(self, span: Span, dates: [Span], today: Int) -> Bool {
   @task.fits(span, today) and every link in @links {
-    link.from < dates.size and is_kept(link.kind, dates[link.from], span, @task)
+    link.from < dates.size and is_kept(link, dates[link.from], span, @task)
   }
 }
 
@@ -61,8 +65,8 @@ pub spec fn are_by(first: [Span], second: [Span]) -> Bool {
 }
 
 // The day on which a link lets go of the end that it holds back.
-pub spec fn release_day(kind: Kind, earlier: Span, later_task: Task) -> Int {
-  match kind {
+pub spec fn release_day(link: Link, earlier: Span, later_task: Task) -> Int {
+  link.lag_days + match link.kind {
     :finish_to_start => if later_task.duration == 0 { earlier.finish } else { earlier.finish + 1 }
     :finish_to_finish => earlier.finish
     :start_to_start | :start_to_finish => earlier.start
@@ -73,7 +77,7 @@ pub spec fn release_day(kind: Kind, earlier: Span, later_task: Task) -> Int {
 pub spec fn Node.has_reason_for(self, span: Span, dates: [Span], today: Int) -> Bool {
   @task.is_soonest(span, today) or any link in @links {
     link.from < dates.size
-      and @task.is_held_to(release_day(link.kind, dates[link.from], @task), link.kind.to_end, span)
+      and @task.is_held_to(release_day(link, dates[link.from], @task), link.kind.to_end, span)
   }
 }
 
@@ -84,7 +88,7 @@ pub spec fn Plan.has_reasons_for(self, dates: [Span]) -> Bool {
 
 // Returns the first day that a link allows for the end that it holds back.
 pub fn Node.first_day(self, link: Link, dates: [Span]) -> Day {
-  dates[link.from].at(link.kind.from_end) + gap(link.kind, @task)
+  dates[link.from].at(link.kind.from_end) + gap(link, @task)
 }
 
 // Whether neither of the two ends that the node's link joins has happened.
@@ -117,7 +121,7 @@ fn Node.earliest(self, dates: [Span], today: Day) -> Span {
     invariant every done in @links[..at] { floor.at(done.kind.to_end) >= @first_day(done, dates) }
     invariant every end: End {
       floor.at(end) == today or any done in @links {
-        done.kind.to_end == end and floor.at(end) == release_day(done.kind, dates[done.from], @task)
+        done.kind.to_end == end and floor.at(end) == release_day(done, dates[done.from], @task)
       }
     }
 

@@ -145,9 +145,7 @@ fn put_late(node: Node, at: Size, edit dates: List<Span>) {
   for count, link in node.links {
     invariant dates.size == placed.size and are_by(dates, placed)
     invariant every later in at..dates.size { dates[later] == placed[later] }
-    invariant every done in node.links[..count] {
-      is_kept(done.kind, dates[done.from], span, node.task)
-    }
+    invariant every done in node.links[..count] { is_kept(done, dates[done.from], span, node.task) }
 
     invariant every other: [Span], today: Int {
       if other.size == dates.size
@@ -158,7 +156,7 @@ fn put_late(node: Node, at: Size, edit dates: List<Span>) {
     }
 
     if not node.task.can_move(link.kind.to_end) { continue }
-    last_day = span.at(link.kind.to_end) - gap(link.kind, node.task)
+    last_day = span.at(link.kind.to_end) - gap(link, node.task)
     edit limit = dates[link.from]
     match link.kind.from_end {
       :start => limit.start = min(limit.start, last_day)

@@ -28,7 +28,7 @@ pub spec fn Tie.shows(self, link: Link, work: Task, span: Span, dates: [Span], t
   is_overtaken = work.not_before <= day and own.rank(@first_day) < own.rank(work.not_before)
   @from == link.from
     and @kind == link.kind
-    and @first_day == release_day(link.kind, earlier, work)
+    and @first_day == release_day(link, earlier, work)
     and (@grip is :tight) == (has_waited and own.rank(day) <= own.rank(@first_day))
     and (@grip is :tight
       or (@grip is :passed)

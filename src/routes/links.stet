@@ -6,7 +6,7 @@ import server/http { Created, SignedIn }
 import server/verbs { Verbs }
 import ../access { Bearer, Editor }
 import ../core/loops
-import ../core/plan { Kind }
+import ../core/plan { Kind, LagDays }
 import ../fields { Paging }
 import ../forecast { Forecast }
 import ../linked { LinkRow }
@@ -19,7 +19,12 @@ pub fn add_routes(edit router: http.Router<Bearer>) {
   router.query("GET /projects/:id/links", list_links)
 }
 
-data NewLink is Json { from_task_id: Int, to_task_id: Int, kind: Kind = :finish_to_start }
+data NewLink is Json {
+  from_task_id: Int,
+  to_task_id: Int,
+  kind: Kind = :finish_to_start,
+  lag_days: LagDays = 0,
+}
 
 fn add_link(editor: Editor, edit tx: Tx, new: NewLink) -> Created<Moves> {
   to_project_id = error.found(access.project_of(edit tx, new.to_task_id))
@@ -28,8 +33,10 @@ fn add_link(editor: Editor, edit tx: Tx, new: NewLink) -> Created<Moves> {
   before = forecast.load(edit tx, [from_project_id, to_project_id])
   check_for_loop(before, new)
   id = tx.execute_one<Int>("""
-    insert into {lead.links()} (from_project_id, from_task_id, to_project_id, to_task_id, kind)
-    values ({from_project_id}, {new.from_task_id}, {to_project_id}, {new.to_task_id}, {new.kind})
+    insert into {lead.links()}
+      (from_project_id, from_task_id, to_project_id, to_task_id, kind, lag_days)
+    values ({from_project_id}, {new.from_task_id}, {to_project_id}, {new.to_task_id}, {new.kind},
+      {new.lag_days})
     on conflict (to_task_id, from_task_id, kind) do nothing returning id
     """)
     else fail error.conflict("those tasks already have that link", code: "already_linked")

@@ -1,6 +1,8 @@
 import tasks
-import server/scenarios
-import ../scenes { add_lead, dates_of, enter_task, link, start_project, with_server }
+import server/scenarios { TestClient }
+import ../scenes {
+  add_lead, dates_of, enter_task, link, report, set_today, start_project, with_server,
+}
 
 with scenarios
 
@@ -84,5 +86,116 @@ test "when leads link their projects in a ring at once, just one is refused" {
     ids = leads.map(lead => enter_task(lead, start_project(lead), 1))
     statuses = tasks.map_index(4, i => link(leads[i], ids[(i + 1) % 4], ids[i]).status())
     expect statuses.sorted() == [201, 201, 201, 409]
+  })
+}
+
+// ## Waiting time
+
+const pour = 1
+const frame = 2
+
+// Enters project 1 with Pour and Frame, which aren't linked yet, and returns its lead.
+fn site_plan(starts_on: Str = "2040-01-02") -> TestClient {
+  lea = add_lead()
+  project = start_project(lea, starts_on: starts_on)
+  set_today("2027-01-06")
+  for days in [5, 3] { _ = enter_task(lea, project, days) }
+  lea
+}
+
+// Returns a task's earliest dates in this year, as in "01-09 to 01-11".
+fn span_of(client: TestClient, id: Int, year: Int = 2040) -> Text {
+  task = client.get("/tasks/{id}")
+  "{task.text_at("earliest_start")} to {task.text_at("earliest_finish")}".replace("{year}-", "")
+}
+
+fn lags_in(client: TestClient, project: Int) -> List<Int> {
+  scenes.ints_at(client.get("/projects/{project}/links"), "items", ".lag_days")
+}
+
+test "a lag is 0 unless it's given, and counts weekends" {
+  with_server(() => {
+    lea = site_plan()
+    cases: List<(Int?, Str)> = [
+      (none, "01-09 to 01-11"),
+      (2, "01-09 to 01-11"),
+      (3, "01-10 to 01-12"),
+      (7, "01-16 to 01-18"),
+      (1_000, "2042-10-03 to 2042-10-07"),
+    ]
+
+    for (lag, dates) in cases {
+      id = link(lea, pour, frame, lag: lag).int_at("id")
+      expect lags_in(lea, 1) == [lag else 0] and span_of(lea, frame) == dates
+      _ = lea.delete("/links/{id}")
+    }
+  })
+}
+
+test "a wait runs through days off, but the task that waits keeps to its working days" {
+  with_server(() => {
+    lea = site_plan()
+    _ = link(lea, pour, frame, lag: 7)
+    days = `{"weekdays":["mon","tue","wed","thu","fri"],"days_off":["2040-01-10","2040-01-16"]}`
+    _ = lea.put("/projects/1/calendar", days)
+    expect span_of(lea, frame) == "01-17 to 01-19"
+  })
+}
+
+test "a milestone shares the last day of a wait, if that's a working day" {
+  with_server(() => {
+    lea = site_plan()
+    for (lag, dates) in [(7, "01-13 to 01-13"), (8, "01-16 to 01-16")] {
+      cured = enter_task(lea, 1, 0)
+      _ = link(lea, pour, cured, lag: lag)
+      expect span_of(lea, cured) == dates
+    }
+  })
+}
+
+test "each kind of link has its wait, within a project or between two" {
+  with_server(() => {
+    lea = site_plan()
+    waiting = each(frame, enter_task(lea, start_project(lea, starts_on: "2040-01-02"), 3))
+    for (kind, dates) in [
+      ("finish_to_start", "01-16 to 01-18"),
+      ("start_to_start", "01-11 to 01-13"),
+      ("finish_to_finish", "01-12 to 01-16"),
+      ("start_to_finish", "01-09 to 01-11"),
+    ] {
+      id = link(lea, pour, waiting, kind, lag: 9).int_at("id")
+      expect span_of(lea, waiting) == dates
+      _ = lea.delete("/links/{id}")
+    }
+  })
+}
+
+test "a wait runs from an actual finish, and work may be reported during it" {
+  with_server(() => {
+    lea = site_plan("2026-12-28")
+    _ = report(lea, pour, `{"started_on":"2026-12-28","finished_on":"2027-01-01"}`)
+    id = link(lea, pour, frame, lag: 2).int_at("id")
+    expect span_of(lea, frame, 2027) == "01-06 to 01-08"
+
+    _ = lea.delete("/links/{id}")
+    _ = link(lea, pour, frame, lag: 10)
+    expect span_of(lea, frame, 2027) == "01-12 to 01-14"
+    expect report(lea, frame, `{"started_on":"2027-01-06"}`).status() == 200
+    expect span_of(lea, frame, 2027) == "01-06 to 01-08"
+
+    _ = link(lea, pour, frame, "finish_to_finish", lag: 10)
+    expect span_of(lea, frame, 2027) == "01-06 to 01-11"
+    expect report(lea, frame, `{"finished_on":"2027-01-06"}`).status() == 200
+    expect span_of(lea, frame, 2027) == "01-06 to 01-06"
+  })
+}
+
+test "another lag doesn't make a second link of the same kind" {
+  with_server(() => {
+    lea = site_plan()
+    _ = link(lea, pour, frame, lag: 3)
+    refused = link(lea, pour, frame, lag: 7)
+    expect refused.status() == 409 and refused.text_at("code") == "already_linked"
+    expect lags_in(lea, 1) == [3]
   })
 }

@@ -64,8 +64,8 @@ proof fn none_is_pushed_past_its_need(
   if found[at] is some(need) {
     prove is_enough(plan, due_on, found, at)
     prove every link in node.links {
-      is_kept(link.kind, slipped[link.from], need.span, node.task)
-        or is_kept(link.kind, slipped[link.from], dates[at], node.task)
+      is_kept(link, slipped[link.from], need.span, node.task)
+        or is_kept(link, slipped[link.from], dates[at], node.task)
     } by {
       none_is_pushed_past_its_need(plan, due_on, found, dates, slipped, link.from)
       task.ends_move_together(plan.nodes[link.from].task)
