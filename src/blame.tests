@@ -39,8 +39,13 @@ pub fn check_chain(chain: [Int], id: Int, before: Outlook, after: Outlook) {
 
   // It begins where something was changed, or where the days ran out.
   expect has_own_reason(chain[0], late, early) or late.model.links.any(link => {
-    link.from == chain[0] and link.to == chain.get(1) and early.model.lag_of(link) is none
+    link.from == chain[0] and link.to == chain.get(1) and is_new_wait(link, early)
   })
+}
+
+// Whether the link wasn't there at the other moment, or had a shorter lag.
+fn is_new_wait(link: Link, early: Outlook) -> Bool {
+  (early.model.lag_of(link) else return true) < link.lag
 }
 
 // Whether the chain accounts for this end of its last task. If a link that passed on a delay sets
@@ -101,7 +106,7 @@ fn holds_until(link: Link, day: Day, at: Outlook) -> Bool {
 }
 
 fn has_gone_ahead(link: Link, at: Outlook) -> Bool {
-  day_held(link, at) < day_at(at.spans[link.from], end_followed(link))
+  day_held(link, at) < day_at(at.spans[link.from], end_followed(link)) + link.lag
 }
 
 fn sets_date(link: Link, at: Outlook) -> Bool {
@@ -130,7 +135,7 @@ fn passes_on_delay(link: Link, late: Outlook, early: Outlook) -> Bool {
   is_due = day <= late.model.calendar_of(link.to).last_of(1, late.model.today)
   opening = late.model.opening_of(link.to)
   is_overtaken = opening <= day and not holds_until(link, opening, late)
-  (has_source_slipped or early.model.lag_of(link) is none)
+  (has_source_slipped or is_new_wait(link, early))
     and (sets_date(link, late) or (is_due and not is_overtaken))
 }
 
@@ -247,7 +252,7 @@ test "a crew that waited for an overrun doesn't take the blame, however long the
   seed: u32,
 ) {
   var rng = random.new(seed), model = Model {}
-  link = Link { from: 1, to: 2, kind }
+  link = Link { from: 1, to: 2, kind, lag: each(0, 3, 14) }
   model.tasks[1] = plain.Task { project: 1, duration: 1 + rng.below(5), not_before: 7 }
   model.tasks[2] = plain.Task { project: 1, duration: 1 + rng.below(5) }
   model.links.push(link)

@@ -40,9 +40,18 @@ pub spec fn is_overdue(work: Task, span: Span, today: Int) -> Bool {
   }
 }
 
+// Whether the link between the two steps is only on the late side, or has a longer lag there.
+pub spec fn is_new_wait(cause: Step, effect: Step, late: Side, early: Side) -> Bool {
+  late.find(effect.id) is some(entry) and any tie in entry.ties {
+    late.entries.get(tie.from)?.id == cause.id
+      and cause.link == tie.kind
+      and not has_wait(early.entries, cause.id, effect.id, tie.kind, tie.lag_days)
+  }
+}
+
 // A chain begins at a real cause. Its first task is on one side only, or its link to the second
-// is, or else it couldn't have kept its other dates even with no links. In that case the task has
-// been changed or reported on, or it's overdue.
+// is, or that link's lag is longer. Or else the task couldn't have kept its other dates even with
+// no links. In that case it has been changed or reported on, or it's overdue.
 pub proof fn a_chain_begins_at_a_cause(
   id: Int,
   steps: [Step],
@@ -59,14 +68,12 @@ pub proof fn a_chain_begins_at_a_cause(
   spec work = late.whole.nodes[at].task
   spec other = early.whole.nodes[other_at].task
   spec span = early.dates[other_at]
-  spec is_newly_linked = steps.size > 1
-    and steps[0].link is some(kind)
-    and not has_link(early.side.entries, steps[0].id, steps[1].id, kind)
+  spec has_new_wait = steps.size > 1 and is_new_wait(steps[0], steps[1], late.side, early.side)
 
-  claim is_newly_linked or not could_have_kept(work, other, span, late.whole.today)
-  claim is_newly_linked or not identical(work, other) or is_overdue(work, span, late.whole.today)
+  claim has_new_wait or not could_have_kept(work, other, span, late.whole.today)
+  claim has_new_wait or not identical(work, other) or is_overdue(work, span, late.whole.today)
 
-  if not is_newly_linked and could_have_kept(work, other, span, late.whole.today) {
+  if not has_new_wait and could_have_kept(work, other, span, late.whole.today) {
     a_link_is_blamed(steps[0].end(), late, early, at, other_at)
   }
 }
@@ -94,7 +101,7 @@ pub proof fn an_overlap_lets_nobody_off(late: Version, early: Side, at: Size, ti
   require has_link(early.entries, source.id, entry.id, tie.kind)
   require has_slipped(source, tie.kind.from_end, early)
   require has_slipped(entry, tie.kind.to_end, early) and has_slipped(entry, :finish, early)
-  require entry.span.at(tie.kind.to_end) < source.span.at(tie.kind.from_end)
+  require entry.span.at(tie.kind.to_end) < source.span.at(tie.kind.from_end) + tie.lag_days
 
   claim not is_origin(Step { id: entry.id, link: none }, late.side, early)
 }
@@ -156,7 +163,7 @@ proof fn a_link_is_blamed(end: End, late: Version, early: Version, at: Size, oth
     prove span.at(link.kind.to_end) < tie.first_day
     spec source = late.side.entries[tie.from]
     prove has_slipped(source, link.kind.from_end, early.side)
-        or not has_link(early.side.entries, source.id, entry.id, link.kind) by {
+        or not has_wait(early.side.entries, source.id, entry.id, link.kind, link.lag_days) by {
       an_old_link_was_kept(early, other_at, source.id, link)
     }
   }
@@ -164,7 +171,13 @@ proof fn a_link_is_blamed(end: End, late: Version, early: Version, at: Size, oth
 
 proof fn an_old_link_was_kept(version: Version, at: Size, source_id: Int, link: Link) {
   require version.is_sound() and at < version.side.entries.size
-  claim if has_link(version.side.entries, source_id, version.side.entries[at].id, link.kind) {
+  claim if has_wait(
+    version.side.entries,
+    source_id,
+    version.side.entries[at].id,
+    link.kind,
+    link.lag_days,
+  ) {
     version.side.find(source_id) is some(source)
       and plan.is_kept(link, source.span, version.dates[at], version.whole.nodes[at].task)
   }

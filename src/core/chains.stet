@@ -6,7 +6,7 @@
 part causes
 
 import ./calendar { Day }
-import ./plan { Kind, Link, Plan }
+import ./plan { Kind, LagDays, Link, Plan }
 import ./slack
 import ./snapshot { Entry, Snapshot, Tie }
 import ./task { End, Span, Task }
@@ -15,21 +15,30 @@ import ./task { End, Span, Task }
 pub type Side {
   pub readonly entries: List<Entry>,
   positions: Map<Int, Size>,
-  links: Set<(Int, Int, Kind)>,
+  lags: Map<(Int, Int, Kind), LagDays>,
 }
   claim every at, entry in @entries {
     @positions.get(entry.id) == at and every tie in entry.ties { tie.from < at }
   }
   claim every id, at in @positions { at < @entries.size and @entries[at].id == id }
-  claim every from: Int, to: Int, kind: Kind {
-    @links.has((from, to, kind)) == has_link(@entries, from, to, kind)
+  claim every from: Int, to: Int, kind: Kind, days: Int {
+    (@lags.get((from, to, kind)) is some(lag) and lag >= days)
+      == has_wait(@entries, from, to, kind, days)
   }
 
 // Whether the tasks with these ids have a link of this kind.
 pub spec fn has_link(entries: [Entry], from: Int, to: Int, kind: Kind) -> Bool {
+  has_wait(entries, from, to, kind, 0)
+}
+
+// Whether they have one whose lag is at least this many days.
+pub spec fn has_wait(entries: [Entry], from: Int, to: Int, kind: Kind, days: Int) -> Bool {
   any entry in entries {
     entry.id == to and any tie in entry.ties {
-      tie.kind == kind and tie.from < entries.size and entries[tie.from].id == from
+      tie.kind == kind
+        and tie.lag_days >= days
+        and tie.from < entries.size
+        and entries[tie.from].id == from
     }
   }
 }
@@ -37,7 +46,7 @@ pub spec fn has_link(entries: [Entry], from: Int, to: Int, kind: Kind) -> Bool {
 pub fn Side.of(take taken: Snapshot) -> Side {
   claim result.entries == taken.entries
 
-  Side { positions: positions_in(taken.entries), links: links_in(taken), entries: taken.entries }
+  Side { positions: positions_in(taken.entries), lags: lags_in(taken), entries: taken.entries }
 }
 
 fn positions_in(entries: [Entry]) -> Map<Int, Size> {
@@ -52,31 +61,37 @@ fn positions_in(entries: [Entry]) -> Map<Int, Size> {
   positions
 }
 
-fn links_in(taken: Snapshot) -> Set<(Int, Int, Kind)> {
-  claim every from: Int, to: Int, kind: Kind {
-    result.has((from, to, kind)) == has_link(taken.entries, from, to, kind)
+fn lags_in(taken: Snapshot) -> Map<(Int, Int, Kind), LagDays> {
+  claim every from: Int, to: Int, kind: Kind, days: Int {
+    (result.get((from, to, kind)) is some(lag) and lag >= days)
+      == has_wait(taken.entries, from, to, kind, days)
   }
 
-  var links = Set<(Int, Int, Kind)>()
+  var lags = Map<(Int, Int, Kind), LagDays>()
   for at, entry in taken.entries {
     invariant every from: Int, to: Int, kind: Kind {
-      if links.has((from, to, kind)) { has_link(taken.entries, from, to, kind) }
+      if lags.get((from, to, kind)) is some(lag) { has_wait(taken.entries, from, to, kind, lag) }
     }
 
     for count, tie in entry.ties {
       invariant every done in taken.entries[..at] {
-        every each in done.ties { links.has((taken.entries[each.from].id, done.id, each.kind)) }
+        every each in done.ties {
+          lags.get((taken.entries[each.from].id, done.id, each.kind)) is some(lag)
+            and lag >= each.lag_days
+        }
       }
 
       invariant every done in entry.ties[..count] {
-        links.has((taken.entries[done.from].id, entry.id, done.kind))
+        lags.get((taken.entries[done.from].id, entry.id, done.kind)) is some(lag)
+          and lag >= done.lag_days
       }
 
-      links.add((taken.entries[tie.from].id, entry.id, tie.kind))
+      key = (taken.entries[tie.from].id, entry.id, tie.kind)
+      lags[key] = max(lags.get(key) else tie.lag_days, tie.lag_days)
     }
   }
 
-  links
+  lags
 }
 
 // The task with this id, if it's on this side.
@@ -151,18 +166,21 @@ pub spec fn days_lost(tie: Tie, entry: Entry, early: Side) -> Int {
   }
 }
 
-// Whether the end that the link holds back came before the end that it was to wait for.
+// Whether the end that the link holds back came before the end that it was to wait for, plus the
+// lag.
 pub spec fn went_ahead(tie: Tie, entry: Entry, source: Entry) -> Bool {
-  entry.span.at(tie.kind.to_end) < source.span.at(tie.kind.from_end)
+  entry.span.at(tie.kind.to_end) < source.span.at(tie.kind.from_end) + tie.lag_days
 }
 
 // Whether this end of the task has slipped, and the link may be blamed for it. Its source has to
-// have slipped too, unless the link itself is new, and has to have cost the task its other date.
-// Going ahead clears a new link, but not one that's on both sides.
+// have slipped too, unless the link itself is new or its lag is longer, and has to have cost the
+// task its other date. Going ahead clears a new link or a longer lag, but not a source's slip on a
+// link that's on both sides.
 pub spec fn may_blame(tie: Tie, entry: Entry, end: End, late: Side, early: Side) -> Bool {
   source = late.entries.get(tie.from) else return false
   has_source_slipped = has_slipped(source, tie.kind.from_end, early)
   is_old_link = has_link(early.entries, source.id, entry.id, tie.kind)
+  is_old_wait = has_wait(early.entries, source.id, entry.id, tie.kind, tie.lag_days)
   has_slipped(entry, end, early)
     and (end is :finish or tie.kind.to_end is :start or not entry.has_started)
     and if early.find(entry.id) is none {
@@ -172,7 +190,7 @@ pub spec fn may_blame(tie: Tie, entry: Entry, end: End, late: Side, early: Side)
     } else {
       tie.grip is not :loose
         and days_lost(tie, entry, early) > 0
-        and (has_source_slipped or not is_old_link)
+        and (has_source_slipped or not is_old_wait)
     }
 }
 
@@ -298,12 +316,13 @@ fn days_pushed(entry: Entry, tie: Tie, source: Entry, early: Side) -> Int? {
   days = min(tie.first_day, entry.span.at(end)) - other.at(end)
   if days <= 0 { return none }
 
-  is_old_link = early.links.has((source.id, entry.id, tie.kind))
-  has_gone_ahead = entry.span.at(end) < source.span.at(tie.kind.from_end)
+  other_lag = early.lags.get((source.id, entry.id, tie.kind))
+  is_old_wait = other_lag is some(lag) and lag >= tie.lag_days
+  has_gone_ahead = entry.span.at(end) < source.span.at(tie.kind.from_end) + tie.lag_days
   is_to_blame = if has_gone_ahead {
-    is_source_late and is_old_link
+    is_source_late and other_lag is not none
   } else {
-    tie.grip is not :loose and (is_source_late or not is_old_link)
+    tie.grip is not :loose and (is_source_late or not is_old_wait)
   }
 
   if is_to_blame { days } else { none }

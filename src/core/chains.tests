@@ -1,4 +1,4 @@
-import ./model { Few, Sketch, Soon, State }
+import ./model { Few, Sketch, Soon, State, Wait }
 
 // A task's id is its position.
 fn side_of(sketches: [Sketch]) -> Side {
@@ -34,6 +34,29 @@ test "when one task is changed, every chain begins there, and follows links" (
       expect whole.nodes[steps[i].id].links.any(
         link => link.from == cause.id and link.kind == cause.link
       )
+    }
+  }
+}
+
+test "when one link's lag is changed, every chain begins with that link's two tasks" (
+  sketches: List<Sketch>,
+  lag: Wait,
+) {
+  before = sketches.first_items(8)
+  for at, node in model.plan_of(before).nodes {
+    link = node.links.first() else continue
+    var after = copy before
+    for edit drawn in after[at].links {
+      if at - 1 - drawn.0 == link.from and drawn.1 == link.kind { drawn.2 = lag }
+    }
+
+    (was, now) = (model.dates_of(before), model.dates_of(after))
+    (old_side, new_side) = (side_of(before), side_of(after))
+    for id in 0..before.size {
+      steps = responsible_for(id, old_side, new_side)
+      expect steps.is_empty() == (was[id].finish == now[id].finish)
+      if steps.is_empty() { continue }
+      expect steps[0] == Step { id: link.from, link: link.kind } and steps[1].id == at
     }
   }
 }

@@ -1,6 +1,6 @@
 // A schedule as it stood at one moment, with enough about its links to explain a move later.
 import ./calendar { Day }
-import ./plan { Kind, Link, Node, Plan, release_day }
+import ./plan { Kind, LagDays, Link, Node, Plan, release_day }
 import ./task { Span, Task }
 
 // How a link bears on the end that it holds back.
@@ -10,8 +10,9 @@ import ./task { Span, Task }
 //   wait longer for its `not_before`.
 pub type Grip = tight | passed | loose
 
-// `from` is a position in the snapshot, and `first_day` is the first that the link allows.
-pub data Tie { from: Size, kind: Kind, first_day: Day, grip: Grip }
+// `from` is a position in the snapshot, and `first_day` is the first that the link allows. A
+// baseline that was saved before links had lags has no `lag_days`.
+pub data Tie { from: Size, kind: Kind, lag_days: LagDays = 0, first_day: Day, grip: Grip }
 
 pub data Entry { id: Int, span: Span, is_milestone: Bool, has_started: Bool, ties: List<Tie> }
 
@@ -24,10 +25,11 @@ pub data Snapshot { entries: List<Entry> = [] }
 pub spec fn Tie.shows(self, link: Link, work: Task, span: Span, dates: [Span], today: Int) -> Bool {
   earlier = dates.get(link.from) else return false
   (own, day) = (work.calendar, span.at(link.kind.to_end))
-  has_waited = day >= earlier.at(link.kind.from_end)
+  has_waited = day >= earlier.at(link.kind.from_end) + link.lag_days
   is_overtaken = work.not_before <= day and own.rank(@first_day) < own.rank(work.not_before)
   @from == link.from
     and @kind == link.kind
+    and @lag_days == link.lag_days
     and @first_day == release_day(link, earlier, work)
     and (@grip is :tight) == (has_waited and own.rank(day) <= own.rank(@first_day))
     and (@grip is :tight
@@ -77,7 +79,7 @@ fn tie_of(node: Node, link: Link, span: Span, dates: [Span], today: Day) -> Tie 
   own = node.task.calendar
   opening = node.task.not_before
   is_overtaken = opening <= day and own.number_of(first_day) < own.number_of(opening)
-  grip: Grip = if day < dates[link.from].at(link.kind.from_end) {
+  grip: Grip = if day < dates[link.from].at(link.kind.from_end) + link.lag_days {
     :loose
   } else if own.number_of(day) <= own.number_of(first_day) {
     :tight
@@ -87,5 +89,5 @@ fn tie_of(node: Node, link: Link, span: Span, dates: [Span], today: Day) -> Tie 
     :loose
   }
 
-  Tie { from: link.from, kind: link.kind, first_day, grip }
+  Tie { from: link.from, kind: link.kind, lag_days: link.lag_days, first_day, grip }
 }

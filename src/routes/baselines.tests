@@ -1,4 +1,9 @@
+import keys
+import server/db { Schema }
 import server/scenarios { TestClient }
+import server/test_db
+import ../database
+import ../main
 import ../scenes {
   add_account, add_lead, enter_chain, enter_task, ints_at, link, moves_in, report, set_today,
   skip_days, start_project, with_server,
@@ -168,5 +173,96 @@ test "a chain shows a task that was added, and names one that was deleted" {
     _ = lea.delete("/tasks/1")
     deleted = lea.get("/tasks/2/chain")
     expect deleted.text_at("chain.0.name") == "4 days" and deleted.json_at("chain.0.now") == "null"
+  })
+}
+
+// ## Waiting time
+
+// Pour (5 days) is followed by link 2, with this lag, then Frame (3 days) and a milestone. That's
+// saved as the baseline, and Pour has started on time.
+fn plan_pour_and_frame(lea: TestClient, lag: Int) {
+  project = start_project(lea)
+  _ = enter_task(lea, project, 5)
+  _ = enter_chain(lea, project, [3, 0])
+  _ = link(lea, 1, 2, lag: lag)
+  _ = lea.put("/projects/1/baseline", "")
+  _ = report(lea, 1, `{"started_on":"2027-03-01"}`)
+}
+
+fn relink(lea: TestClient, lag: Int) {
+  _ = lea.delete("/links/2")
+  _ = link(lea, 1, 2, lag: lag)
+}
+
+test "a plan that's on time doesn't move while a wait runs" {
+  with_server(() => {
+    lea = add_lead()
+    plan_pour_and_frame(lea, 14)
+    skip_days(4)
+    _ = report(lea, 1, `{"finished_on":"2027-03-05"}`)
+    skip_days(17)
+    expect moves_in(lea.get("/projects/1/moves")) == []
+
+    skip_days(1)
+    expect moves_in(lea.get("/projects/1/moves")) == ["03-24 to 03-25 by [2,3]"]
+  })
+}
+
+test "a lag that isn't the baseline's begins the chain at its link's source" {
+  (lag, move) = each((14, "03-17 to 03-24 by [1,2,3]"), (0, "03-17 to 03-10 by [1,2,3]"))
+  with_server(() => {
+    lea = add_lead()
+    plan_pour_and_frame(lea, 7)
+    relink(lea, lag)
+    expect moves_in(lea.get("/projects/1/moves")) == [move]
+  })
+}
+
+test "starting during a wait clears its longer lag, but not its source's slip" {
+  (finished_on, started_on, move) = each(
+    ("2027-03-05", "2027-03-18", "03-17 to 03-22 by [2,3]"),
+    ("2027-03-05", "2027-03-19", "03-17 to 03-23 by [1,2,3]"),
+    ("2027-03-08", "2027-03-18", "03-17 to 03-22 by [1,2,3]"),
+  )
+
+  with_server(() => {
+    lea = add_lead()
+    plan_pour_and_frame(lea, 7)
+    relink(lea, 14)
+    set_today("2027-03-19")
+    _ = report(lea, 1, `{"finished_on":"` + finished_on + `"}`)
+    _ = report(lea, 2, `{"started_on":"` + started_on + `"}`)
+    expect moves_in(lea.get("/projects/1/moves")) == [move]
+  })
+}
+
+// As the last build without lags saved it, for five days of work and then a milestone.
+const old_baseline: Str = `{"snapshot":{"entries":[`
+  + `{"id":1,"span":{"start":740040,"finish":740044},"is_milestone":false,"has_started":false,`
+  + `"ties":[]},`
+  + `{"id":2,"span":{"start":740044,"finish":740044},"is_milestone":true,"has_started":false,`
+  + `"ties":[{"from":0,"kind":"finish_to_start","first_day":740044,"grip":"tight"}]}]},`
+  + `"labels":[[1,{"project_id":1,"name":"5 days"}],[2,{"project_id":1,"name":"0 days"}]]}`
+
+test "a link and a baseline from before there were lags have a lag of 0"
+    with Keys, keys.KeyChecks = scenes.secrets() {
+  inserts: List<Sql> = [
+    "insert into project (name, lead_id, starts_on) values ('Bridge', 1, '2027-03-01')",
+    "insert into task (project_id, name, duration_days) values (1, '5 days', 5), (1, '0 days', 0)",
+    """
+      insert into link (from_project_id, from_task_id, to_project_id, to_task_id, kind)
+      values (1, 1, 1, 2, 'finish_to_start')
+      """,
+    "insert into baseline values (1, '2027-03-01', {old_baseline})",
+  ]
+
+  test_db.run(main.main, database.Migrations.steps[..14], inserts: inserts, () => {
+    lead = scenes.admin()
+    expect lead.get("/projects/1/links").int_at("items.0.lag_days") == 0
+    expect moves_in(lead.get("/projects/1/moves")) == []
+
+    _ = lead.delete("/links/1")
+    _ = link(lead, 1, 2, lag: 7)
+    expect moves_in(lead.get("/projects/1/moves")) == ["03-05 to 03-12 by [1,2]"]
   })
 }
