@@ -16,6 +16,7 @@ pub type Action =
   | delete_task(Int)
   | report(Int, Report)
   | add_link(Link)
+  | set_lag(Link)
   | delete_link(Link)
   | set_start(Int, Day)
   | set_project_due(Int, Day?)
@@ -46,6 +47,9 @@ pub fn act(edit model: Model, action: Action) -> List<Str> {
     }
     :report(id, report) => model.tasks[id] = reported(model.tasks[id], report, model.today)
     :add_link(link) => model.links.push(link)
+    :set_lag(link) => for edit other in model.links {
+      if other.key() == link.key() { other.lag = link.lag }
+    }
     :delete_link(link) => model.links.retain(other => other != link)
     :set_start(id, day) => model.projects[id].starts_on = day
     :set_project_due(id, day) => model.projects[id].due_on = day
@@ -166,7 +170,7 @@ pub fn draw_plan(edit rng: Rng) -> List<Action> {
 pub fn draw(edit rng: Rng, model: Model) -> Action {
   ids = model.tasks.keys()
   id = rng.choice(ids) else return :add_task(draw_task(edit rng, model.today))
-  match rng.below(22) {
+  match rng.below(24) {
     0 | 1 => :add_task(draw_task(edit rng, model.today))
     2 | 3 => :set_duration(id, rng.below(7))
     4 => :set_assignee(id, draw_assignee(edit rng))
@@ -187,6 +191,10 @@ pub fn draw(edit rng: Rng, model: Model) -> Action {
     }
     17 => :set_task_due(id, draw_due(edit rng, 0.8, model.today))
     18 => :set_project_due(1 + rng.below(3), draw_due(edit rng, 0.8, model.today))
+    19 | 20 => {
+      link = rng.choice(model.links) else return :add_link(draw_link(edit rng, ids))
+      :set_lag(Link { ..link, lag: rng.below(10) })
+    }
     else => :pass_days(1 + rng.below(4))
   }
 }

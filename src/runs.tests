@@ -77,6 +77,7 @@ fn Team.send(edit self, action: Action, model: Model) -> Reply? {
       if reply.status() == 201 { @link_ids[link.key()] = reply.int_at("id") }
       reply
     }
+    :set_lag(link) => @patch("/links/{@link_ids[link.key()]}", "lag_days", json.encode(link.lag))
     :delete_link(link) => @lead.delete("/links/{@link_ids[link.key()]}")
     :set_start(id, day) => @patch("/projects/{id}", "starts_on", json.encode(date_of(day)))
     :set_project_due(id, day) => @patch("/projects/{id}", "due_on", json.encode(on(day)))

@@ -86,6 +86,10 @@ pub fn link(
   lead.post("/links", body.finish())
 }
 
+pub fn set_lag(lead: TestClient, link_id: Int, days: Int) -> Reply {
+  lead.patch("/links/{link_id}", json.object().put("lag_days", days).finish())
+}
+
 // Enters tasks that each start after the last has finished.
 pub fn enter_chain(lead: TestClient, project: Int, durations: [Int]) -> List<Int> {
   ids = durations.map(days => enter_task(lead, project, days))

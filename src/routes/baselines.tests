@@ -5,8 +5,8 @@ import server/test_db
 import ../database
 import ../main
 import ../scenes {
-  add_account, add_lead, enter_chain, enter_task, ints_at, link, moves_in, report, set_today,
-  skip_days, start_project, with_server,
+  add_account, add_lead, enter_chain, enter_task, ints_at, link, moves_in, report, set_lag,
+  set_today, skip_days, start_project, with_server,
 }
 
 with scenarios
@@ -189,11 +189,6 @@ fn plan_pour_and_frame(lea: TestClient, lag: Int) {
   _ = report(lea, 1, `{"started_on":"2027-03-01"}`)
 }
 
-fn relink(lea: TestClient, lag: Int) {
-  _ = lea.delete("/links/2")
-  _ = link(lea, 1, 2, lag: lag)
-}
-
 test "a plan that's on time doesn't move while a wait runs" {
   with_server(() => {
     lea = add_lead()
@@ -213,7 +208,7 @@ test "a lag that isn't the baseline's begins the chain at its link's source" {
   with_server(() => {
     lea = add_lead()
     plan_pour_and_frame(lea, 7)
-    relink(lea, lag)
+    expect moves_in(set_lag(lea, 2, lag)) == [move]
     expect moves_in(lea.get("/projects/1/moves")) == [move]
   })
 }
@@ -228,7 +223,7 @@ test "starting during a wait clears its longer lag, but not its source's slip" {
   with_server(() => {
     lea = add_lead()
     plan_pour_and_frame(lea, 7)
-    relink(lea, 14)
+    _ = set_lag(lea, 2, 14)
     set_today("2027-03-19")
     _ = report(lea, 1, `{"finished_on":"` + finished_on + `"}`)
     _ = report(lea, 2, `{"started_on":"` + started_on + `"}`)
@@ -261,8 +256,7 @@ test "a link and a baseline from before there were lags have a lag of 0"
     expect lead.get("/projects/1/links").int_at("items.0.lag_days") == 0
     expect moves_in(lead.get("/projects/1/moves")) == []
 
-    _ = lead.delete("/links/1")
-    _ = link(lead, 1, 2, lag: 7)
+    _ = set_lag(lead, 1, 7)
     expect moves_in(lead.get("/projects/1/moves")) == ["03-05 to 03-12 by [1,2]"]
   })
 }

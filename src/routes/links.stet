@@ -1,6 +1,7 @@
 // A link belongs to the project of the task that waits, and may come from a task in any project.
 import error
 import json { Json }
+import sql { Row }
 import server/db { Page, Tx }
 import server/http { Created, SignedIn }
 import server/verbs { Verbs }
@@ -15,6 +16,7 @@ import ../refusals { LoopTask }
 
 pub fn add_routes(edit router: http.Router<Bearer>) {
   router.change("POST /links", add_link)
+  router.change("PATCH /links/:id", change_link)
   router.change("DELETE /links/:id", delete_link)
   router.query("GET /projects/:id/links", list_links)
 }
@@ -51,6 +53,18 @@ fn check_for_loop(current: Forecast, new: NewLink) {
     task = current.rows[at]
     LoopTask { id: task.id, project_id: task.project_id, name: task.name }
   }))
+}
+
+data Wait is Json, Row { lag_days: LagDays }
+data Editable is Row { id: Int, to_project_id: Int, wait: Wait }
+
+fn change_link(editor: Editor, edit tx: Tx, id: Int, patch: http.Patch<Wait>) -> Moves {
+  saved = error.found(tx.find<Editable>(access.links(), id))
+  lead = editor.as_lead(edit tx, saved.to_project_id)
+  wait = patch.applied_to(saved.wait)
+  before = forecast.load(edit tx, [saved.to_project_id])
+  tx.save(lead.links(), saved, Editable { ..saved, wait })
+  moves.since(edit tx, before)
 }
 
 fn delete_link(editor: Editor, edit tx: Tx, id: Int) -> Moves {

@@ -1,7 +1,9 @@
+import json
 import tasks
 import server/scenarios { TestClient }
 import ../scenes {
-  add_lead, dates_of, enter_task, link, report, set_today, start_project, with_server,
+  add_account, add_lead, dates_of, enter_task, link, report, set_lag, set_today, start_project,
+  with_server,
 }
 
 with scenarios
@@ -197,5 +199,83 @@ test "another lag doesn't make a second link of the same kind" {
     refused = link(lea, pour, frame, lag: 7)
     expect refused.status() == 409 and refused.text_at("code") == "already_linked"
     expect lags_in(lea, 1) == [3]
+  })
+}
+
+test "a change of lag keeps the link, and replies with what it made late" {
+  with_server(() => {
+    lea = site_plan()
+    _ = lea.patch("/projects/1", `{"due_on":"2040-01-13"}`)
+    id = link(lea, pour, frame).int_at("id")
+    longer = set_lag(lea, id, 7)
+    expect longer.status() == 200
+    expect longer.body
+      == `{"moved_milestones":[],"late_changes":[{"project_id":1,"task_id":null,"was":0,"now":5}]}`
+    expect lea.get("/projects/1/links").json_at("items")
+      == `[{"id":1,"from_task_id":1,"to_task_id":2,"kind":"finish_to_start","lag_days":7}]`
+
+    expect lea.patch("/links/{id}", "\{}").status() == 200 and lags_in(lea, 1) == [7]
+    expect set_lag(lea, id, 2).json_at("late_changes")
+      == `[{"project_id":1,"task_id":null,"was":5,"now":0}]`
+  })
+}
+
+test "only the lead of the task that waits, or an admin, can change a lag" {
+  with_server(() => {
+    (lea, max) = (add_lead(), add_lead("max"))
+    ((mo, mo_id), (sam, _)) = (add_account("mo", "member"), add_account("sam", "sponsor"))
+    _ = enter_task(lea, start_project(lea), 5)
+    _ = enter_task(max, start_project(max), 3, mo_id)
+    id = link(max, pour, frame).int_at("id")
+    for other in [lea, mo, sam] { expect set_lag(other, id, 7).status() == 403 }
+    expect lags_in(lea, 1) == [0]
+
+    expect set_lag(max, id, 7).status() == 200 and lags_in(lea, 1) == [7]
+    expect set_lag(scenes.admin(), id, 9).status() == 200 and lags_in(lea, 2) == [9]
+    expect set_lag(max, 99, 7).status() == 404
+  })
+}
+
+test "a lag has to be a whole number from 0 to 1,000, and is all that a PATCH takes" {
+  with_server(() => {
+    lea = site_plan()
+    id = link(lea, pour, frame, "start_to_start", lag: 3).int_at("id")
+    for lag in ["-1", "1001", "1.5", `"7"`, "null"] {
+      new = json.object().put("from_task_id", pour).put("to_task_id", frame)
+      for refused in [
+        lea.post("/links", new.raw("lag_days", lag).finish()),
+        lea.patch("/links/{id}", json.object().raw("lag_days", lag).finish()),
+      ] {
+        expect refused.status() == 400 and refused.text_at("field") == "lag_days"
+      }
+    }
+
+    for body in [`{"kind":"start_to_start"}`, `{"lag_days":7,"to_task_id":2}`, `{"id":1}`] {
+      expect lea.patch("/links/{id}", body).status() == 400
+    }
+
+    expect lags_in(lea, 1) == [3]
+  })
+}
+
+test "a lag can't make a project finish after 2999" {
+  with_server(() => {
+    lea = site_plan("2999-12-02")
+    expect link(lea, pour, frame, lag: 30).text_at("code") == "too_late"
+    id = link(lea, pour, frame).int_at("id")
+    expect span_of(lea, frame, 2999) == "12-09 to 12-11"
+    refused = set_lag(lea, id, 30)
+    expect refused.status() == 409 and refused.text_at("code") == "too_late"
+    expect lags_in(lea, 1) == [0]
+  })
+}
+
+test "two lags that each fit by 2999, but not together, can't both be set at once" {
+  with_server(() => {
+    lea = site_plan("2999-12-02")
+    roof = enter_task(lea, 1, 1)
+    ids = [link(lea, pour, frame).int_at("id"), link(lea, frame, roof).int_at("id")]
+    statuses = tasks.map_index(2, i => set_lag(lea, ids[i], 14).status())
+    expect statuses.sorted() == [200, 409] and lags_in(lea, 1).sorted() == [0, 14]
   })
 }
