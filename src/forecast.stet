@@ -117,6 +117,18 @@ pub fn of(stored: Linked, today: Day) -> Forecast {
     }
   }
 
+  // Nobody is sent to build on concrete that's still curing. Whatever the calendars, and whether or
+  // not the first task has been reported on, each day of the stored wait lies between the two.
+  claim every link in stored.links {
+    if link.kind is :finish_to_start
+        and result.positions.get(link.from_task_id) is some(from)
+        and result.positions.get(link.to_task_id) is some(to)
+        and result.rows[to].duration_days > 0
+        and result.rows[to].recorded.started_on is none {
+      result.schedule.earliest[to].start - result.schedule.earliest[from].finish > link.lag_days
+    }
+  }
+
   rows = in_link_order(stored)
   positions = positions_in(rows)
   var nodes = unlinked_nodes(rows, stored)

@@ -90,6 +90,17 @@ pub proof fn a_start_on_time_blames_nobody(id: Int, steps: [Step], late: Side, e
   }
 }
 
+// A task that's on time isn't blamed for the wait that follows it, unless that's new or longer.
+pub proof fn a_planned_wait_blames_nobody(id: Int, steps: [Step], late: Side, early: Side) {
+  require is_chain_to(id, steps, late, early)
+  claim every i in 1..steps.size {
+    if late.find(steps[i - 1].id) is some(source)
+        and not has_slipped(source, steps[i - 1].end(), early) {
+      is_new_wait(steps[i - 1], steps[i], late, early)
+    }
+  }
+}
+
 // A task that waited past its date for a late one, and then went ahead of it, isn't left with the
 // blame for its finish. This holds for each kind of link that's on both sides.
 pub proof fn an_overlap_lets_nobody_off(late: Version, early: Side, at: Size, tie: Tie) {
