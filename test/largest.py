@@ -139,6 +139,24 @@ def check_due_dates():
         assert len(call("PATCH", path, {"due_on": "1900-01-02"})["late_changes"]) == 1
 
 
+def check_lags():
+    """Changes one lag. Then every link gets the longest, which no run of requests could do."""
+    end = TASKS - 1
+    moved = call("PATCH", "/links/2", {"lag_days": 1_000})["moved_milestones"]
+    assert len(moved) == end - TASKS // 2
+    assert moved[0]["chain"] == list(range(2, moved[0]["task_id"] + 1))
+
+    sql("update link set lag_days = 1000")
+    call("PUT", "/projects/1/baseline", status=204)
+    assert int(call("GET", "/projects/1/schedule")["finish"].split("-")[0]) > 29_000
+    assert call("GET", "/projects/1/late")["late"][0]["chain"] == list(range(2, end + 1))
+    moved = call("PATCH", "/links/2", {"lag_days": 0})["moved_milestones"]
+    assert call("GET", "/projects/1/moves")["moved_milestones"] == moved
+    assert len(call("GET", f"/tasks/{end}/chain")["chain"]) == end - 1
+    assert call("PATCH", "/links/2", {"lag_days": 1_000}, 409)["code"] == "too_late"
+    sql("update link set lag_days = 0")
+
+
 def check_report_over_the_limits():
     """No request makes a group too large, but a report has to be accepted even in one that is."""
     sql("""
@@ -187,6 +205,7 @@ try:
     fill()
     check_routes(*check_limits())
     check_due_dates()
+    check_lags()
     check_report_over_the_limits()
     check_many_at_once()
     check_settling()
