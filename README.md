@@ -43,7 +43,8 @@ Each takes a bearer token. Any account may use each GET, and an admin may do any
 | `PUT /projects/:id/calendar` | Its lead | As for a person |
 | `POST /projects/:id/tasks`, `PATCH /tasks/:id` | Its lead | `name`, `duration_days`, and optionally `assignee_id`, `not_before` and `due_on` |
 | `DELETE /tasks/:id` | Its lead | |
-| `POST /links` | The lead of the task that waits | `from_task_id`, `to_task_id`, and optionally `kind` |
+| `POST /links` | The lead of the task that waits | `from_task_id`, `to_task_id`, and optionally `kind` and `lag_days` |
+| `PATCH /links/:id` | The same | `lag_days` |
 | `DELETE /links/:id` | The same | |
 | `POST /tasks/:id/progress` | The assignee or its lead | Any of `started_on`, `days_left` and `finished_on` |
 | `PUT /projects/:id/baseline` | Its lead | Saves the schedule as it is now, in place of the last baseline |
@@ -60,6 +61,8 @@ A change to a plan or a calendar replies with `moved_milestones` and `late_chang
 - A task takes whole working days, on its assignee's calendar, or on its project's if it has no assignee. A new calendar is Monday to Friday.
 - An unstarted task begins as soon as its links allow, but not before today, its project's `starts_on` or its own `not_before`.
 - With `finish_to_start`, the default kind, a task starts the day after the other finishes at the soonest. With `start_to_start`, `finish_to_finish` and `start_to_finish`, the two ends may share a day.
+- A link can hold a wait, such as concrete curing. Its `lag_days`, from 0 (the default) to 1,000, puts the first day that it allows that many calendar days later, so weekends and days off count. The task that waits still keeps to its own working days: after a Friday finish, it starts on Monday with a lag of up to 2, and on Tuesday with 3.
+- A wait runs from an actual date as it does from a forecast, and needs no reports. A report that work started or finished during it is still accepted.
 - A task of 0 days is a milestone. It marks the end of its day, so it can share the last day of the task before it. For work to begin on a kick-off's own day, link it `start_to_start`.
 - A milestone stays on a working day of its own calendar, which can cost days. After work that ends on a Saturday, a milestone on a Monday to Friday calendar is on Monday, and the next task starts on Tuesday. To avoid that, give the milestone the assignee of the work before it.
 - A task that's underway takes its duration from its actual start, or `days_left` working days from the day of that report, counting that day. It can't be forecast to finish before today. If its assignee changes, the days that were left are counted from that day, on the new calendar.
@@ -83,11 +86,11 @@ Either can be the smaller. With a week to spare, a task that sets the project's 
 
 - `needed_by` is the last of the task's working days on which it could finish, and still let every due date that depends on it be met. Those are its own and its project's, and the same for each task that waits on it, however indirectly, in any project. It ignores today, `starts_on` and `not_before`, so it may be in the past. `needed_for` is the task whose due date, its own or its project's, sets it.
 - A `due_slack_days` of 0 or more says that this task isn't making anything late. The due date may still be missed because of other work.
-- `late` shows what to chase. Each chain has the work that's holding the date now, and ends at the late task. It needs no baseline.
+- `late` shows what to chase. Each chain has the work that's holding the date now, and ends at the late task. It needs no baseline. Finished work isn't in it, so while the wait after such work runs, the chain begins with the task that waits.
 - `late_changes` has each `days_late` that a request changed, in any project, as `was` and `now`. Null, or a task that isn't there, counts as 0. There and in `late`, `task_id` is null for a project's own date.
 
 ## How blame is judged
-Blame is judged from dates alone, since a report gives no reason. A chain goes back through each link that ruled out a task's earlier date, even if the two crews overlapped in the end. NOTES.md has the exact rules. They can mislead in three ways:
+Blame is judged from dates alone, since a report gives no reason. A chain goes back through each link that ruled out a task's earlier date, even if the two crews overlapped in the end. If a changed lag moved a date, the chain has that link's source, even if that task hasn't moved. NOTES.md has the exact rules. They can mislead in three ways:
 - A task is late for its own reasons, and goes ahead of another that's also late. The chain blames that other task, though nobody was waiting for it. But a task that started on time never passes blame back through a link to its start.
 - A task is pushed by a day, and then slips much further by itself. While its date is still ahead, the chain begins with that task. Once it's due or has happened, the chain goes on to the task that pushed it.
 - A link to a task's finish puts off its start. Once it has started, a chain about that start begins with it, and leaves out the link's source.
@@ -96,10 +99,11 @@ Blame is judged from dates alone, since a report gives no reason. A chain goes b
 The proofs begin with the rows that a request has loaded, and end with the dates, loops and chains that are worked out from them. They're about calls that return. The SQL, and the handlers that pass those answers on as JSON, are only tested.
 
 **The plan**
-- The plan that's scheduled has just the tasks and links that were loaded. Each task has its stored duration and progress, its assignee's calendar or else its project's, and the later of `starts_on` and `not_before`. Turning a date into a day's number and a weekday is only tested.
+- The plan that's scheduled has just the tasks and links that were loaded, and each link has its stored lag. Each task has its stored duration and progress, its assignee's calendar or else its project's, and the later of `starts_on` and `not_before`. Turning a date into a day's number and a weekday is only tested.
 
 **Dates and slack**
 - No unstarted task is scheduled before its links, its project or its `not_before` allow, or in the past, and none starts or finishes on a day off. None could be any earlier.
+- No start or finish is forecast before the wait on a link to it is over, for each kind of link, whether the end that's waited for is a forecast or has happened.
 - A project's finish is that of its last task. The latest dates keep every link and move no project's finish, and no task could be later without moving one. Slack is the count of working days between the earliest and the latest finish.
 - A schedule has each actual date as it was recorded.
 
@@ -123,10 +127,10 @@ The proofs begin with the rows that a request has loaded, and end with the dates
 
 **Moves and chains**, for any two schedules
 - The milestones that are found to have moved are just those that are in both with different dates. A task's chain is empty just when its finish is the same in both.
-- Each task in a chain has a real link to the next. It has moved the same way, or it or that link is in just one of the schedules. Where the next task is in both, the link rules out the earlier of its two dates.
+- Each task in a chain has a real link to the next. It has moved the same way, or it or that link is in just one of the schedules, or the link's lag is longer in the one with the later date. Where the next task is in both, the link rules out the earlier of its two dates.
 - Of the links that may be blamed, the chain follows the one that NOTES.md says, and it goes back until there's none. If one of them is still holding the task up, it follows one that is.
 - A delay's chain never goes back through a link to a start that's no later than it was. If a task's finish is late, its chain doesn't begin with it when it waited past its date for a late task and then went ahead, by a link that's in both schedules.
-- A chain begins at a real cause. Its first task, or that task's link to the second, is in just one of the schedules, or else the task couldn't have had its earlier dates even with no links. In that case it has been changed or reported on, or it's overdue.
+- A chain begins at a real cause. Its first task, or that task's link to the second, is in just one of the schedules, or that link's lag has changed, or else the task couldn't have had its earlier dates even with no links. In that case it has been changed or reported on, or it's overdue.
 - It isn't proved that the first task accounts for the whole move, since a later one may have added to it. That the routes compare the right two schedules, and that a baseline reads back, are only tested.
 
 ## What's checked as it runs
@@ -134,9 +138,10 @@ The proofs begin with the rows that a request has loaded, and end with the dates
 - The database refuses to change an actual date, to delete a task that has one, or to store a token for account 1.
 
 ## What's only tested
-- Drawn runs of requests go to the real server and to a plain model (src/runs.tests). They add, change and delete tasks and links in three projects, report progress, change calendars and due dates, save baselines and let days pass. The model judges each reply's refusal, loop, moved milestones, chains and late changes, and then every task's dates, slacks and lateness, and each project's `late`. That covers which projects are loaded, and the replies' JSON. src/blame.tests judges the chains between every two moments of many more runs, and of plans that are carried out day by day.
+- Drawn runs of requests go to the real server and to a plain model (src/runs.tests). They add, change and delete tasks and links in three projects, with and without lags, report progress, change calendars and due dates, save baselines and let days pass. The model judges each reply's refusal, loop, moved milestones, chains and late changes, and then every task's dates, slacks and lateness, and each project's `late`. That covers which projects are loaded, and the replies' JSON. src/blame.tests judges the chains between every two moments of many more runs, and of plans that are carried out day by day.
+- Links and baselines that were saved before there were lags read as having a lag of 0.
 - A report is accepted however late or large the projects that wait for its task, and they can still be read and shortened.
 - Leads who add links at once can't close a loop between them, and of two starts that are reported at once, one is kept.
 - Who may change what, on every route, and that a token saves nothing once it has been replaced.
 - A small project stays quick beside large ones that it has no link to.
-- The largest plan that the limits in NOTES.md allow, with every task late, where a request takes up to about a second. Changes take turns across the whole service, so a burst of changes to a plan of that size makes other requests wait.
+- The largest plan that the limits in NOTES.md allow, with every task late, and with every lag at its longest, where a request takes up to about a second and a half. Changes take turns across the whole service, so a burst of changes to a plan of that size makes other requests wait.
