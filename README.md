@@ -103,15 +103,17 @@ The proofs begin with the rows that a request has loaded, and end with the dates
 
 **Dates and slack**
 - No unstarted task is scheduled before its links, its project or its `not_before` allow, or in the past, and none starts or finishes on a day off. None could be any earlier.
-- No start or finish is forecast before the wait on a link to it is over, for each kind of link, whether the end that's waited for is a forecast or has happened.
+- A forecast never cuts a link's wait short. That holds for each kind of link, and whether the wait runs from a forecast or from an actual date. Reported work may still go ahead of it.
 - A project's finish is that of its last task. The latest dates keep every link and move no project's finish, and no task could be later without moving one. Slack is the count of working days between the earliest and the latest finish.
 - A schedule has each actual date as it was recorded.
 
 **Due dates**
 - The plan that's scheduled has no due dates in it, so none can change a date or `slack_days`. That none changes a move's chain is only tested.
-- If any tasks slip no further than their `needed_by`, and the rest are as soon as that allows, nothing becomes late or later against its own due date or its project's. A task with no `needed_by` can slip any distance. If a task finishes after its `needed_by`, then however the rest is done, the task that it's needed for is late.
+- It's safe for tasks to slip as far as their `needed_by`, even several at once. If the rest are done as soon as they then can be, nothing becomes late or later against its own due date or its project's. A task with no `needed_by` can slip any distance.
+- If a task finishes after its `needed_by`, then however the rest is done, the task that it's needed for is late.
 - Some task finishes after its `needed_by` just when some unfinished task misses its own due date or its project's.
 - `needed_by` is one of the task's working days, `due_slack_days` is the count of them that it takes to reach it, and a finished task has neither.
+- Once unfinished work is forecast to miss a due date, it isn't proved that `needed_by` is as late as it could be, for any task in the linked projects. So which tasks have to be sooner, by how many days and for which due date, is only tested.
 - From the task that it ends at, a chain in `late` goes back through just the links that NOTES.md says, taking the lowest id, until there's none.
 - Which finish each `days_late` is counted to, what's listed in `late` and `late_changes` and in what order, and where a project's chain ends, are only tested.
 
@@ -127,11 +129,13 @@ The proofs begin with the rows that a request has loaded, and end with the dates
 
 **Moves and chains**, for any two schedules
 - The milestones that are found to have moved are just those that are in both with different dates. A task's chain is empty just when its finish is the same in both.
-- Each task in a chain has a real link to the next. It has moved the same way, or it or that link is in just one of the schedules, or the link's lag is longer in the one with the later date. Where the next task is in both, the link rules out the earlier of its two dates.
+- Each task in a chain has a real link to the next, and a reason to be there: it moved the same way, it or the link was added or removed, or the link's lag grew for a delay or shrank for an earlier date. If the next task is in both schedules, the link rules out the earlier of its two dates.
 - Of the links that may be blamed, the chain follows the one that NOTES.md says, and it goes back until there's none. If one of them is still holding the task up, it follows one that is.
+- That going ahead clears a changed link is only proved for a delay. When going ahead brings a milestone forward, its chain can still name the source of a link that was removed, or whose lag was shortened (see REVIEWS.md).
 - A delay's chain never goes back through a link to a start that's no later than it was. If a task's finish is late, its chain doesn't begin with it when it waited past its date for a late task and then went ahead, by a link that's in both schedules.
-- A chain begins at a real cause. Its first task, or that task's link to the second, is in just one of the schedules, or that link's lag has changed, or else the task couldn't have had its earlier dates even with no links. In that case it has been changed or reported on, or it's overdue.
-- It isn't proved that the first task accounts for the whole move, since a later one may have added to it. That the routes compare the right two schedules, and that a baseline reads back, are only tested.
+- A chain begins where something changed. Its first task was added, removed, changed or reported on, or is overdue. Or else its link to the second was added or removed, or has another lag. Linking or unlinking a project counts as adding or removing its tasks.
+- A harmless change to a task isn't enough to begin a chain: it has to rule out the task's earlier dates, even with no links. That isn't proved for a task that started, finished, or became or stopped being a milestone between the two schedules.
+- It isn't proved that the first task accounts for the move. A later task or a changed lag may have caused some or all of it. That the routes compare the right two schedules, and that a baseline reads back, are only tested.
 
 ## What's checked as it runs
 - Each time a plan is scheduled, it's checked that every task comes after those that it waits for. A change is scheduled before it commits, so one that left a loop would be undone.
