@@ -30,3 +30,39 @@ Each was seen, and is as NOTES.md says.
 - Odd values and fields on both link routes, odd names, paging, each role on `PATCH /links/:id`, and repeats under an idempotency key.
 - Twelve callers changing links and reading on two servers at once, and then a kill and a restart.
 - 10,000 tasks with nearly 30,000 lagged links, 100 chains of nearly that length and a 16 MB baseline, each request in under a second. A calendar for someone in 40 such plans took 3 seconds, and in 3,000 small ones, 6.
+
+## 2027-01-07, a second look (14b0b4d)
+Two more bugs, both in chains. No wrong date, lost data, panic or access fault was found. Calendars below are Monday to Friday, links are finish to start, and projects start on 2040-01-02.
+
+### Bug: a delay that's all due to someone's leave is blamed on the task before theirs
+1. Enter Dig (2 days), Pour (3 days, assigned to a member) and a milestone, each waiting for the last. Save a baseline. The milestone is on 01-06.
+2. Give that member each day from 01-04 to 01-27 off. Pour now starts on 01-30. `GET /projects/:id/moves` has the milestone going to 02-01, by the chain Pour, milestone. That's right, and Dig has 18 days of slack.
+3. PATCH Dig to 3 days. The reply rightly says that nothing moved, and Dig has 17 days of slack. Get the moves again.
+
+**The right answer** is the same chain. The milestone is on 02-01 with or without Dig's extra day, and rule 5 says that no task is blamed that had nothing to do with it. README.md's "each link that ruled out a task's earlier date" could be read as allowing Dig. But it and NOTES.md both say that when a task is pushed and then slips further by itself, the chain begins with that task while its date is still ahead. If step 2 sets Pour's `not_before` to 01-30 instead, the dates are the same, and Dig is left out.
+
+**The program** gives Dig, Pour, milestone, and so does `GET /tasks/:id/chain`. So the sponsor is told that 26 days were lost to a crew that cost none. It's the same if Dig is in another project, or if the days off are a shutdown on the project's calendar that Dig's assignee doesn't share. It also happens in reverse. After step 3, save a baseline, put Dig back to 2 days and cancel the leave, and the chain for the earlier date begins with Dig.
+
+### Bug: a milestone that was added after the baseline has nothing in its chain but itself
+1. Enter Dig (5 days) and Pour (3 days), which waits for it. Save a baseline.
+2. Add a milestone that waits for Pour, so it's on 01-11. Get `/tasks/:id/chain` for it.
+
+**The right answer** is Dig, Pour, milestone. NOTES.md says of a task, "If it's in no baseline, the chain is the one that sets its finish", and that the chain has the source of a link that was added. That's also the answer if step 1 saves no baseline.
+
+**The program** gives just the milestone, with nothing to explain its date. Dig and Pour appear if Dig then grows to 6 days, and go again if it shrinks to 4. If the rule was only meant for a project that has no baseline at all, then it's NOTES.md that's wrong.
+
+### For the owner to decide
+Each was seen.
+- **A task that grows by itself doesn't begin its chain.** In the first bug's plan, with no leave, Dig grows by 1 day and Pour by 27. The chain is Dig, Pour, milestone. That's fair, since Dig did cost a day, but README.md and NOTES.md say that it begins with Pour. The rule had "If the link no longer sets its date" until 3bac946.
+- **A build from before lags serves the upgraded database, and ignores every wait.** With a lag of 20, it showed a start on 01-09 where today's build showed 01-27. It starts with only a line in its log. That matters in a rollback, or while copies are upgraded one at a time.
+- **A lead can take a slipped milestone out of `moves` by giving it a duration.** One that had gone from 01-03 to 01-27 was changed to 1 day. Neither that reply nor `moves` then listed it, though its own chain still showed the slip.
+- **A plan can only be entered a request at a time, and each takes longer as it grows.** 500 tasks with two links each took 17 seconds, and 2,000 took two minutes.
+
+### What was tried
+- Chains when leave, a shutdown, `not_before`, a duration or another link's lag meets a small slip. Chains for new tasks, with no baseline, and for a milestone that's reached out of order.
+- A real upgrade. The build from before lags (60fd33f) took 200 random pairs of projects, with reports, calendars and baselines. Today's build then migrated that database, and gave the same answer to all 3,528 reads, and to a repeat under an old key.
+- Eight readers beside four callers who added, deleted, reassigned and reported on tasks, and changed calendars and baselines, in about 25,000 requests. Two admins replacing each other's tokens at once.
+- The database's connections cut 20 times while 1,000 tasks were added with retries. Each was saved once. A database with another date style, time zone and default isolation level, where a ring of links sent at once was still refused.
+- Two servers a day apart by TIME_ZONE, so that today goes back past a recorded start.
+- Nulls, repeated and unknown fields, and bad text in changes to tasks, projects and calendars.
+- One task with 30,000 links, and a loop of 10,000 tasks, each request in under half a second. A repeat of a report whose reply was 3 MB gets 409 `already_done`, which is the library's way.
