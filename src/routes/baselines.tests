@@ -1,4 +1,6 @@
+import json
 import keys
+import time { Date }
 import server/db { Schema }
 import server/scenarios { TestClient }
 import server/test_db
@@ -258,5 +260,122 @@ test "a link and a baseline from before there were lags have a lag of 0"
 
     _ = set_lag(lead, 1, 7)
     expect moves_in(lead.get("/projects/1/moves")) == ["03-05 to 03-12 by [1,2]"]
+  })
+}
+
+// ## A slip that falls on days off
+
+// Returns the one milestone's move since the baseline. Its own route has to give the same chain.
+fn move_since_baseline(client: TestClient) -> Text {
+  reply = client.get("/projects/1/moves")
+  [move] = moves_in(reply) else panic("one milestone has moved")
+  steps = client.get("/tasks/{reply.int_at("moved_milestones.0.task_id")}/chain")
+  expect ints_at(steps, "chain", ".id") == ints_at(reply, "moved_milestones.0.chain")
+  move.replace("2040-", "")
+}
+
+// Dig (2 days), Pour (3 days, which account 2 has) and a milestone, saved as the baseline.
+fn plan_dig_for_member(lead: TestClient, starts_on: Str = "2040-01-02", today: Str = "2027-01-07") {
+  _ = add_account("mo", "member")
+  project = start_project(lead, starts_on: starts_on)
+  set_today(today)
+  _ = enter_chain(lead, project, [2, 3, 0])
+  _ = lead.patch("/tasks/2", `{"assignee_id":2}`)
+  _ = lead.put("/projects/1/baseline", "")
+}
+
+// Returns a calendar of Monday to Friday, with each day from `first` to `last` off.
+fn leave(first: Str, last: Str) -> Text {
+  (some(from), some(to)) = (Date.parse(first), Date.parse(last)) else panic("both are dates")
+  days_off = List.filled_by(to.day_number() - from.day_number() + 1, at => {
+    from.plus_days(at) else panic("it's between the two")
+  })
+
+  `{"weekdays":["mon","tue","wed","thu","fri"],"days_off":` + json.encode(days_off) + `}`
+}
+
+fn set_dig(lead: TestClient, days: Int) {
+  expect lead.patch("/tasks/1", json.object().put("duration_days", days).finish()).status() == 200
+}
+
+test "a slip that ends within the next crew's leave isn't blamed" {
+  (leave_from, dig_days, move) = each(
+    ("2040-01-04", 3, "01-06 to 02-01 by [2,3]"),
+    ("2040-01-04", 20, "01-06 to 02-01 by [2,3]"),
+    ("2040-01-04", 21, "01-06 to 02-02 by [1,2,3]"),
+    ("2040-01-05", 2, "01-06 to 01-31 by [2,3]"),
+    ("2040-01-05", 3, "01-06 to 02-01 by [1,2,3]"),
+  )
+
+  with_server(() => {
+    lead = scenes.admin()
+    plan_dig_for_member(lead)
+    _ = lead.put("/accounts/2/calendar", leave(leave_from, "2040-01-27"))
+    set_dig(lead, dig_days)
+    expect move_since_baseline(lead) == move
+  })
+}
+
+test "a slip is judged on the calendar of the waiting task's new assignee" {
+  with_server(() => {
+    lead = scenes.admin()
+    plan_dig_for_member(lead)
+    set_dig(lead, 3)
+    _ = add_account("max", "member")
+    _ = lead.put("/accounts/3/calendar", leave("2040-01-04", "2040-01-27"))
+    _ = lead.patch("/tasks/2", `{"assignee_id":3}`)
+    expect move_since_baseline(lead) == "01-06 to 02-01 by [2,3]"
+  })
+}
+
+test "a slip is judged on the waiting task's new weekdays" {
+  with_server(() => {
+    lead = scenes.admin()
+    plan_dig_for_member(lead)
+    set_dig(lead, 3)
+    _ = lead.put("/accounts/2/calendar", `{"weekdays":["mon","tue"],"days_off":[]}`)
+    expect move_since_baseline(lead) == "01-06 to 01-16 by [2,3]"
+  })
+}
+
+test "a slip that ends within a shutdown isn't blamed" {
+  with_server(() => {
+    lead = scenes.admin()
+    plan_dig_for_member(lead)
+    _ = lead.patch("/tasks/1", `{"assignee_id":2}`)
+    _ = lead.patch("/tasks/2", `{"assignee_id":null}`)
+    _ = lead.put("/projects/1/baseline", "")
+    set_dig(lead, 3)
+    _ = lead.put("/projects/1/calendar", leave("2040-01-04", "2040-01-27"))
+    expect move_since_baseline(lead) == "01-06 to 02-01 by [2,3]"
+  })
+}
+
+test "a day that's made up within a leave isn't credited when the leave is canceled" {
+  with_server(() => {
+    lead = scenes.admin()
+    plan_dig_for_member(lead)
+    _ = lead.put("/accounts/2/calendar", leave("2040-01-04", "2040-01-27"))
+    set_dig(lead, 3)
+    _ = lead.put("/projects/1/baseline", "")
+    set_dig(lead, 2)
+    _ = lead.put(
+      "/accounts/2/calendar",
+      `{"weekdays":["mon","tue","wed","thu","fri"],"days_off":[]}`,
+    )
+    expect move_since_baseline(lead) == "02-01 to 01-06 by [2,3]"
+  })
+}
+
+test "a slip that ended within a leave still isn't blamed once the work is done" {
+  with_server(() => {
+    lead = scenes.admin()
+    plan_dig_for_member(lead, starts_on: "2026-12-14", today: "2026-12-14")
+    _ = lead.put("/accounts/2/calendar", leave("2026-12-16", "2027-01-01"))
+    set_today("2027-01-07")
+    _ = report(lead, 1, `{"started_on":"2026-12-14","finished_on":"2026-12-16"}`)
+    _ = report(lead, 2, `{"started_on":"2027-01-04","finished_on":"2027-01-06"}`)
+    _ = report(lead, 3, `{"finished_on":"2027-01-06"}`)
+    expect move_since_baseline(lead) == "2026-12-18 to 01-06 by [2,3]"
   })
 }
