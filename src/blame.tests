@@ -135,8 +135,26 @@ fn passes_on_delay(link: Link, late: Outlook, early: Outlook) -> Bool {
   is_due = day <= late.model.calendar_of(link.to).last_of(1, late.model.today)
   opening = late.model.opening_of(link.to)
   is_overtaken = opening <= day and not holds_until(link, opening, late)
-  (has_source_slipped or is_new_wait(link, early))
+  (is_new_wait(link, early) or (has_source_slipped and does_slip_count(link, late, early)))
     and (sets_date(link, late) or (is_due and not is_overtaken))
+}
+
+// Whether the task went ahead, or else the source's slip put off the first working day allowed.
+fn does_slip_count(link: Link, late: Outlook, early: Outlook) -> Bool {
+  has_gone_ahead(Link { ..link, lag: early.model.lag_of(link) else link.lag }, early)
+    or first_allowed(link, early.spans[link.from], late.model)
+      != first_allowed(link, late.spans[link.from], late.model)
+}
+
+// Returns the first of the waiting task's working days that the link isn't against.
+fn first_allowed(link: Link, source: Span, model: Model) -> Day {
+  var day = source.start
+  while not model.calendar_of(link.to).works(day)
+      or model.is_against(link, source, Span { start: day, finish: day }) {
+    day += 1
+  }
+
+  day
 }
 
 // Whether something about the task itself is different, or it was to have been worked on by now.
@@ -266,6 +284,31 @@ test "a crew that waited for an overrun doesn't take the blame, however long the
   model.tasks[2].started_on = if link.holds_start() { ahead } else { planned.spans[2].start }
   model.tasks[2].finished_on = if link.holds_start() { none } else { ahead }
   expect chains.responsible_for(2, baseline, side_of(model)).map(step => step.id) == [1, 2]
+}
+
+// Nor does this. It asks what task 2's dates would be if task 1 hadn't slipped.
+test "whatever days a crew is away, the slip before it is blamed just if it moves their task" (
+  kind: plan.Kind,
+  seed: u32,
+) {
+  var rng = random.new(seed), model = Model {}
+  model.tasks[1] = plain.Task { project: 1, duration: 1 + rng.below(5), not_before: 14 }
+  model.tasks[2] = plain.Task { project: 1, duration: rng.below(2), assignee: 2 }
+  model.links.push(Link { from: 1, to: 2, kind, lag: each(0, 3, 14) })
+  (planned, baseline) = (model.earliest()[2], side_of(model))
+
+  var away = actions.draw_calendar(edit rng, planned.start)
+  first_off = planned.start - 2 + rng.below(4)
+  for day in first_off..first_off + rng.below(12) { away.days_off.push(day) }
+  model.people[2] = away
+  on_time = model.earliest()[2]
+
+  model.tasks[1].not_before = 15 + rng.below(8)
+  if model.earliest()[2].finish <= planned.finish { return }
+  chain: List<Int> = if model.earliest()[2] == on_time { [2] } else { [1, 2] }
+  slipped = side_of(model)
+  expect chains.responsible_for(2, baseline, slipped).map(step => step.id) == chain
+  expect chains.responsible_for(2, slipped, baseline).map(step => step.id) == chain
 }
 
 test "the snapshot that chains are found in is the same without its due dates" (seed: u32) {

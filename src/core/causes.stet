@@ -101,6 +101,42 @@ pub proof fn a_planned_wait_blames_nobody(id: Int, steps: [Step], late: Side, ea
   }
 }
 
+// Where a task keeps to a link whose lag is no longer than it was, a slip is only blamed if it put
+// off the first day that the task could work. That's by its own calendar, on the late side.
+pub proof fn a_slip_that_cost_no_working_day_is_not_blamed(
+  end: End,
+  late: Version,
+  early: Side,
+  at: Size,
+  link_at: Size,
+) {
+  require late.is_sound() and at < late.side.entries.size
+  require link_at < late.whole.nodes[at].links.size
+
+  spec entry = late.side.entries[at]
+  spec tie = entry.ties[link_at]
+  spec source = late.side.entries[tie.from]
+  spec work = late.whole.nodes[at].task
+  spec link = late.whole.nodes[at].links[link_at]
+
+  require has_wait(early.entries, source.id, entry.id, link.kind, link.lag_days)
+  require keeps_to(late.side, source.id, entry.id, link.kind)
+  require keeps_to(early, source.id, entry.id, link.kind)
+  require may_blame(tie, entry, end, late.side, early)
+
+  claim early.find(source.id) is some(on_time)
+    and work.calendar.rank(plan.release_day(link, on_time.span, work))
+      < work.calendar.rank(plan.release_day(link, source.span, work))
+}
+
+// Whether both tasks are on this side, and their dates leave room for their link's lag there.
+pub spec fn keeps_to(side: Side, from: Int, to: Int, kind: Kind) -> Bool {
+  source = side.find(from) else return false
+  entry = side.find(to) else return false
+  room = entry.span.at(kind.to_end) - source.span.at(kind.from_end)
+  not has_wait(side.entries, from, to, kind, room + 1)
+}
+
 // A task that waited past its date for a late one, and then went ahead of it, isn't left with the
 // blame for its finish. This holds for each kind of link that's on both sides.
 pub proof fn an_overlap_lets_nobody_off(late: Version, early: Side, at: Size, tie: Tie) {
