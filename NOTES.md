@@ -17,7 +17,8 @@ None.
 11. Some task has negative `due_slack_days` just when some unfinished work misses a due date.
 12. A due date never changes a scheduled date, `slack_days` or a move's chain.
 13. No start or finish is forecast before the wait on a link to it is over.
-14. A plan whose lags are all 0 gets the same answers as it did before links had lags.
+14. A plan whose lags are all 0 gets the same answers as it would if links had no lags.
+15. Where my task keeps to a link that hasn't changed, its delay isn't blamed on a slip that made no difference to the first day that it could work.
 
 ## Other rules
 - Slack protects every linked project's finish. It ends where the task's own project, or any that waits on it, would finish later.
@@ -43,6 +44,8 @@ None.
 - Once a task has started, a link to its finish isn't blamed for its start.
 - Where several links pushed a task, its chain follows the one that sets its date. If several do, or none, it follows the one that pushed furthest. Once a task has started, a link to its start no longer counts as setting its finish.
 - A link isn't blamed if its task had to wait longer for its `not_before` or its project's `starts_on`.
+- A link isn't blamed for its source's slip if the first working day that it allows is the same with and without that slip, on the calendar that the waiting task has now. This doesn't clear a link that's new, that has a longer lag, or that the task went ahead of.
+- For a move to an earlier date, that rule swaps the two schedules, so it goes by the calendar that the task had, and doesn't clear a link whose lag has been shortened. A baseline that was saved before the rule has no record of that calendar, and clears nothing this way.
 - A task has gone ahead of a link if the end that the link holds back happened on an earlier day than the source's plus the lag. Starting on the day that the source finishes, or with a lag on the last day of the wait, still counts as waiting for it.
 - Going ahead clears a link that's in only one of the two schedules. One that's in both may be blamed when its source has slipped, the end that it holds back has slipped, and it rules out that end's earlier date. Its push counts only up to the actual date, and it doesn't count as setting that date.
 - A milestone that moves earlier gets the chain that used to hold it back.

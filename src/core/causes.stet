@@ -127,6 +127,21 @@ pub proof fn a_slip_that_cost_no_working_day_is_not_blamed(
   claim early.find(source.id) is some(on_time)
     and work.calendar.rank(plan.release_day(link, on_time.span, work))
       < work.calendar.rank(plan.release_day(link, source.span, work))
+
+  prove tie.shows(link, work, entry.span, late.dates, late.whole.today)
+  prove source.span == late.dates[link.from]
+  prove late.side.find(source.id) == source and late.side.find(entry.id) == entry
+  prove has_wait(late.side.entries, source.id, entry.id, link.kind, link.lag_days)
+  prove not went_ahead(tie, entry, source)
+  prove not went_ahead_early(tie, entry, source, early)
+  prove slip_cost_a_day(tie, source, early)
+  if early.find(source.id) is some(on_time) {
+    calendar.rank_keeps_order(
+      work.calendar,
+      plan.release_day(link, on_time.span, work),
+      tie.first_day - tie.idle_days - 1,
+    )
+  }
 }
 
 // Whether both tasks are on this side, and their dates leave room for their link's lag there.
@@ -209,7 +224,19 @@ proof fn a_link_is_blamed(end: End, late: Version, early: Version, at: Size, oth
     prove span.at(link.kind.to_end) < entry.span.at(link.kind.to_end)
     prove span.at(link.kind.to_end) < tie.first_day
     spec source = late.side.entries[tie.from]
-    prove has_slipped(source, link.kind.from_end, early.side)
+    prove node.task.calendar.works(span.at(link.kind.to_end))
+    prove tie.shows(link, node.task, entry.span, late.dates, late.whole.today)
+    prove span.at(link.kind.to_end) < tie.first_day - tie.idle_days by {
+      calendar.rank_keeps_order(
+        node.task.calendar,
+        tie.first_day - tie.idle_days - 1,
+        span.at(link.kind.to_end),
+      )
+      calendar.rank_keeps_order(node.task.calendar, span.at(link.kind.to_end), tie.first_day)
+    }
+
+    prove (has_slipped(source, link.kind.from_end, early.side)
+          and slip_cost_a_day(tie, source, early.side))
         or not has_wait(early.side.entries, source.id, entry.id, link.kind, link.lag_days) by {
       an_old_link_was_kept(early, other_at, source.id, link)
     }

@@ -172,10 +172,24 @@ pub spec fn went_ahead(tie: Tie, entry: Entry, source: Entry) -> Bool {
   entry.span.at(tie.kind.to_end) < source.span.at(tie.kind.from_end) + tie.lag_days
 }
 
-// Whether this end of the task has slipped, and the link may be blamed for it. Its source has to
-// have slipped too, unless the link itself is new or its lag is longer, and has to have cost the
-// task its other date. Going ahead clears a new link or a longer lag, but not a source's slip on a
-// link that's on both sides.
+// Whether the link has both of its tasks on the early side, and the task went ahead of it there.
+pub spec fn went_ahead_early(tie: Tie, entry: Entry, source: Entry, early: Side) -> Bool {
+  other = early.find(entry.id) else return false
+  other_source = early.find(source.id) else return false
+  room = other.span.at(tie.kind.to_end) - other_source.span.at(tie.kind.from_end)
+  has_wait(early.entries, source.id, entry.id, tie.kind, room + 1)
+}
+
+// Whether the source's slip has put off the first working day that the link allows.
+pub spec fn slip_cost_a_day(tie: Tie, source: Entry, early: Side) -> Bool {
+  other = early.find(source.id) else return true
+  source.span.at(tie.kind.from_end) - other.span.at(tie.kind.from_end) > tie.idle_days
+}
+
+// Whether this end of the task has slipped, and the link may be blamed for it. It has to have cost
+// the task its other date. Its source has to have slipped too, unless the link itself is new or its
+// lag is longer, and by enough to cost a working day, unless the task went ahead. Going ahead
+// clears a new link or a longer lag, but not a source's slip on a link that's on both sides.
 pub spec fn may_blame(tie: Tie, entry: Entry, end: End, late: Side, early: Side) -> Bool {
   source = late.entries.get(tie.from) else return false
   has_source_slipped = has_slipped(source, tie.kind.from_end, early)
@@ -190,7 +204,10 @@ pub spec fn may_blame(tie: Tie, entry: Entry, end: End, late: Side, early: Side)
     } else {
       tie.grip is not :loose
         and days_lost(tie, entry, early) > 0
-        and (has_source_slipped or not is_old_wait)
+        and (not is_old_wait
+          or (has_source_slipped
+            and (slip_cost_a_day(tie, source, early)
+              or went_ahead_early(tie, entry, source, early))))
     }
 }
 
@@ -317,12 +334,17 @@ fn days_pushed(entry: Entry, tie: Tie, source: Entry, early: Side) -> Int? {
   if days <= 0 { return none }
 
   other_lag = early.lags.get((source.id, entry.id, tie.kind))
-  is_old_wait = other_lag is some(lag) and lag >= tie.lag_days
   has_gone_ahead = entry.span.at(end) < source.span.at(tie.kind.from_end) + tie.lag_days
   is_to_blame = if has_gone_ahead {
     is_source_late and other_lag is not none
+  } else if other_lag is some(lag)
+      and lag >= tie.lag_days
+      and early.span_of(source.id) is some(other_source) {
+    other_day = other_source.at(tie.kind.from_end)
+    costs_a_day = source.span.at(tie.kind.from_end) - other_day > tie.idle_days
+    tie.grip is not :loose and is_source_late and (costs_a_day or other.at(end) < other_day + lag)
   } else {
-    tie.grip is not :loose and (is_source_late or not is_old_wait)
+    tie.grip is not :loose
   }
 
   if is_to_blame { days } else { none }

@@ -10,9 +10,18 @@ import ./task { Span, Task }
 //   wait longer for its `not_before`.
 pub type Grip = tight | passed | loose
 
-// `from` is a position in the snapshot, and `first_day` is the first that the link allows. A
-// baseline that was saved before links had lags has no `lag_days`.
-pub data Tie { from: Size, kind: Kind, lag_days: LagDays = 0, first_day: Day, grip: Grip }
+// `from` is a position in the snapshot, and `first_day` is the first that the link allows.
+// `idle_days` counts the days just before that one on which the waiting task doesn't work, so a
+// link that let go that much sooner would gain it nothing. Older baselines lack the defaulted
+// fields.
+pub data Tie {
+  from: Size,
+  kind: Kind,
+  lag_days: LagDays = 0,
+  first_day: Day,
+  idle_days: Int = 0,
+  grip: Grip,
+}
 
 pub data Entry { id: Int, span: Span, is_milestone: Bool, has_started: Bool, ties: List<Tie> }
 
@@ -31,6 +40,8 @@ pub spec fn Tie.shows(self, link: Link, work: Task, span: Span, dates: [Span], t
     and @kind == link.kind
     and @lag_days == link.lag_days
     and @first_day == release_day(link, earlier, work)
+    and own.works(@first_day - @idle_days - 1)
+    and own.rank(@first_day - @idle_days - 1) == own.rank(@first_day) - 1
     and (@grip is :tight) == (has_waited and own.rank(day) <= own.rank(@first_day))
     and (@grip is :tight
       or (@grip is :passed)
@@ -89,5 +100,6 @@ fn tie_of(node: Node, link: Link, span: Span, dates: [Span], today: Day) -> Tie 
     :loose
   }
 
-  Tie { from: link.from, kind: link.kind, lag_days: link.lag_days, first_day, grip }
+  idle_days = first_day - 1 - own.working_day(own.number_of(first_day) - 1)
+  Tie { from: link.from, kind: link.kind, lag_days: link.lag_days, first_day, idle_days, grip }
 }

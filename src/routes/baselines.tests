@@ -379,3 +379,26 @@ test "a slip that ended within a leave still isn't blamed once the work is done"
     expect move_since_baseline(lead) == "2026-12-18 to 01-06 by [2,3]"
   })
 }
+
+test "a slip within a leave is still blamed by a link that's new, longer or gone ahead of" {
+  change = each("new", "longer", "gone ahead of")
+  with_server(() => {
+    lead = scenes.admin()
+    plan_dig_for_member(lead, starts_on: "2027-01-11")
+    set_dig(lead, 10)
+    _ = lead.put("/accounts/2/calendar", leave("2027-01-13", "2027-01-29"))
+    expect move_since_baseline(lead) == "01-15 to 02-03 by [2,3]"
+
+    match change {
+      "new" => _ = link(lead, 1, 2, "start_to_start", lag: 3)
+      "longer" => _ = set_lag(lead, 1, 1)
+      else => {
+        set_today("2027-01-21")
+        _ = report(lead, 1, `{"started_on":"2027-01-11"}`)
+        _ = report(lead, 2, `{"started_on":"2027-01-21"}`)
+      }
+    }
+
+    expect move_since_baseline(lead) == "01-15 to 02-03 by [1,2,3]"
+  })
+}
