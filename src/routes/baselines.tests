@@ -402,3 +402,24 @@ test "a slip within a leave is still blamed by a link that's new, longer or gone
     expect move_since_baseline(lead) == "01-15 to 02-03 by [1,2,3]"
   })
 }
+
+// ## A task that isn't in the baseline
+
+test "a milestone that's added after the baseline has the chain that sets its date" {
+  (dig_days, finish) = each((5, "2040-01-11"), (4, "2040-01-10"), (6, "2040-01-12"))
+  with_server(() => {
+    lea = add_lead()
+    project = start_project(lea, starts_on: "2040-01-02")
+    _ = enter_chain(lea, project, [5, 3])
+    _ = lea.put("/projects/1/baseline", "")
+    _ = link(lea, 2, enter_task(lea, project, 0))
+    set_dig(lea, dig_days)
+
+    shown = lea.get("/tasks/3/chain")
+    expect ints_at(shown, "chain", ".id") == [1, 2, 3]
+    expect shown.text_at("chain.0.was.finish") == "2040-01-06"
+    expect shown.text_at("chain.1.was.finish") == "2040-01-11"
+    expect shown.json_at("chain.2.was") == "null" and shown.text_at("chain.2.now.finish") == finish
+    expect moves_in(lea.get("/projects/1/moves")) == []
+  })
+}
