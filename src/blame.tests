@@ -34,7 +34,8 @@ pub fn check_chain(chain: [Int], id: Int, before: Outlook, after: Outlook) {
 
   has_come_forward = was is some(day) and day > now
   late = if has_come_forward { before } else { after }
-  early = if has_come_forward { after } else { before }
+  blank = Outlook.of(Model {})  // A new task is judged as if there were nothing to compare with.
+  early = if was is none { blank } else if has_come_forward { after } else { before }
   expect chain.last() == id and explains(chain, :finish, late, early)
 
   // It begins where something was changed, or where the days ran out.
@@ -261,6 +262,24 @@ test "as a drawn plan is carried out, each chain leads back to a real cause" (se
       Log.line("{action}")
       expect actions.act(edit model, action).is_empty()
     }
+  }
+}
+
+// Drawn runs seldom link a task that they've added.
+test "whichever task the baseline lacks, its chain is the one that sets its finish" (seed: u32) {
+  var rng = random.new(seed), model = Model {}
+  for action in actions.draw_plan(edit rng) { _ = actions.act(edit model, action) }
+  saved = copy model
+  for _ in 0..rng.below(10) { _ = actions.act(edit model, actions.draw(edit rng, model)) }
+
+  (after, new_side) = (Outlook.of(model), side_of(model))
+  for id, _ in model.tasks {
+    var without = copy saved
+    without.tasks.retain((other, _) => other != id)
+    without.links.retain(link => link.from != id and link.to != id)
+    steps = chains.responsible_for(id, side_of(without), new_side)
+    expect steps == chains.responsible_for(id, side_of(Model {}), new_side)
+    check_chain(steps.map(step => step.id), id, Outlook.of(without), after)
   }
 }
 

@@ -78,6 +78,12 @@ pub proof fn a_chain_begins_at_a_cause(
   }
 }
 
+// A new task's date is explained as fully as if there were no baseline.
+pub proof fn a_baseline_hides_nothing_from_a_new_task(id: Int, baseline: Side, now: Side) {
+  require baseline.find(id) is none
+  claim responsible_for(id, baseline, now) == responsible_for(id, Side.of(Snapshot {}), now)
+}
+
 // A task that started on time never passes blame back through a link to its start.
 pub proof fn a_start_on_time_blames_nobody(id: Int, steps: [Step], late: Side, early: Side) {
   require is_chain_to(id, steps, late, early)
