@@ -19,6 +19,7 @@ None.
 13. No start or finish is forecast before the wait on a link to it is over.
 14. A plan whose lags are all 0 gets the same answers as it would if links had no lags.
 15. Where my task keeps to a link that hasn't changed, its delay isn't blamed on a slip that made no difference to the first day that it could work.
+16. A task that I add after the baseline has its date explained as fully as if there were no baseline.
 
 ## Other rules
 - Slack protects every linked project's finish. It ends where the task's own project, or any that waits on it, would finish later.
@@ -51,8 +52,8 @@ None.
 - A milestone that moves earlier gets the chain that used to hold it back.
 - If a link was added or removed, the chain has that link's source, even if that task hasn't moved. It begins there, unless the source was pushed too, or its project is on only one side of the comparison.
 - The same goes for a link whose longer lag delayed a task, or whose shorter lag brought one forward. Going ahead clears the change of lag, but the link is still in both schedules, so it may be blamed for its source's slip.
-- A task that was added or deleted only passes on a delay by a link that sets its date.
-- A task's chain is empty if its finish is as in the baseline. If it's in no baseline, the chain is the one that sets its finish.
+- In another task's chain, a task that was added or deleted only passes on a delay by a link that sets its date.
+- A task's chain is empty if its finish is as in the baseline. If it isn't in its project's baseline, or there's none, the chain is the one that sets its finish. That explains a date and blames nobody, so it has tasks that are on time too, each with its `was`.
 - In a chain, `was` or `now` is null for a task that has been added or deleted since the baseline, or whose project has been linked or unlinked.
 - A due date may be a past day or a day off, and may be set on finished work. Nothing is refused for missing one.
 - A link carries no due date back once either of the two ends that it joins has happened.

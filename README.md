@@ -51,7 +51,7 @@ Each takes a bearer token. Any account may use each GET, and an admin may do any
 | `GET /projects/:id/schedule`, `GET /tasks/:id` | | The project's finish and `days_late`, and each task's earliest and latest dates, `slack_days`, `days_late`, `needed_by`, `due_slack_days` and `needed_for` |
 | `GET /projects/:id/late` | | Its due dates that unfinished work misses, worst first, each with the chain that's holding it |
 | `GET /projects/:id/moves` | | Its milestones that have moved since the baseline, each with its chain |
-| `GET /tasks/:id/chain` | | A task's chain in full, with names, links, and dates in the baseline and now |
+| `GET /tasks/:id/chain` | | A task's chain in full, with names, links, and dates in the baseline and now. For a task that isn't in the baseline, it's the chain that sets its finish |
 | `GET /accounts`, `/projects`, `/projects/:id/links` | | A page of `items`. Pass its `next` as `?after=` |
 | `GET /projects/:id`, and either `/calendar` | | What was entered |
 
@@ -129,6 +129,7 @@ The proofs begin with the rows that a request has loaded, and end with the dates
 
 **Moves and chains**, for any two schedules
 - The milestones that are found to have moved are just those that are in both with different dates. A task's chain is empty just when its finish is the same in both.
+- A task that's only in the later schedule gets the same chain as if the earlier one were empty. For that chain, read the points below as comparing with an empty schedule.
 - Each task in a chain has a real link to the next, and a reason to be there: it moved the same way, it or the link was added or removed, or the link's lag grew for a delay or shrank for an earlier date. If the next task is in both schedules, the link rules out the earlier of its two dates.
 - Of the links that may be blamed, the chain follows the one that NOTES.md says, and it goes back until there's none. If one of them is still holding the task up, it follows one that is.
 - If a task keeps to a link that's in both schedules, and whose lag hasn't grown, the source's slip is only blamed for a delay when it put off the first working day that the link allows. The same holds for an earlier date, with the schedules swapped.

@@ -81,7 +81,9 @@ pub proof fn a_chain_begins_at_a_cause(
 // A new task's date is explained as fully as if there were no baseline.
 pub proof fn a_baseline_hides_nothing_from_a_new_task(id: Int, baseline: Side, now: Side) {
   require baseline.find(id) is none
-  claim responsible_for(id, baseline, now) == responsible_for(id, Side.of(Snapshot {}), now)
+  claim if responsible_for(id, baseline, now) returns steps {
+    if responsible_for(id, Side.of(Snapshot {}), now) returns in_full { steps == in_full }
+  }
 }
 
 // A task that started on time never passes blame back through a link to its start.

@@ -252,10 +252,13 @@ pub spec fn is_chain_to(id: Int, steps: [Step], late: Side, early: Side) -> Bool
 }
 
 // Returns the chain from the cause to the task, which has to be in `after`. It's empty if the
-// task's finish hasn't moved. For a task that's new, it's the chain that sets its finish.
+// task's finish hasn't moved. For a task that's new, it's the chain that sets its finish, which is
+// found by comparing with nothing, so that every task before it counts as new too.
 pub fn responsible_for(id: Int, before: Side, after: Side) -> List<Step> {
   claim after.find(id) is some(now)
-    and if has_slipped(now, :finish, before) {
+    and if before.find(id) is none {
+      is_chain_to(id, result, late: after, early: Side.of(Snapshot {}))
+    } else if has_slipped(now, :finish, before) {
       is_chain_to(id, result, late: after, early: before)
     } else if before.find(id) is some(was) and has_slipped(was, :finish, after) {
       is_chain_to(id, result, late: before, early: after)
@@ -265,6 +268,7 @@ pub fn responsible_for(id: Int, before: Side, after: Side) -> List<Step> {
 
   now = after.span_of(id) else panic("the task is in the later snapshot")
   match before.span_of(id) {
+    none => trace_back(id, late: after, early: Side.of(Snapshot {}))
     some(was) if was.finish == now.finish => []
     some(was) if was.finish > now.finish => trace_back(id, late: before, early: after)
     else => trace_back(id, late: after, early: before)
