@@ -423,3 +423,52 @@ test "a milestone that's added after the baseline has the chain that sets its da
     expect moves_in(lea.get("/projects/1/moves")) == []
   })
 }
+
+// ## Going ahead, and then changing the link
+
+// Pour (5 days) has finished, on 2027-01-01. After it come link 2, with a lag of 20, Frame (3 days)
+// and a milestone, in project 1. That's saved as the baseline, and today is 01-07.
+fn plan_frame_after_wait(lea: TestClient, pour_project: Int = 1) {
+  for _ in 0..2 { _ = start_project(lea, starts_on: "2026-12-28") }
+  set_today("2027-01-07")
+  _ = enter_task(lea, pour_project, 5)
+  _ = enter_chain(lea, 1, [3, 0])
+  _ = link(lea, 1, 2, lag: 20)
+  _ = report(lea, 1, `{"started_on":"2026-12-28","finished_on":"2027-01-01"}`)
+  _ = lea.put("/projects/1/baseline", "")
+}
+
+test "a shorter lag isn't credited with a move that came from going ahead" {
+  (lag, chain) = each((20, "[2,3]"), (19, "[2,3]"), (7, "[2,3]"), (6, "[1,2,3]"), (0, "[1,2,3]"))
+  with_server(() => {
+    lea = add_lead()
+    plan_frame_after_wait(lea)
+    _ = report(lea, 2, `{"started_on":"2027-01-07"}`)
+    expect moves_in(set_lag(lea, 2, lag)) == []
+    expect move_since_baseline(lea) == "01-26 to 01-11 by {chain}"
+  })
+}
+
+// Where Pour is in project 2, removing the link also unlinks the two projects.
+test "nor is removing the link, even from another project" {
+  pour_project = each(1, 2)
+  with_server(() => {
+    lea = add_lead()
+    plan_frame_after_wait(lea, pour_project)
+    _ = report(lea, 2, `{"started_on":"2027-01-07"}`)
+    expect moves_in(lea.delete("/links/2")) == []
+    expect move_since_baseline(lea) == "01-26 to 01-11 by [2,3]"
+  })
+}
+
+test "a link that was removed first is credited until its task starts" {
+  pour_project = each(1, 2)
+  with_server(() => {
+    lea = add_lead()
+    plan_frame_after_wait(lea, pour_project)
+    expect moves_in(lea.delete("/links/2")) == ["01-26 to 01-11 by [1,2,3]"]
+    expect move_since_baseline(lea) == "01-26 to 01-11 by [1,2,3]"
+    _ = report(lea, 2, `{"started_on":"2027-01-07"}`)
+    expect move_since_baseline(lea) == "01-26 to 01-11 by [2,3]"
+  })
+}
