@@ -220,6 +220,23 @@ pub fn draw_working_day(edit rng: Rng, model: Model) -> List<Action> {
   actions + [:pass_days(1)]
 }
 
+// The same, but a task that's waiting may first go ahead, and a link may be shortened or removed.
+pub fn draw_hurried_day(edit rng: Rng, model: Model) -> List<Action> {
+  var actions = List<Action>()
+  if rng.choice(model.links) is some(link) {
+    started_on = if model.tasks[link.to].duration > 0 { model.today } else { none }
+    finished_on = if started_on is none or rng.chance(0.5) { model.today } else { none }
+    if rng.chance(0.5) { actions.push(:report(link.to, Report { started_on, finished_on })) }
+    match rng.below(3) {
+      0 => actions.push(:set_lag(Link { ..link, lag: rng.below(link.lag + 1) }))
+      1 => actions.push(:delete_link(link))
+      else => {}
+    }
+  }
+
+  actions + draw_working_day(edit rng, model)
+}
+
 fn maybe(edit rng: Rng, chance: F64, value: Int) -> Int? {
   if rng.chance(chance) { value } else { none }
 }

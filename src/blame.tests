@@ -11,10 +11,17 @@ import ./recorded { Recorded }
 import ./working_days { WorkingDays }
 import ./core/plan
 
-// The model at one moment, with its dates.
-pub data Outlook { model: Model, spans: Map<Int, Span> }
+// The model at one moment, with its dates. `all_spans` also has those of unlinked projects.
+pub data Outlook { model: Model, spans: Map<Int, Span>, all_spans: Map<Int, Span> }
 
-pub fn Outlook.of(model: Model) -> Outlook { Outlook { model, spans: model.earliest() } }
+pub fn Outlook.of(model: Model) -> Outlook {
+  spans = model.earliest()
+  Outlook { model, spans, all_spans: spans }
+}
+
+pub fn Outlook.around(project: Int, model: Model) -> Outlook {
+  Outlook { ..Outlook.of(model.around(project)), all_spans: model.earliest() }
+}
 
 // Returns each milestone's id, and its dates before and after, if those differ.
 pub fn moves_between(before: Outlook, after: Outlook) -> List<(Int, Day, Day)> {
@@ -129,22 +136,24 @@ fn passes_on_delay(link: Link, late: Outlook, early: Outlook) -> Bool {
   // With the source where it is, the task couldn't have kept its other date.
   (day, other_day) = (day_held(link, late), day_held(link, early))
   if not (other_day < day and forbids(link, other_day, late)) { return false }
-  if has_gone_ahead(link, late) {
-    return has_source_slipped and early.model.lag_of(link) is not none
-  }
+  is_slip_on_old_link = has_source_slipped and early.model.lag_of(link) is not none
+  if has_gone_ahead(link, late) { return is_slip_on_old_link }
 
   is_due = day <= late.model.calendar_of(link.to).last_of(1, late.model.today)
   opening = late.model.opening_of(link.to)
   is_overtaken = opening <= day and not holds_until(link, opening, late)
-  (is_new_wait(link, early) or (has_source_slipped and does_slip_count(link, late, early)))
-    and (sets_date(link, late) or (is_due and not is_overtaken))
+  if not (sets_date(link, late) or (is_due and not is_overtaken)) { return false }
+  if has_gone_ahead_since(link, early) { return is_slip_on_old_link }
+  is_new_wait(link, early)
+    or first_allowed(link, early.spans[link.from], late.model)
+      < first_allowed(link, late.spans[link.from], late.model)
 }
 
-// Whether the task went ahead, or else the source's slip put off the first working day allowed.
-fn does_slip_count(link: Link, late: Outlook, early: Outlook) -> Bool {
-  has_gone_ahead(Link { ..link, lag: early.model.lag_of(link) else link.lag }, early)
-    or first_allowed(link, early.spans[link.from], late.model)
-      != first_allowed(link, late.spans[link.from], late.model)
+// This goes by the lag that the link has now, or had if it's gone. A deleted source has no dates.
+fn has_gone_ahead_since(link: Link, now: Outlook) -> Bool {
+  source = now.all_spans.get(link.from) else return false
+  lag = now.model.lag_of(link) else link.lag
+  now.model.is_spent(link) and day_held(link, now) < day_at(source, end_followed(link)) + lag
 }
 
 // Returns the first of the waiting task's working days that the link isn't against.
@@ -262,6 +271,19 @@ test "as a drawn plan is carried out, each chain leads back to a real cause" (se
       Log.line("{action}")
       expect actions.act(edit model, action).is_empty()
     }
+  }
+}
+
+test "as a team goes ahead and its lead cuts the waits, each chain leads back to a real cause" (
+  seed: u32,
+) {
+  var rng = random.new(seed), model = Model {}
+  for action in actions.draw_plan(edit rng) { _ = actions.act(edit model, action) }
+
+  var history = List<(Outlook, Side)>()
+  for _ in 0..15 {
+    check_since(edit history, model)
+    for action in actions.draw_hurried_day(edit rng, model) { _ = actions.act(edit model, action) }
   }
 }
 

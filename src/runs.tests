@@ -237,7 +237,7 @@ fn span_in(outlook: Outlook, id: Int) -> ShownSpan? {
 }
 
 fn check_baseline(reader: TestClient, project: Int, saved: Outlook, model: Model) {
-  now = Outlook.of(model.around(project))
+  now = Outlook.around(project, model)
   check_moves(reader.get("/projects/{project}/moves"), [project], saved, now)
   for id, task in model.tasks {
     if task.project != project { continue }
@@ -281,13 +281,34 @@ test "after each request of a drawn run, the dates, slack, moves and lateness ar
     for _ in 0..2 {
       project = 1 + rng.below(3)
       expect team.lead.put("/projects/{project}/baseline", "").status() == 204
-      saved = Outlook.of(model.around(project))
+      saved = Outlook.around(project, model)
       for count in 1..=15 {
         take_action(edit team, edit model, actions.draw(edit rng, model))
         check_schedules(team.lead, model)
         check_late(team.lead, model)
         if count % 3 == 0 { check_baseline(team.lead, project, saved, model) }
       }
+    }
+  })
+}
+
+// Removing a link can unlink two projects, and only the server chooses which ones to load.
+test "as a team goes ahead and its lead cuts the waits, the chains are the model's" (seed: u32) {
+  set_time_limit(5m)
+  with_server(() => {
+    var rng = random.new(seed), team = set_up_team(), model = Model {}
+    for action in actions.draw_plan(edit rng) { take_action(edit team, edit model, action) }
+    saved = Map.of(model.projects.keys(), project => {
+      expect team.lead.put("/projects/{project}/baseline", "").status() == 204
+      (project, Outlook.around(project, model))
+    })
+
+    for _ in 0..4 {
+      for action in actions.draw_hurried_day(edit rng, model) {
+        take_action(edit team, edit model, action)
+      }
+
+      for project, baseline in saved { check_baseline(team.lead, project, baseline, model) }
     }
   })
 }

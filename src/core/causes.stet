@@ -160,6 +160,34 @@ pub spec fn keeps_to(side: Side, from: Int, to: Int, kind: Kind) -> Bool {
   not has_wait(side.entries, from, to, kind, room + 1)
 }
 
+// A link that has been shortened or removed isn't credited with a move that came from going ahead
+// of it. If it's in the chain at all, it's still there, and its source has moved too.
+pub proof fn going_ahead_is_not_credited_to_a_changed_link(
+  tie: Tie,
+  entry: Entry,
+  end: End,
+  baseline: Side,
+  now: Version,
+  at: Size,
+) {
+  require now.is_sound() and now.has_at(at, entry.id) and tie.from < baseline.entries.size
+
+  spec source = baseline.entries[tie.from]
+  spec is_still_linked = has_link(now.side.entries, source.id, entry.id, tie.kind)
+
+  require now.whole.nodes[at].task.progress.actual(tie.kind.to_end) is some(day)
+    and now.side.find(source.id)?.span is some(source_span)
+    and if is_still_linked {
+      not keeps_to(now.side, source.id, entry.id, tie.kind)
+    } else {
+      day < source_span.at(tie.kind.from_end) + tie.lag_days
+    }
+
+  claim if may_blame(tie, entry, end, baseline, now.side) {
+    is_still_linked and has_slipped(source, tie.kind.from_end, now.side)
+  }
+}
+
 // A task that waited past its date for a late one, and then went ahead of it, isn't left with the
 // blame for its finish. This holds for each kind of link that's on both sides.
 pub proof fn an_overlap_lets_nobody_off(late: Version, early: Side, at: Size, tie: Tie) {
