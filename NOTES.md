@@ -20,6 +20,7 @@ None.
 14. A plan whose lags are all 0 gets the same answers as it would if links had no lags.
 15. Where my task keeps to a link that hasn't changed, its delay isn't blamed on a slip that made no difference to the first day that it could work.
 16. A task that I add after the baseline has its date explained as fully as if there were no baseline.
+17. Shortening or removing a link isn't credited with a move that came from going ahead of it.
 
 ## Other rules
 - Slack protects every linked project's finish. It ends where the task's own project, or any that waits on it, would finish later.
@@ -49,8 +50,8 @@ None.
 - For a move to an earlier date, that rule swaps the two schedules, so it goes by the calendar that the task had, and doesn't clear a link whose lag has been shortened. A baseline that was saved before the rule has no record of that calendar, and clears nothing this way.
 - A task has gone ahead of a link if the end that the link holds back happened on an earlier day than the source's plus the lag. Starting on the day that the source finishes, or with a lag on the last day of the wait, still counts as waiting for it.
 - Going ahead clears a link that's in only one of the two schedules. One that's in both may be blamed when its source has slipped, the end that it holds back has slipped, and it rules out that end's earlier date. Its push counts only up to the actual date, and it doesn't count as setting that date.
-- A milestone that moves earlier gets the chain that used to hold it back.
-- If a link was added or removed, the chain has that link's source, even if that task hasn't moved. It begins there, unless the source was pushed too, or its project is on only one side of the comparison.
+- A milestone that moves earlier gets the chain that used to hold it back. Going ahead is then judged by the two tasks' present dates, even if their projects are no longer linked, and by the link's present lag, or its baseline's if it's gone. It doesn't clear a link whose source was deleted.
+- If a link was added or removed, and the task didn't go ahead of it, the chain has that link's source, even if that task hasn't moved. It begins there, unless the source was pushed too, or its project is on only one side of the comparison.
 - The same goes for a link whose longer lag delayed a task, or whose shorter lag brought one forward. Going ahead clears the change of lag, but the link is still in both schedules, so it may be blamed for its source's slip.
 - In another task's chain, a task that was added or deleted only passes on a delay by a link that sets its date.
 - A task's chain is empty if its finish is as in the baseline. If it isn't in its project's baseline, or there's none, the chain is the one that sets its finish. That explains a date and blames nobody, so it has tasks that are on time too, each with its `was`.

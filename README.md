@@ -90,10 +90,11 @@ Either can be the smaller. With a week to spare, a task that sets the project's 
 - `late_changes` has each `days_late` that a request changed, in any project, as `was` and `now`. Null, or a task that isn't there, counts as 0. There and in `late`, `task_id` is null for a project's own date.
 
 ## How blame is judged
-Blame is judged from dates alone, since a report gives no reason. A chain goes back through each link that ruled out a task's earlier date, even if the two crews overlapped in the end. But a slip that only used up days when the next task couldn't be worked on anyway, such as its assignee's leave, isn't blamed. If a changed lag moved a date, the chain has that link's source, even if that task hasn't moved. NOTES.md has the exact rules. They can mislead in three ways:
+Blame is judged from dates alone, since a report gives no reason. A chain goes back through each link that ruled out a task's earlier date, even if the two crews overlapped in the end. But a slip that only used up days when the next task couldn't be worked on anyway, such as its assignee's leave, isn't blamed. If a changed lag moved a date, the chain has that link's source, even if that task hasn't moved, unless the other went ahead without waiting. NOTES.md has the exact rules. They can mislead in four ways:
 - A task is late for its own reasons, and goes ahead of another that's also late. The chain blames that other task, though nobody was waiting for it. But a task that started on time never passes blame back through a link to its start.
 - A task is pushed by a day, and then slips much further by itself. While its date is still ahead, the chain begins with that task. Once it's due or has happened, the chain goes on to the task that pushed it.
 - A link to a task's finish puts off its start. Once it has started, a chain about that start begins with it, and leaves out the link's source.
+- A link is removed, and its task then starts sooner than it would have allowed. Dates can't show whether the link was removed before or after the start, so either way it counts as going ahead, and the link's source leaves the chain. For a link to a finish, the same goes for the finish.
 
 ## What's proved
 The proofs begin with the rows that a request has loaded, and end with the dates, loops and chains that are worked out from them. They're about calls that return. The SQL, and the handlers that pass those answers on as JSON, are only tested.
@@ -133,7 +134,7 @@ The proofs begin with the rows that a request has loaded, and end with the dates
 - Each task in a chain has a real link to the next, and a reason to be there: it moved the same way, it or the link was added or removed, or the link's lag grew for a delay or shrank for an earlier date. If the next task is in both schedules, the link rules out the earlier of its two dates.
 - Of the links that may be blamed, the chain follows the one that NOTES.md says, and it goes back until there's none. If one of them is still holding the task up, it follows one that is.
 - If a task keeps to a link that's in both schedules, and whose lag hasn't grown, the source's slip is only blamed for a delay when it put off the first working day that the link allows. The same holds for an earlier date, with the schedules swapped.
-- That going ahead clears a changed link is only proved for a delay. When going ahead brings a milestone forward, its chain can still name the source of a link that was removed, or whose lag was shortened (see REVIEWS.md).
+- Once a task has gone ahead of a link, its removal or its shorter lag isn't credited with an earlier date. The link is only followed if it's still there, and its source has come forward too. Finding the dates of a source whose project has been unlinked is only tested.
 - A delay's chain never goes back through a link to a start that's no later than it was. If a task's finish is late, its chain doesn't begin with it when it waited past its date for a late task and then went ahead, by a link that's in both schedules.
 - A chain begins where something changed. Its first task was added, removed, changed or reported on, or is overdue. Or else its link to the second was added or removed, or has another lag. Linking or unlinking a project counts as adding or removing its tasks.
 - A harmless change to a task isn't enough to begin a chain: it has to rule out the task's earlier dates, even with no links. That isn't proved for a task that started, finished, or became or stopped being a milestone between the two schedules.

@@ -226,7 +226,10 @@ pub fn draw_hurried_day(edit rng: Rng, model: Model) -> List<Action> {
   if rng.choice(model.links) is some(link) {
     started_on = if model.tasks[link.to].duration > 0 { model.today } else { none }
     finished_on = if started_on is none or rng.chance(0.5) { model.today } else { none }
-    if rng.chance(0.5) { actions.push(:report(link.to, Report { started_on, finished_on })) }
+    if rng.chance(0.5) {
+      actions.push(:report(link.to, Report { started_on, finished_on }))
+    }
+
     match rng.below(3) {
       0 => actions.push(:set_lag(Link { ..link, lag: rng.below(link.lag + 1) }))
       1 => actions.push(:delete_link(link))

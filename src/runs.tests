@@ -297,7 +297,11 @@ test "as a team goes ahead and its lead cuts the waits, the chains are the model
   set_time_limit(5m)
   with_server(() => {
     var rng = random.new(seed), team = set_up_team(), model = Model {}
-    for action in actions.draw_plan(edit rng) { take_action(edit team, edit model, action) }
+    most_links = each(2, 12)  // With few, a link is often all that joins its two projects.
+    for action in actions.draw_plan(edit rng) {
+      if model.links.size < most_links { take_action(edit team, edit model, action) }
+    }
+
     saved = Map.of(model.projects.keys(), project => {
       expect team.lead.put("/projects/{project}/baseline", "").status() == 204
       (project, Outlook.around(project, model))

@@ -196,6 +196,24 @@ def check_settling():
         assert finishes == {str(today + datetime.timedelta(99))}, finishes
 
 
+def check_unlinked_sources():
+    """A milestone goes ahead of a task in every other project, and then they're all unlinked."""
+    added = call("POST", "/projects/1/tasks", {"name": "x", "duration_days": 0}, 201)["id"]
+    sql(f"""
+        delete from link where from_project_id <> to_project_id;
+        insert into link (from_project_id, from_task_id, to_project_id, to_task_id, kind)
+          select project_id, id, 1, {added}, 'finish_to_start' from task
+          where project_id between 2 and {PROJECTS}
+        """)
+    call("PUT", "/projects/1/baseline", status=204)
+    today = call("GET", f"/projects/{PROJECTS}/schedule")["today"]
+    call("POST", f"/tasks/{added}/progress", {"finished_on": today})
+    sql(f"delete from link where to_task_id = {added}")
+    moved = call("GET", "/projects/1/moves")["moved_milestones"]
+    assert [move["chain"] for move in moved] == [[added]]
+    assert [step["id"] for step in call("GET", f"/tasks/{added}/chain")["chain"]] == [added]
+
+
 # It's about noon for the server, so its date doesn't change while this runs.
 zone = f"Etc/GMT{time.gmtime().tm_hour - 12:+d}"
 settings = {"ADMIN_TOKEN": TOKEN, "TIME_ZONE": zone}
@@ -209,6 +227,7 @@ try:
     check_report_over_the_limits()
     check_many_at_once()
     check_settling()
+    check_unlinked_sources()
 finally:
     server.terminate()
     server.wait()

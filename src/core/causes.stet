@@ -141,7 +141,7 @@ pub proof fn a_slip_that_cost_no_working_day_is_not_blamed(
   prove late.side.find(source.id) == source and late.side.find(entry.id) == entry
   prove has_wait(late.side.entries, source.id, entry.id, link.kind, link.lag_days)
   prove not went_ahead(tie, entry, source)
-  prove not went_ahead_early(tie, entry, source, early)
+  prove not went_ahead_since(tie, entry, source, early)
   prove slip_cost_a_day(tie, source, early)
   if early.find(source.id) is some(on_time) {
     calendar.rank_keeps_order(
@@ -176,7 +176,7 @@ pub proof fn going_ahead_is_not_credited_to_a_changed_link(
   spec is_still_linked = has_link(now.side.entries, source.id, entry.id, tie.kind)
 
   require now.whole.nodes[at].task.progress.actual(tie.kind.to_end) is some(day)
-    and now.side.find(source.id)?.span is some(source_span)
+    and now.side.known_span(source.id) is some(source_span)
     and if is_still_linked {
       not keeps_to(now.side, source.id, entry.id, tie.kind)
     } else {

@@ -11,9 +11,11 @@ import ./slack
 import ./snapshot { Entry, Snapshot, Tie }
 import ./task { End, Span, Task }
 
-// A snapshot whose tasks and links can be looked up by the tasks' ids.
+// A snapshot whose tasks and links can be looked up by the tasks' ids. `unlinked` has the dates of
+// tasks that still exist, but whose projects have left it. They only serve to judge going ahead.
 pub type Side {
   pub readonly entries: List<Entry>,
+  pub readonly unlinked: Map<Int, Span>,
   positions: Map<Int, Size>,
   lags: Map<(Int, Int, Kind), LagDays>,
 }
@@ -43,10 +45,15 @@ pub spec fn has_wait(entries: [Entry], from: Int, to: Int, kind: Kind, days: Int
   }
 }
 
-pub fn Side.of(take taken: Snapshot) -> Side {
-  claim result.entries == taken.entries
+pub fn Side.of(take taken: Snapshot, take unlinked: Map<Int, Span> = Map()) -> Side {
+  claim result.entries == taken.entries and result.unlinked == unlinked
 
-  Side { positions: positions_in(taken.entries), lags: lags_in(taken), entries: taken.entries }
+  Side {
+    positions: positions_in(taken.entries),
+    lags: lags_in(taken),
+    entries: taken.entries,
+    unlinked,
+  }
 }
 
 fn positions_in(entries: [Entry]) -> Map<Int, Size> {
@@ -106,6 +113,13 @@ pub fn Side.span_of(self, id: Int) -> Span? {
   claim result == @find(id)?.span
 
   @entries[try @positions.get(id)].span
+}
+
+// The same, even if the task's project has been unlinked.
+pub fn Side.known_span(self, id: Int) -> Span? {
+  claim result == (@find(id)?.span else @unlinked.get(id))
+
+  @span_of(id) else @unlinked.get(id)
 }
 
 pub data Move { id: Int, was: Day, now: Day }
@@ -172,12 +186,19 @@ pub spec fn went_ahead(tie: Tie, entry: Entry, source: Entry) -> Bool {
   entry.span.at(tie.kind.to_end) < source.span.at(tie.kind.from_end) + tie.lag_days
 }
 
-// Whether the link has both of its tasks on the early side, and the task went ahead of it there.
-pub spec fn went_ahead_early(tie: Tie, entry: Entry, source: Entry, early: Side) -> Bool {
+// The same on the early side, which is the present when a date has come forward. It goes by the
+// link's lag there, or by this one if the link is gone. A forecast can be sooner than a link that's
+// gone would allow, so the end has to have happened.
+pub spec fn went_ahead_since(tie: Tie, entry: Entry, source: Entry, early: Side) -> Bool {
   other = early.find(entry.id) else return false
-  other_source = early.find(source.id) else return false
-  room = other.span.at(tie.kind.to_end) - other_source.span.at(tie.kind.from_end)
-  has_wait(early.entries, source.id, entry.id, tie.kind, room + 1)
+  source_span = early.known_span(source.id) else return false
+  room = other.span.at(tie.kind.to_end) - source_span.at(tie.kind.from_end)
+  other.has_happened(tie.kind.to_end)
+    and if has_link(early.entries, source.id, entry.id, tie.kind) {
+      has_wait(early.entries, source.id, entry.id, tie.kind, room + 1)
+    } else {
+      room < tie.lag_days
+    }
 }
 
 // Whether the source's slip has put off the first working day that the link allows.
@@ -188,8 +209,8 @@ pub spec fn slip_cost_a_day(tie: Tie, source: Entry, early: Side) -> Bool {
 
 // Whether this end of the task has slipped, and the link may be blamed for it. It has to have cost
 // the task its other date. Its source has to have slipped too, unless the link itself is new or its
-// lag is longer, and by enough to cost a working day, unless the task went ahead. Going ahead
-// clears a new link or a longer lag, but not a source's slip on a link that's on both sides.
+// lag is longer, and by enough to cost a working day, unless the task went ahead. Going ahead, on
+// either side, clears a new link or a longer lag, but not a source's slip on a link that's on both.
 pub spec fn may_blame(tie: Tie, entry: Entry, end: End, late: Side, early: Side) -> Bool {
   source = late.entries.get(tie.from) else return false
   has_source_slipped = has_slipped(source, tie.kind.from_end, early)
@@ -204,10 +225,11 @@ pub spec fn may_blame(tie: Tie, entry: Entry, end: End, late: Side, early: Side)
     } else {
       tie.grip is not :loose
         and days_lost(tie, entry, early) > 0
-        and (not is_old_wait
-          or (has_source_slipped
-            and (slip_cost_a_day(tie, source, early)
-              or went_ahead_early(tie, entry, source, early))))
+        and if went_ahead_since(tie, entry, source, early) {
+          has_source_slipped and is_old_link
+        } else {
+          not is_old_wait or (has_source_slipped and slip_cost_a_day(tie, source, early))
+        }
     }
 }
 
@@ -330,25 +352,29 @@ fn days_pushed(entry: Entry, tie: Tie, source: Entry, early: Side) -> Int? {
   is_source_late = is_late(source, tie.kind.from_end, early)
 
   // A new task has no date to be pushed past, and only passes on a delay that it directly follows.
-  other = early.span_of(entry.id)
+  other_at = early.positions.get(entry.id)
     else return if tie.grip is :tight and is_source_late { 0 } else { none }
 
-  end = tie.kind.to_end
-  days = min(tie.first_day, entry.span.at(end)) - other.at(end)
+  other = early.entries[other_at]
+  (from, end) = (tie.kind.from_end, tie.kind.to_end)
+  days = min(tie.first_day, entry.span.at(end)) - other.span.at(end)
   if days <= 0 { return none }
 
   other_lag = early.lags.get((source.id, entry.id, tie.kind))
-  has_gone_ahead = entry.span.at(end) < source.span.at(tie.kind.from_end) + tie.lag_days
-  is_to_blame = if has_gone_ahead {
+  other_day = early.known_span(source.id)?.at(from)
+  has_gone_ahead = entry.span.at(end) < source.span.at(from) + tie.lag_days
+  if tie.grip is :loose and not has_gone_ahead { return none }
+
+  has_gone_ahead_since = other.has_happened(end)
+    and other_day is some(day)
+    and other.span.at(end) < day + (other_lag else tie.lag_days)
+
+  is_to_blame = if has_gone_ahead or has_gone_ahead_since {
     is_source_late and other_lag is not none
-  } else if other_lag is some(lag)
-      and lag >= tie.lag_days
-      and early.span_of(source.id) is some(other_source) {
-    other_day = other_source.at(tie.kind.from_end)
-    costs_a_day = source.span.at(tie.kind.from_end) - other_day > tie.idle_days
-    tie.grip is not :loose and is_source_late and (costs_a_day or other.at(end) < other_day + lag)
+  } else if other_lag is some(lag) and lag >= tie.lag_days and other_day is some(day) {
+    is_source_late and source.span.at(from) - day > tie.idle_days
   } else {
-    tie.grip is not :loose
+    true
   }
 
   if is_to_blame { days } else { none }

@@ -1,7 +1,7 @@
 // A schedule as it stood at one moment, with enough about its links to explain a move later.
 import ./calendar { Day }
 import ./plan { Kind, LagDays, Link, Node, Plan, release_day }
-import ./task { Span, Task }
+import ./task { End, Span, Task }
 
 // How a link bears on the end that it holds back.
 // - `tight`: that end is on the first working day that the link allows.
@@ -23,7 +23,23 @@ pub data Tie {
   grip: Grip,
 }
 
-pub data Entry { id: Int, span: Span, is_milestone: Bool, has_started: Bool, ties: List<Tie> }
+// Older baselines lack `has_finished`. It can't matter there, since a finish that had already
+// happened hasn't moved.
+pub data Entry {
+  id: Int,
+  span: Span,
+  is_milestone: Bool,
+  has_started: Bool,
+  has_finished: Bool = false,
+  ties: List<Tie>,
+}
+
+pub fn Entry.has_happened(self, end: End) -> Bool {
+  match end {
+    :start => @has_started
+    :finish => @has_finished
+  }
+}
 
 pub data Snapshot { entries: List<Entry> = [] }
   where every at, entry in entries {
@@ -52,6 +68,7 @@ pub spec fn Entry.shows(self, node: Node, span: Span, dates: [Span], today: Int)
   @span == span
     and @is_milestone == (node.task.duration == 0)
     and @has_started == (node.task.progress is not :unstarted)
+    and @has_finished == (node.task.progress is :finished(_))
     and @ties.size == node.links.size
     and every i, tie in @ties { tie.shows(node.links[i], node.task, span, dates, today) }
 }
@@ -75,6 +92,7 @@ pub fn Snapshot.of(whole: Plan, ids: [Int], dates: [Span]) -> Snapshot {
       span: dates[at],
       is_milestone: node.task.is_milestone(),
       has_started: not node.task.can_move(:start),
+      has_finished: not node.task.can_move(:finish),
       ties: node.links.map(link => tie_of(node, link, dates[at], dates, whole.today)),
     })
   }

@@ -294,7 +294,7 @@ fn leave(first: Str, last: Str) -> Text {
   `{"weekdays":["mon","tue","wed","thu","fri"],"days_off":` + json.encode(days_off) + `}`
 }
 
-fn set_dig(lead: TestClient, days: Int) {
+fn set_first_task(lead: TestClient, days: Int) {
   expect lead.patch("/tasks/1", json.object().put("duration_days", days).finish()).status() == 200
 }
 
@@ -311,7 +311,7 @@ test "a slip that ends within the next crew's leave isn't blamed" {
     lead = scenes.admin()
     plan_dig_for_member(lead)
     _ = lead.put("/accounts/2/calendar", leave(leave_from, "2040-01-27"))
-    set_dig(lead, dig_days)
+    set_first_task(lead, dig_days)
     expect move_since_baseline(lead) == move
   })
 }
@@ -320,7 +320,7 @@ test "a slip is judged on the calendar of the waiting task's new assignee" {
   with_server(() => {
     lead = scenes.admin()
     plan_dig_for_member(lead)
-    set_dig(lead, 3)
+    set_first_task(lead, 3)
     _ = add_account("max", "member")
     _ = lead.put("/accounts/3/calendar", leave("2040-01-04", "2040-01-27"))
     _ = lead.patch("/tasks/2", `{"assignee_id":3}`)
@@ -332,7 +332,7 @@ test "a slip is judged on the waiting task's new weekdays" {
   with_server(() => {
     lead = scenes.admin()
     plan_dig_for_member(lead)
-    set_dig(lead, 3)
+    set_first_task(lead, 3)
     _ = lead.put("/accounts/2/calendar", `{"weekdays":["mon","tue"],"days_off":[]}`)
     expect move_since_baseline(lead) == "01-06 to 01-16 by [2,3]"
   })
@@ -345,7 +345,7 @@ test "a slip that ends within a shutdown isn't blamed" {
     _ = lead.patch("/tasks/1", `{"assignee_id":2}`)
     _ = lead.patch("/tasks/2", `{"assignee_id":null}`)
     _ = lead.put("/projects/1/baseline", "")
-    set_dig(lead, 3)
+    set_first_task(lead, 3)
     _ = lead.put("/projects/1/calendar", leave("2040-01-04", "2040-01-27"))
     expect move_since_baseline(lead) == "01-06 to 02-01 by [2,3]"
   })
@@ -356,9 +356,9 @@ test "a day that's made up within a leave isn't credited when the leave is cance
     lead = scenes.admin()
     plan_dig_for_member(lead)
     _ = lead.put("/accounts/2/calendar", leave("2040-01-04", "2040-01-27"))
-    set_dig(lead, 3)
+    set_first_task(lead, 3)
     _ = lead.put("/projects/1/baseline", "")
-    set_dig(lead, 2)
+    set_first_task(lead, 2)
     _ = lead.put(
       "/accounts/2/calendar",
       `{"weekdays":["mon","tue","wed","thu","fri"],"days_off":[]}`,
@@ -385,7 +385,7 @@ test "a slip within a leave is still blamed by a link that's new, longer or gone
   with_server(() => {
     lead = scenes.admin()
     plan_dig_for_member(lead, starts_on: "2027-01-11")
-    set_dig(lead, 10)
+    set_first_task(lead, 10)
     _ = lead.put("/accounts/2/calendar", leave("2027-01-13", "2027-01-29"))
     expect move_since_baseline(lead) == "01-15 to 02-03 by [2,3]"
 
@@ -413,7 +413,7 @@ test "a milestone that's added after the baseline has the chain that sets its da
     _ = enter_chain(lea, project, [5, 3])
     _ = lea.put("/projects/1/baseline", "")
     _ = link(lea, 2, enter_task(lea, project, 0))
-    set_dig(lea, dig_days)
+    set_first_task(lea, dig_days)
 
     shown = lea.get("/tasks/3/chain")
     expect ints_at(shown, "chain", ".id") == [1, 2, 3]
@@ -470,5 +470,59 @@ test "a link that was removed first is credited until its task starts" {
     expect move_since_baseline(lea) == "01-26 to 01-11 by [1,2,3]"
     _ = report(lea, 2, `{"started_on":"2027-01-07"}`)
     expect move_since_baseline(lea) == "01-26 to 01-11 by [2,3]"
+  })
+}
+
+// As above, but Pour is still a forecast, of 01-07 to 01-13, and the link has this kind and no lag.
+fn plan_frame_after_forecast(lea: TestClient, pour_project: Int, kind: Str = "finish_to_start") {
+  for _ in 0..2 { _ = start_project(lea, starts_on: "2027-01-07") }
+  set_today("2027-01-07")
+  _ = enter_task(lea, pour_project, 5)
+  _ = enter_chain(lea, 1, [3, 0])
+  _ = link(lea, 1, 2, kind)
+  _ = lea.put("/projects/1/baseline", "")
+}
+
+test "going ahead of a removed link goes by its source's present dates, if it has any" {
+  pour_project = each(1, 2)
+  with_server(() => {
+    lea = add_lead()
+    plan_frame_after_forecast(lea, pour_project)
+    _ = report(lea, 2, `{"started_on":"2027-01-07"}`)
+    _ = lea.delete("/links/2")
+    for (pour_days, chain) in [(5, "[2,3]"), (1, "[1,2,3]"), (2, "[2,3]")] {
+      set_first_task(lea, pour_days)
+      expect move_since_baseline(lea) == "01-18 to 01-11 by {chain}"
+    }
+
+    expect lea.delete("/tasks/1").status() == 200
+    expect move_since_baseline(lea) == "01-18 to 01-11 by [1,2,3]"
+  })
+}
+
+test "a task only goes ahead of a link to its finish by finishing" {
+  pour_project = each(1, 2)
+  with_server(() => {
+    lea = add_lead()
+    plan_frame_after_forecast(lea, pour_project, "finish_to_finish")
+    _ = report(lea, 2, `{"started_on":"2027-01-07"}`)
+    _ = lea.delete("/links/2")
+    expect move_since_baseline(lea) == "01-13 to 01-11 by [1,2,3]"
+    _ = report(lea, 2, `{"finished_on":"2027-01-07"}`)
+    expect move_since_baseline(lea) == "01-13 to 01-07 by [2,3]"
+  })
+}
+
+test "going ahead of a shortened link doesn't clear its source's own move" {
+  with_server(() => {
+    lea = add_lead()
+    plan_frame_after_forecast(lea, 1)
+    _ = set_lag(lea, 2, 7)
+    _ = lea.put("/projects/1/baseline", "")
+    _ = report(lea, 2, `{"started_on":"2027-01-07"}`)
+    _ = set_lag(lea, 2, 6)
+    expect move_since_baseline(lea) == "01-25 to 01-11 by [2,3]"
+    set_first_task(lea, 4)
+    expect move_since_baseline(lea) == "01-25 to 01-11 by [1,2,3]"
   })
 }
