@@ -6,7 +6,8 @@ import server/idempotency_sql
 pub type Migrations {}
 
 // At startup the server runs any of these that it hasn't run before. To change a table, add a step
-// at the end, and never edit one that has run.
+// at the end, and never edit one that has run. If an older build would give wrong answers without a
+// step, add `block_rollback`.
 pub Migrations is db.Schema {
   steps = [
     db.app_id("2fb1848bc12f6c86"),
@@ -126,6 +127,7 @@ pub Migrations is db.Schema {
       "add_due_dates",
       "alter table project add due_on date; alter table task add due_on date",
     ),
-    db.step("add_lag", "alter table link add lag_days bigint not null default 0"),
+    // A build from before lags would ignore every wait, so it mustn't start.
+    db.step("add_lag", "alter table link add lag_days bigint not null default 0").block_rollback(),
   ]
 }
