@@ -61,6 +61,7 @@ None.
 - If several due dates set a task's `needed_by`, `needed_for` may name any of their tasks.
 - Finished work keeps its `days_late`, and can be in `late_changes`, but isn't in `late`. Nor is a project whose tasks have all finished.
 - A chain in `late` goes back through links whose two ends are both forecasts, where the held end is on the first working day that the link allows. So it leaves out finished work whose wait is still running. A project's ends at an unfinished task that has its finish. Wherever there's a choice of task, it takes the lowest id.
+- A schedule lists its tasks by earliest start, and then by id, whatever the year.
 - `late` has the most days late first, then the project's own date, then the lowest id. `late_changes` is sorted by project id, then the project's own date, then task id.
 - A reply has chains for its first 100 moved milestones, or the first 100 due dates in `late`. The rest have no `chain` field.
 - Projects that are linked to each other can have 200 projects, 1,000 assignees, 10,000 tasks and 30,000 links between them, counting finished work.

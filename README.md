@@ -149,6 +149,7 @@ The proofs begin with the rows that a request has loaded, and end with the dates
 ## What's only tested
 - Drawn runs of requests go to the real server and to a plain model (src/runs.tests). They add, change and delete tasks and links in three projects, with and without lags, report progress, change calendars and due dates, save baselines and let days pass. The model judges each reply's refusal, loop, moved milestones, chains and late changes, and then every task's dates, slacks and lateness, and each project's `late`. That covers which projects are loaded, and the replies' JSON. src/blame.tests judges the chains between every two moments of many more runs, and of plans that are carried out day by day.
 - Links and baselines that were saved before there were lags read as having a lag of 0, and a build with only the migrations from back then refuses the database.
+- The schedule, `moves` and `late` keep their order past the year 9999.
 - A report is accepted however late or large the projects that wait for its task, and they can still be read and shortened.
 - Leads who add links at once can't close a loop between them, and of two starts that are reported at once, one is kept.
 - Who may change what, on every route, and that a token saves nothing once it has been replaced.

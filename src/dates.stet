@@ -17,7 +17,8 @@ pub fn stored(day: Day) -> Date {
 const days_in_400_years = 146_097
 
 // Reports have no limit, so a forecast can run past 9999, where a Date ends. Its year gets longer.
-// Working back from a due date through such a plan can end before the year 0.
+// Working back from a due date through such a plan can end before the year 0. So sort by the day,
+// and never by this text.
 pub fn shown(day: Day) -> Text {
   date = calendar.date_of(day.floor_mod(days_in_400_years)) else panic("it's by the year 400")
   year = date.year + 400 * day.floor_div(days_in_400_years)

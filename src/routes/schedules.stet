@@ -47,17 +47,17 @@ fn show_schedule(_: SignedIn<Bearer>, edit tx: Tx, id: Int) -> ScheduleView {
   access.check_project(edit tx, id)
   found = forecast.load(edit tx, [id])
   needs = lateness.needs(found)
-  var views = List<TaskView>()
+  var listed = List<Size>()
   for at, row in found.rows {
-    if row.project_id == id { views.push(view(found, at, needs[at])) }
+    if row.project_id == id { listed.push(at) }
   }
 
-  views.sort_by(each => (each.earliest_start, each.id))
+  listed.sort_by(at => (found.schedule.earliest[at].start, found.rows[at].id))
   ScheduleView {
     today: dates.shown(found.plan.today),
     finish: found.schedule.finishes.get(id).map(day => dates.shown(day)),
     days_late: lateness.of_project(found, id).map(own => own.days_late()),
-    tasks: views,
+    tasks: listed.map(at => view(found, at, needs[at])),
   }
 }
 
