@@ -42,7 +42,7 @@ None.
 - A sponsor can't be assigned a task. Accounts and projects can't be deleted, and a role can't be changed.
 - Once a token has been replaced, it saves nothing more. A change that was still waiting gets 401.
 - Blame is judged from dates alone, and a report gives no reason.
-- If a task was pushed, and then slipped further by itself, its chain begins with it while its date is still ahead. Once it's due or has happened, the chain goes on to the task that pushed it.
+- If a task was pushed, and then slipped further by itself, its chain begins with it only if the link no longer sets its date, and only while that date is still ahead. Once it's due or has happened, the chain goes on to the task that pushed it.
 - Once a task has started, a link to its finish isn't blamed for its start.
 - Where several links pushed a task, its chain follows the one that sets its date. If several do, or none, it follows the one that pushed furthest. Once a task has started, a link to its start no longer counts as setting its finish.
 - A link isn't blamed if its task had to wait longer for its `not_before` or its project's `starts_on`.

@@ -94,7 +94,7 @@ Either can be the smaller. With a week to spare, a task that sets the project's 
 ## How blame is judged
 Blame is judged from dates alone, since a report gives no reason. A chain goes back through each link that ruled out a task's earlier date, even if the two crews overlapped in the end. But a slip that only used up days when the next task couldn't be worked on anyway, such as its assignee's leave, isn't blamed. If a changed lag moved a date, the chain has that link's source, even if that task hasn't moved, unless the other went ahead without waiting. NOTES.md has the exact rules. They can mislead in four ways:
 - A task is late for its own reasons, and goes ahead of another that's also late. The chain blames that other task, though nobody was waiting for it. But a task that started on time never passes blame back through a link to its start.
-- A task is pushed by a day, and then slips much further by itself. While its date is still ahead, the chain begins with that task. Once it's due or has happened, the chain goes on to the task that pushed it.
+- A task is pushed by a day, and then slips much further by itself. The chain begins with that task only if the link no longer sets its date, and only while that date is still ahead. If it just takes longer, or once it's due or has happened, the chain goes on to the task that pushed it.
 - A link to a task's finish puts off its start. Once it has started, a chain about that start begins with it, and leaves out the link's source.
 - A link is removed, and its task then starts sooner than it would have allowed. Dates can't show whether the link was removed before or after the start, so either way it counts as going ahead, and the link's source leaves the chain. For a link to a finish, the same goes for the finish.
 
