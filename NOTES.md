@@ -1,7 +1,7 @@
 # Notes
 
 ## Open questions about the spec
-None.
+- Should rule 15 look at a task's other links too? It's built as the ticket words the fault, which is one link at a time. So if a slip carries a link's first day from before a leave into it, it's blamed, even if another link or `not_before` would have put the task in that leave anyway.
 
 ## Rules that always hold
 1. My plan never has a loop. A link that would close one is refused, and I'm shown the loop.

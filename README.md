@@ -92,10 +92,11 @@ Either can be the smaller. With a week to spare, a task that sets the project's 
 - `late_changes` has each `days_late` that a request changed, in any project, as `was` and `now`. Null, or a task that isn't there, counts as 0. There and in `late`, `task_id` is null for a project's own date.
 
 ## How blame is judged
-Blame is judged from dates alone, since a report gives no reason. A chain goes back through each link that ruled out a task's earlier date, even if the two crews overlapped in the end. But a slip that only used up days when the next task couldn't be worked on anyway, such as its assignee's leave, isn't blamed. If a changed lag moved a date, the chain has that link's source, even if that task hasn't moved, unless the other went ahead without waiting. NOTES.md has the exact rules. They can mislead in four ways:
+Blame is judged from dates alone, since a report gives no reason. A chain goes back through each link that ruled out a task's earlier date, even if the two crews overlapped in the end. But a slip that only used up days when the next task couldn't be worked on anyway, such as its assignee's leave, isn't blamed. If a changed lag moved a date, the chain has that link's source, even if that task hasn't moved, unless the other went ahead without waiting. NOTES.md has the exact rules. They can mislead in five ways:
 - A task is late for its own reasons, and goes ahead of another that's also late. The chain blames that other task, though nobody was waiting for it. But a task that started on time never passes blame back through a link to its start.
 - A task is pushed by a day, and then slips much further by itself. The chain begins with that task only if the link no longer sets its date, and only while that date is still ahead. If it just takes longer, or once it's due or has happened, the chain goes on to the task that pushed it.
 - A link to a task's finish puts off its start. Once it has started, a chain about that start begins with it, and leaves out the link's source.
+- A task slips into the leave of the crew that waits for it. It's blamed, even if another link or a `not_before` would have kept that crew waiting until their leave anyway, since each link is judged by itself.
 - A link is removed, and its task then starts sooner than it would have allowed. Dates can't show whether the link was removed before or after the start, so either way it counts as going ahead, and the link's source leaves the chain. For a link to a finish, the same goes for the finish.
 
 ## What's proved

@@ -403,6 +403,19 @@ test "a slip within a leave is still blamed by a link that's new, longer or gone
   })
 }
 
+test "a slip into a leave is judged by its own link alone" {
+  with_server(() => {
+    lead = scenes.admin()
+    plan_dig_for_member(lead)
+    other = enter_task(lead, 1, 1)
+    _ = link(lead, other, 2)
+    _ = lead.put("/projects/1/baseline", "")
+    _ = lead.put("/accounts/2/calendar", leave("2040-01-04", "2040-01-27"))
+    _ = lead.patch("/tasks/{other}", `{"duration_days":3}`)
+    expect move_since_baseline(lead) == "01-06 to 02-01 by [4,2,3]"
+  })
+}
+
 // ## A task that isn't in the baseline
 
 test "a milestone that's added after the baseline has the chain that sets its date" {
