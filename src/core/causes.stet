@@ -138,10 +138,6 @@ pub proof fn a_slip_that_cost_no_working_day_is_not_blamed(
 
   prove tie.shows(link, work, entry.span, late.dates, late.whole.today)
   prove source.span == late.dates[link.from]
-  prove late.side.find(source.id) == source and late.side.find(entry.id) == entry
-  prove has_wait(late.side.entries, source.id, entry.id, link.kind, link.lag_days)
-  prove not went_ahead(tie, entry, source)
-  prove not went_ahead_since(tie, entry, source, early)
   prove slip_cost_a_day(tie, source, early)
   if early.find(source.id) is some(on_time) {
     calendar.rank_keeps_order(
