@@ -11,10 +11,10 @@ pub spec fn Version.is_sound(self) -> Bool {
 }
 
 // These are the calls by which a route makes each side.
-pub proof fn a_schedule_is_sound(whole: Plan, ids: [Int]) {
+pub proof fn a_schedule_is_sound(whole: Plan, ids: [Int], unlinked: Map<Int, Span>) {
   require ids.size == whole.nodes.size
   claim if slack.schedule(whole) returns found {
-    if Side.of(Snapshot.of(whole, ids, found.earliest)) returns side {
+    if Side.of(Snapshot.of(whole, ids, found.earliest), unlinked) returns side {
       Version { whole, dates: found.earliest, side }.is_sound()
     }
   }
