@@ -328,7 +328,7 @@ test "a crew that waited for an overrun doesn't take the blame, however long the
 }
 
 // Nor does this. It asks what task 2's dates would be if task 1 hadn't slipped.
-test "whatever days a crew is away, the slip before it is blamed just if it moves their task" (
+test "whatever days a crew is away, the slip before it is blamed just if it delays their task" (
   kind: plan.Kind,
   seed: u32,
 ) {
@@ -345,8 +345,12 @@ test "whatever days a crew is away, the slip before it is blamed just if it move
   on_time = model.earliest()[2]
 
   model.tasks[1].not_before = 15 + rng.below(8)
-  if model.earliest()[2].finish <= planned.finish { return }
-  chain: List<Int> = if model.earliest()[2] == on_time { [2] } else { [1, 2] }
+  spans = model.earliest()
+  if spans[2].finish <= planned.finish { return }
+
+  // New weekdays can make `on_time` sooner than planned, and losing that gain is no delay.
+  is_to_blame = spans[2] != on_time and model.is_against(model.links[0], spans[1], planned)
+  chain: List<Int> = if is_to_blame { [1, 2] } else { [2] }
   slipped = side_of(model)
   expect chains.responsible_for(2, baseline, slipped).map(step => step.id) == chain
   expect chains.responsible_for(2, slipped, baseline).map(step => step.id) == chain
