@@ -1,4 +1,4 @@
-// What people rely on the needs for: rules 10 and 11 in NOTES.md.
+// What people rely on the needs for: rules 6 and 7 in NOTES.md.
 part of due
 
 // Some task is past the day that it's needed by just when some unfinished work is late.
