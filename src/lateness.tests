@@ -35,22 +35,22 @@ fn changes_in(reply: Reply) -> List<Text> {
   })
 }
 
-// Returns what a task needs in 2040, as in "01-13 (5) for 4".
+// Returns what a task needs, as in "2040-01-13 (5) for 4".
 fn need_of(client: TestClient, id: Int) -> Text {
   task = client.get("/tasks/{id}")
-  day = task.json_at("needed_by").replace(`"`, "").trim_prefix("2040-")
+  day = task.json_at("needed_by").replace(`"`, "")
   "{day} ({task.json_at("due_slack_days")}) for {task.json_at("needed_for")}"
 }
 
 const no_need: Str = "null (null) for null"
 
-// Returns each of a project's missed dates in 2040, as in "4: 01-15 to 01-20 (5) by [1,2,4]".
+// Returns a project's missed dates, as in "4: 2040-01-15 to 2040-01-20 (5) by [1,2,4]".
 fn late_in(client: TestClient, project: Int) -> List<Text> {
   reply = client.get("/projects/{project}/late")
   List.filled_by(reply.int_at("late.size"), i => {
     (due_on, finish) = (reply.text_at("late.{i}.due_on"), reply.text_at("late.{i}.finish"))
     (id, days) = (reply.json_at("late.{i}.task_id"), reply.int_at("late.{i}.days_late"))
-    "{id}: {due_on} to {finish} ({days}) by {reply.json_at("late.{i}.chain")}".replace("2040-", "")
+    "{id}: {due_on} to {finish} ({days}) by {reply.json_at("late.{i}.chain")}"
   })
 }
 
@@ -169,16 +169,24 @@ test "a milestone's due date gives time to the work before it, or takes it away"
     }
 
     _ = lea.patch("/tasks/{done}", due_by("2040-01-29"))
-    expect all.map(id => need_of(lea, id))
-      == ["01-13 (5) for 4", "01-27 (5) for 4", "01-27 (7) for 4", "01-27 (5) for 4"]
+    expect all.map(id => need_of(lea, id)) == [
+      "2040-01-13 (5) for 4",
+      "2040-01-27 (5) for 4",
+      "2040-01-27 (7) for 4",
+      "2040-01-27 (5) for 4",
+    ]
 
     _ = lea.patch("/tasks/{done}", due_by("2040-01-15"))
-    expect all.map(id => need_of(lea, id))
-      == ["2039-12-30 (-5) for 4", "01-13 (-5) for 4", "01-13 (-3) for 4", "01-13 (-5) for 4"]
+    expect all.map(id => need_of(lea, id)) == [
+      "2039-12-30 (-5) for 4",
+      "2040-01-13 (-5) for 4",
+      "2040-01-13 (-3) for 4",
+      "2040-01-13 (-5) for 4",
+    ]
     expect all.map(id => lea.get("/tasks/{id}").int_at("slack_days")) == [0, 0, 2, 0]
 
     _ = lea.patch("/tasks/{pour}", `{"duration_days":5}`)
-    expect need_of(lea, dig) == "01-06 (0) for 4"
+    expect need_of(lea, dig) == "2040-01-06 (0) for 4"
   })
 }
 
@@ -187,9 +195,9 @@ test "a task is needed by the sooner of its own due date and its project's" {
     lea = site_plan()
     _ = lea.patch("/projects/1", due_by("2040-01-18"))
     _ = lea.patch("/tasks/{dig}", due_by("2040-01-03"))
-    expect need_of(lea, dig) == "01-03 (-3) for 1"
-    expect need_of(lea, pour).starts_with("01-18 (-2)")
-    expect need_of(lea, fence).starts_with("01-18 (0)")
+    expect need_of(lea, dig) == "2040-01-03 (-3) for 1"
+    expect need_of(lea, pour).starts_with("2040-01-18 (-2)")
+    expect need_of(lea, fence).starts_with("2040-01-18 (0)")
   })
 }
 
@@ -203,13 +211,14 @@ test "a supplier sees when another lead's project needs their work" {
     _ = max.patch("/tasks/{erect}", `{"not_before":"2040-03-01"}`)
     _ = link(max, steel, erect)
     expect scenes.dates_of(lea, steel) == "2040-01-02 to 2040-01-09, slack 0"
-    expect need_of(lea, steel) == "02-28 (15) for 2"
+    expect need_of(lea, steel) == "2040-02-28 (15) for 2"
 
     expect changes_in(lea.patch("/tasks/{steel}", `{"duration_days":18}`)) == []
     longer = lea.patch("/tasks/{steel}", `{"duration_days":19}`)
     expect longer.status() == 200 and changes_in(longer) == ["2/null: 0 to 3"]
-    expect need_of(lea, steel) == "02-28 (-1) for 2"
-    expect late_in(lea, 2) == ["null: 03-09 to 03-12 (3) by [1,2]"] and late_in(lea, 1) == []
+    expect need_of(lea, steel) == "2040-02-28 (-1) for 2"
+    expect late_in(lea, 2) == ["null: 2040-03-09 to 2040-03-12 (3) by [1,2]"]
+      and late_in(lea, 1) == []
   })
 }
 
@@ -218,10 +227,10 @@ test "each kind of link carries a due date back" {
     lea = add_lead()
     project = start_project(lea, starts_on: "2040-01-02")
     for (kind, need) in [
-      ("finish_to_start", "01-10 (2)"),
-      ("start_to_start", "01-17 (7)"),
-      ("finish_to_finish", "01-13 (5)"),
-      ("start_to_finish", "01-19 (9)"),
+      ("finish_to_start", "2040-01-10 (2)"),
+      ("start_to_start", "2040-01-17 (7)"),
+      ("finish_to_finish", "2040-01-13 (5)"),
+      ("start_to_finish", "2040-01-19 (9)"),
     ] {
       (first, second) = (enter_task(lea, project, 5), enter_task(lea, project, 3))
       _ = lea.patch("/tasks/{second}", due_by("2040-01-13"))
@@ -236,13 +245,13 @@ test "a late milestone is listed with the work that's holding it now" {
     lea = site_plan()
     expect late_in(lea, 1) == []
     _ = lea.patch("/tasks/{done}", due_by("2040-01-15"))
-    expect late_in(lea, 1) == ["4: 01-15 to 01-20 (5) by [1,2,4]"]
+    expect late_in(lea, 1) == ["4: 2040-01-15 to 2040-01-20 (5) by [1,2,4]"]
     _ = lea.patch("/tasks/{pour}", `{"duration_days":5}`)
-    expect late_in(lea, 1) == ["4: 01-15 to 01-18 (3) by [3,4]"]
+    expect late_in(lea, 1) == ["4: 2040-01-15 to 2040-01-18 (3) by [3,4]"]
 
     // Now Pour and Fence both hold it, and Pour has the lower id.
     _ = lea.patch("/tasks/{pour}", `{"duration_days":8}`)
-    expect late_in(lea, 1) == ["4: 01-15 to 01-18 (3) by [1,2,4]"]
+    expect late_in(lea, 1) == ["4: 2040-01-15 to 2040-01-18 (3) by [1,2,4]"]
   })
 }
 
@@ -251,13 +260,17 @@ test "the most days late comes first, then the project's own date, then the lowe
     lea = site_plan()
     _ = lea.patch("/projects/1", due_by("2040-01-18"))
     _ = lea.patch("/tasks/{dig}", due_by("2040-01-03"))
-    worst: List<Text> = ["1: 01-03 to 01-06 (3) by [1]", "null: 01-18 to 01-20 (2) by [1,2]"]
+    worst: List<Text> = [
+      "1: 2040-01-03 to 2040-01-06 (3) by [1]",
+      "null: 2040-01-18 to 2040-01-20 (2) by [1,2]",
+    ]
     expect late_in(lea, 1) == worst
 
     _ = lea.patch("/tasks/{fence}", due_by("2040-01-16"))
     _ = lea.patch("/tasks/{pour}", due_by("2040-01-18"))
     expect late_in(lea, 1)
-      == worst + ["2: 01-18 to 01-20 (2) by [1,2]", "3: 01-16 to 01-18 (2) by [3]"]
+      == worst
+        + ["2: 2040-01-18 to 2040-01-20 (2) by [1,2]", "3: 2040-01-16 to 2040-01-18 (2) by [3]"]
   })
 }
 

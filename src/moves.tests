@@ -13,11 +13,12 @@ test "a change to a task replies with the milestones that it moved, in any proje
     _ = enter_chain(max, start_project(max), [7, 0])
     expect moves_in(link(max, 2, 5)) == []
     expect moves_in(lea.patch("/tasks/2", `{"name":"Pour"}`)) == []
-    expect moves_in(lea.patch("/tasks/2", `{"duration_days":3}`)) == ["03-03 to 03-04 by [2,3]"]
+    expect moves_in(lea.patch("/tasks/2", `{"duration_days":3}`))
+      == ["2027-03-03 to 2027-03-04 by [2,3]"]
     expect moves_in(report(lea, 1, `{"started_on":"2027-03-01","days_left":6}`))
-      == ["03-04 to 03-11 by [1,2,3]", "03-09 to 03-11 by [1,2,5]"]
+      == ["2027-03-04 to 2027-03-11 by [1,2,3]", "2027-03-09 to 2027-03-11 by [1,2,5]"]
     expect moves_in(report(lea, 1, `{"finished_on":"2027-03-01"}`))
-      == ["03-11 to 03-04 by [1,2,3]", "03-11 to 03-09 by [1,2,5]"]
+      == ["2027-03-11 to 2027-03-04 by [1,2,3]", "2027-03-11 to 2027-03-09 by [1,2,5]"]
   })
 }
 
@@ -28,7 +29,7 @@ test "a repeat under the same idempotency key gets the same moves" {
     once = lea.with_header("idempotency-key", "first-report")
     for _ in 0..2 {
       expect moves_in(report(once, 1, `{"started_on":"2027-03-01","days_left":2}`))
-        == ["03-01 to 03-02 by [1,2]"]
+        == ["2027-03-01 to 2027-03-02 by [1,2]"]
     }
   })
 }
@@ -39,10 +40,11 @@ test "adding or removing a link or a task moves a milestone" {
     _ = enter_chain(lea, start_project(lea), [1, 0])
     other = enter_task(lea, start_project(lea), 4)
     added = link(lea, other, 1)
-    expect moves_in(added) == ["03-01 to 03-05 by [3,1,2]"]
-    expect moves_in(lea.delete("/links/{added.int_at("id")}")) == ["03-05 to 03-01 by [3,1,2]"]
+    expect moves_in(added) == ["2027-03-01 to 2027-03-05 by [3,1,2]"]
+    expect moves_in(lea.delete("/links/{added.int_at("id")}"))
+      == ["2027-03-05 to 2027-03-01 by [3,1,2]"]
     _ = lea.patch("/tasks/1", `{"duration_days":3}`)
-    expect moves_in(lea.delete("/tasks/1")) == ["03-03 to 03-01 by [1,2]"]
+    expect moves_in(lea.delete("/tasks/1")) == ["2027-03-03 to 2027-03-01 by [1,2]"]
   })
 }
 
@@ -51,9 +53,9 @@ test "a project's start or calendar moves a milestone" {
     lea = add_lead()
     _ = enter_chain(lea, start_project(lea), [2, 0])
     expect moves_in(lea.patch("/projects/1", `{"starts_on":"2027-03-03"}`))
-      == ["03-02 to 03-04 by [1,2]"]
+      == ["2027-03-02 to 2027-03-04 by [1,2]"]
     expect moves_in(lea.put("/projects/1/calendar", `{"weekdays":["fri"],"days_off":[]}`))
-      == ["03-04 to 03-12 by [1,2]"]
+      == ["2027-03-04 to 2027-03-12 by [1,2]"]
   })
 }
 
@@ -67,8 +69,11 @@ test "a day off moves milestones in each of a person's projects, once" {
 
     _ = link(lea, 1, 3, "start_to_start")
     away = `{"weekdays":["mon","tue","wed"],"days_off":["2027-03-02"]}`
-    expect moves_in(mo.put("/accounts/{mo_id}/calendar", away))
-      == ["03-02 to 03-03 by [1,2]", "03-02 to 03-03 by [3,4]", "03-02 to 03-03 by [5,6]"]
+    expect moves_in(mo.put("/accounts/{mo_id}/calendar", away)) == [
+      "2027-03-02 to 2027-03-03 by [1,2]",
+      "2027-03-02 to 2027-03-03 by [3,4]",
+      "2027-03-02 to 2027-03-03 by [5,6]",
+    ]
   })
 }
 
@@ -79,7 +84,8 @@ test "a day off moves the milestone after work that's already underway" {
     _ = link(lea, enter_task(lea, project, 2, mo_id), enter_task(lea, project, 0))
     _ = report(mo, 1, `{"started_on":"2027-03-01"}`)
     away = `{"weekdays":["mon","tue","wed"],"days_off":["2027-03-02"]}`
-    expect moves_in(mo.put("/accounts/{mo_id}/calendar", away)) == ["03-02 to 03-03 by [1,2]"]
+    expect moves_in(mo.put("/accounts/{mo_id}/calendar", away))
+      == ["2027-03-02 to 2027-03-03 by [1,2]"]
   })
 }
 
@@ -112,7 +118,7 @@ test "a report may push another lead's project past 2999, and they can still sho
     expect max.get("/projects/2/schedule").text_at("finish") == "2999-12-31"
 
     expect report(lea, mine, `{"started_on":"2027-01-06","days_left":9}`).status() == 200
-    expect dates_of(lea, mine) == "01-06 to 01-18, slack 0"
+    expect dates_of(lea, mine) == "2027-01-06 to 2027-01-18, slack 0"
     expect max.get("/projects/2/schedule").text_at("finish") == "3000-01-06"
 
     longer = max.patch("/tasks/{theirs[25]}", `{"duration_days":3836}`)

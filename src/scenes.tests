@@ -67,11 +67,11 @@ pub fn enter_task(lead: TestClient, project: Int, days: Int, assignee: Int? = no
   created(lead.post("/projects/{project}/tasks", body.put("assignee_id", assignee).finish()))
 }
 
-// Returns a task's earliest dates in 2027 and its slack, as in "03-01 to 03-02, slack 0".
+// Returns a task's earliest dates and its slack, as in "2027-03-01 to 2027-03-02, slack 0".
 pub fn dates_of(client: TestClient, id: Int) -> Text {
   task = client.get("/tasks/{id}")
   (first, last) = (task.text_at("earliest_start"), task.text_at("earliest_finish"))
-  "{first} to {last}, slack {task.json_at("slack_days")}".replace("2027-", "")
+  "{first} to {last}, slack {task.json_at("slack_days")}"
 }
 
 pub fn link(
@@ -106,13 +106,13 @@ pub fn report(client: TestClient, task_id: Int, body: Str) -> Reply {
   client.post("/tasks/{task_id}/progress", body)
 }
 
-// Returns each milestone that moved in 2027, as in "03-01 to 03-02 by [1,2]".
+// Returns each milestone that moved, as in "2027-03-01 to 2027-03-02 by [1,2]".
 pub fn moves_in(reply: Reply) -> List<Text> {
   List.filled_by(reply.int_at("moved_milestones.size"), i => {
     at = "moved_milestones.{i}"
     chain = ints_at(reply, "{at}.chain")
     expect chain.last() == reply.int_at("{at}.task_id")
     (was, now) = (reply.text_at("{at}.was"), reply.text_at("{at}.now"))
-    "{was} to {now} by {reply.json_at("{at}.chain")}".replace("2027-", "")
+    "{was} to {now} by {reply.json_at("{at}.chain")}"
   })
 }

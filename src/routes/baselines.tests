@@ -29,7 +29,7 @@ test "a sponsor sees a delay that built up in another project, and its chain" {
 
     _ = max.patch("/tasks/2", `{"duration_days":3}`)
     _ = max.patch("/tasks/2", `{"duration_days":4,"name":"Cut"}`)
-    expect moves_in(sam.get("/projects/2/moves")) == ["03-08 to 03-10 by [2,4,5]"]
+    expect moves_in(sam.get("/projects/2/moves")) == ["2027-03-08 to 2027-03-10 by [2,4,5]"]
     expect sam.get("/tasks/5/chain").json_at("chain.0")
       == `{"id":2,"project_id":1,"name":"Cut","was":{"start":"2027-03-02","finish":"2027-03-03"},`
         + `"now":{"start":"2027-03-02","finish":"2027-03-05"},"link":"finish_to_start"}`
@@ -50,12 +50,12 @@ test "a task that overruns is blamed with no report, and still after it's done" 
     expect moves_in(lea.get("/projects/1/moves")) == []
 
     skip_days(2)
-    expect moves_in(lea.get("/projects/1/moves")) == ["03-04 to 03-08 by [2,3,4]"]
+    expect moves_in(lea.get("/projects/1/moves")) == ["2027-03-04 to 2027-03-08 by [2,3,4]"]
     _ = report(lea, 2, `{"finished_on":"2027-03-04"}`)
 
     // The next task isn't started on time either, which doesn't let the first off.
     skip_days(4)
-    expect moves_in(lea.get("/projects/1/moves")) == ["03-04 to 03-09 by [2,3,4]"]
+    expect moves_in(lea.get("/projects/1/moves")) == ["2027-03-04 to 2027-03-09 by [2,3,4]"]
   })
 }
 
@@ -67,12 +67,12 @@ test "a slip that a not_before has overtaken isn't blamed, even once that day ha
     _ = lea.patch("/tasks/2", `{"not_before":"2027-03-15"}`)
     skip_days(1)
     _ = report(lea, 1, `{"started_on":"2027-03-01","finished_on":"2027-03-02"}`)
-    expect moves_in(lea.get("/projects/1/moves")) == ["03-03 to 03-16 by [2,3]"]
+    expect moves_in(lea.get("/projects/1/moves")) == ["2027-03-03 to 2027-03-16 by [2,3]"]
 
     skip_days(13)
-    expect moves_in(lea.get("/projects/1/moves")) == ["03-03 to 03-16 by [2,3]"]
+    expect moves_in(lea.get("/projects/1/moves")) == ["2027-03-03 to 2027-03-16 by [2,3]"]
     _ = report(lea, 2, `{"started_on":"2027-03-15"}`)
-    expect moves_in(lea.get("/projects/1/moves")) == ["03-03 to 03-16 by [2,3]"]
+    expect moves_in(lea.get("/projects/1/moves")) == ["2027-03-03 to 2027-03-16 by [2,3]"]
   })
 }
 
@@ -96,7 +96,7 @@ test "the task that holds a finish is blamed, and not a late start that was made
     expect moves_in(lea.get("/projects/1/moves")) == []
 
     _ = report(lea, 3, `{"days_left":7}`)
-    expect moves_in(lea.get("/projects/1/moves")) == ["03-15 to 03-16 by [3,2,4]"]
+    expect moves_in(lea.get("/projects/1/moves")) == ["2027-03-15 to 2027-03-16 by [3,2,4]"]
   })
 }
 
@@ -108,13 +108,13 @@ test "a task that held a finish for weeks is still blamed once it's done" {
     _ = report(lea, 1, `{"started_on":"2027-03-01","finished_on":"2027-03-02"}`)
     _ = report(lea, 2, `{"started_on":"2027-03-03"}`)
     _ = report(lea, 3, `{"started_on":"2027-03-01","days_left":25}`)
-    expect moves_in(lea.get("/projects/1/moves")) == ["03-15 to 04-06 by [3,2,4]"]
+    expect moves_in(lea.get("/projects/1/moves")) == ["2027-03-15 to 2027-04-06 by [3,2,4]"]
 
     skip_days(35)
     _ = report(lea, 3, `{"finished_on":"2027-04-06"}`)
-    expect moves_in(lea.get("/projects/1/moves")) == ["03-15 to 04-07 by [3,2,4]"]
+    expect moves_in(lea.get("/projects/1/moves")) == ["2027-03-15 to 2027-04-07 by [3,2,4]"]
     _ = report(lea, 2, `{"finished_on":"2027-04-07"}`)
-    expect moves_in(lea.get("/projects/1/moves")) == ["03-15 to 04-07 by [3,2,4]"]
+    expect moves_in(lea.get("/projects/1/moves")) == ["2027-03-15 to 2027-04-07 by [3,2,4]"]
   })
 }
 
@@ -135,7 +135,7 @@ test "a task that overran is still blamed when the next one starts just before i
     plan_dig_and_pour(lea)
     _ = report(lea, 1, each(`{"finished_on":"2027-01-04"}`, `{"days_left":2}`))
     _ = report(lea, 2, `{"started_on":"2027-01-01"}`)
-    expect moves_in(lea.get("/projects/1/moves")) == ["2026-12-29 to 01-14 by [1,2,3]"]
+    expect moves_in(lea.get("/projects/1/moves")) == ["2026-12-29 to 2027-01-14 by [1,2,3]"]
     expect ints_at(lea.get("/tasks/3/chain"), "chain", ".id") == [1, 2, 3]
   })
 }
@@ -146,7 +146,7 @@ test "a task that started on time doesn't blame the one that overran before it" 
     plan_dig_and_pour(lea)
     _ = report(lea, 1, `{"finished_on":"2027-01-04"}`)
     _ = report(lea, 2, `{"started_on":"2026-12-16","days_left":7}`)
-    expect moves_in(lea.get("/projects/1/moves")) == ["2026-12-29 to 01-14 by [2,3]"]
+    expect moves_in(lea.get("/projects/1/moves")) == ["2026-12-29 to 2027-01-14 by [2,3]"]
   })
 }
 
@@ -157,7 +157,7 @@ test "going ahead clears a link that isn't in the baseline" {
     _ = report(lea, 1, `{"finished_on":"2026-12-15"}`)
     _ = link(lea, enter_task(lea, 1, 2), 2)
     _ = report(lea, 2, `{"started_on":"2027-01-01"}`)
-    expect moves_in(lea.get("/projects/1/moves")) == ["2026-12-29 to 01-14 by [2,3]"]
+    expect moves_in(lea.get("/projects/1/moves")) == ["2026-12-29 to 2027-01-14 by [2,3]"]
   })
 }
 
@@ -201,12 +201,13 @@ test "a plan that's on time doesn't move while a wait runs" {
     expect moves_in(lea.get("/projects/1/moves")) == []
 
     skip_days(1)
-    expect moves_in(lea.get("/projects/1/moves")) == ["03-24 to 03-25 by [2,3]"]
+    expect moves_in(lea.get("/projects/1/moves")) == ["2027-03-24 to 2027-03-25 by [2,3]"]
   })
 }
 
 test "a lag that isn't the baseline's begins the chain at its link's source" {
-  (lag, move) = each((14, "03-17 to 03-24 by [1,2,3]"), (0, "03-17 to 03-10 by [1,2,3]"))
+  (lag, move) =
+    each((14, "2027-03-17 to 2027-03-24 by [1,2,3]"), (0, "2027-03-17 to 2027-03-10 by [1,2,3]"))
   with_server(() => {
     lea = add_lead()
     plan_pour_and_frame(lea, 7)
@@ -217,9 +218,9 @@ test "a lag that isn't the baseline's begins the chain at its link's source" {
 
 test "starting during a wait clears its longer lag, but not its source's slip" {
   (finished_on, started_on, move) = each(
-    ("2027-03-05", "2027-03-18", "03-17 to 03-22 by [2,3]"),
-    ("2027-03-05", "2027-03-19", "03-17 to 03-23 by [1,2,3]"),
-    ("2027-03-08", "2027-03-18", "03-17 to 03-22 by [1,2,3]"),
+    ("2027-03-05", "2027-03-18", "2027-03-17 to 2027-03-22 by [2,3]"),
+    ("2027-03-05", "2027-03-19", "2027-03-17 to 2027-03-23 by [1,2,3]"),
+    ("2027-03-08", "2027-03-18", "2027-03-17 to 2027-03-22 by [1,2,3]"),
   )
 
   with_server(() => {
@@ -259,7 +260,7 @@ test "a link and a baseline from before there were lags have a lag of 0"
     expect moves_in(lead.get("/projects/1/moves")) == []
 
     _ = set_lag(lead, 1, 7)
-    expect moves_in(lead.get("/projects/1/moves")) == ["03-05 to 03-12 by [1,2]"]
+    expect moves_in(lead.get("/projects/1/moves")) == ["2027-03-05 to 2027-03-12 by [1,2]"]
   })
 }
 
@@ -271,7 +272,7 @@ fn move_since_baseline(client: TestClient) -> Text {
   [move] = moves_in(reply) else panic("one milestone has moved")
   steps = client.get("/tasks/{reply.int_at("moved_milestones.0.task_id")}/chain")
   expect ints_at(steps, "chain", ".id") == ints_at(reply, "moved_milestones.0.chain")
-  move.replace("2040-", "")
+  move
 }
 
 // Dig (2 days), Pour (3 days, which account 2 has) and a milestone, saved as the baseline.
@@ -300,11 +301,11 @@ fn set_first_task(lead: TestClient, days: Int) {
 
 test "a slip that ends within the next crew's leave isn't blamed" {
   (leave_from, dig_days, move) = each(
-    ("2040-01-04", 3, "01-06 to 02-01 by [2,3]"),
-    ("2040-01-04", 20, "01-06 to 02-01 by [2,3]"),
-    ("2040-01-04", 21, "01-06 to 02-02 by [1,2,3]"),
-    ("2040-01-05", 2, "01-06 to 01-31 by [2,3]"),
-    ("2040-01-05", 3, "01-06 to 02-01 by [1,2,3]"),
+    ("2040-01-04", 3, "2040-01-06 to 2040-02-01 by [2,3]"),
+    ("2040-01-04", 20, "2040-01-06 to 2040-02-01 by [2,3]"),
+    ("2040-01-04", 21, "2040-01-06 to 2040-02-02 by [1,2,3]"),
+    ("2040-01-05", 2, "2040-01-06 to 2040-01-31 by [2,3]"),
+    ("2040-01-05", 3, "2040-01-06 to 2040-02-01 by [1,2,3]"),
   )
 
   with_server(() => {
@@ -324,7 +325,7 @@ test "a slip is judged on the calendar of the waiting task's new assignee" {
     _ = add_account("max", "member")
     _ = lead.put("/accounts/3/calendar", leave("2040-01-04", "2040-01-27"))
     _ = lead.patch("/tasks/2", `{"assignee_id":3}`)
-    expect move_since_baseline(lead) == "01-06 to 02-01 by [2,3]"
+    expect move_since_baseline(lead) == "2040-01-06 to 2040-02-01 by [2,3]"
   })
 }
 
@@ -334,7 +335,7 @@ test "a slip is judged on the waiting task's new weekdays" {
     plan_dig_for_member(lead)
     set_first_task(lead, 3)
     _ = lead.put("/accounts/2/calendar", `{"weekdays":["mon","tue"],"days_off":[]}`)
-    expect move_since_baseline(lead) == "01-06 to 01-16 by [2,3]"
+    expect move_since_baseline(lead) == "2040-01-06 to 2040-01-16 by [2,3]"
   })
 }
 
@@ -347,7 +348,7 @@ test "a slip that ends within a shutdown isn't blamed" {
     _ = lead.put("/projects/1/baseline", "")
     set_first_task(lead, 3)
     _ = lead.put("/projects/1/calendar", leave("2040-01-04", "2040-01-27"))
-    expect move_since_baseline(lead) == "01-06 to 02-01 by [2,3]"
+    expect move_since_baseline(lead) == "2040-01-06 to 2040-02-01 by [2,3]"
   })
 }
 
@@ -363,7 +364,7 @@ test "a day that's made up within a leave isn't credited when the leave is cance
       "/accounts/2/calendar",
       `{"weekdays":["mon","tue","wed","thu","fri"],"days_off":[]}`,
     )
-    expect move_since_baseline(lead) == "02-01 to 01-06 by [2,3]"
+    expect move_since_baseline(lead) == "2040-02-01 to 2040-01-06 by [2,3]"
   })
 }
 
@@ -376,7 +377,7 @@ test "a slip that ended within a leave still isn't blamed once the work is done"
     _ = report(lead, 1, `{"started_on":"2026-12-14","finished_on":"2026-12-16"}`)
     _ = report(lead, 2, `{"started_on":"2027-01-04","finished_on":"2027-01-06"}`)
     _ = report(lead, 3, `{"finished_on":"2027-01-06"}`)
-    expect move_since_baseline(lead) == "2026-12-18 to 01-06 by [2,3]"
+    expect move_since_baseline(lead) == "2026-12-18 to 2027-01-06 by [2,3]"
   })
 }
 
@@ -387,7 +388,7 @@ test "a slip within a leave is still blamed by a link that's new, longer or gone
     plan_dig_for_member(lead, starts_on: "2027-01-11")
     set_first_task(lead, 10)
     _ = lead.put("/accounts/2/calendar", leave("2027-01-13", "2027-01-29"))
-    expect move_since_baseline(lead) == "01-15 to 02-03 by [2,3]"
+    expect move_since_baseline(lead) == "2027-01-15 to 2027-02-03 by [2,3]"
 
     match change {
       "new" => _ = link(lead, 1, 2, "start_to_start", lag: 3)
@@ -399,7 +400,7 @@ test "a slip within a leave is still blamed by a link that's new, longer or gone
       }
     }
 
-    expect move_since_baseline(lead) == "01-15 to 02-03 by [1,2,3]"
+    expect move_since_baseline(lead) == "2027-01-15 to 2027-02-03 by [1,2,3]"
   })
 }
 
@@ -412,7 +413,7 @@ test "a slip into a leave is judged by its own link alone" {
     _ = lead.put("/projects/1/baseline", "")
     _ = lead.put("/accounts/2/calendar", leave("2040-01-04", "2040-01-27"))
     _ = lead.patch("/tasks/{other}", `{"duration_days":3}`)
-    expect move_since_baseline(lead) == "01-06 to 02-01 by [4,2,3]"
+    expect move_since_baseline(lead) == "2040-01-06 to 2040-02-01 by [4,2,3]"
   })
 }
 
@@ -458,7 +459,7 @@ test "a shorter lag isn't credited with a move that came from going ahead" {
     plan_frame_after_wait(lea)
     _ = report(lea, 2, `{"started_on":"2027-01-07"}`)
     expect moves_in(set_lag(lea, 2, lag)) == []
-    expect move_since_baseline(lea) == "01-26 to 01-11 by {chain}"
+    expect move_since_baseline(lea) == "2027-01-26 to 2027-01-11 by {chain}"
   })
 }
 
@@ -470,7 +471,7 @@ test "nor is removing the link, even from another project" {
     plan_frame_after_wait(lea, pour_project)
     _ = report(lea, 2, `{"started_on":"2027-01-07"}`)
     expect moves_in(lea.delete("/links/2")) == []
-    expect move_since_baseline(lea) == "01-26 to 01-11 by [2,3]"
+    expect move_since_baseline(lea) == "2027-01-26 to 2027-01-11 by [2,3]"
   })
 }
 
@@ -479,10 +480,10 @@ test "a link that was removed first is credited until its task starts" {
   with_server(() => {
     lea = add_lead()
     plan_frame_after_wait(lea, pour_project)
-    expect moves_in(lea.delete("/links/2")) == ["01-26 to 01-11 by [1,2,3]"]
-    expect move_since_baseline(lea) == "01-26 to 01-11 by [1,2,3]"
+    expect moves_in(lea.delete("/links/2")) == ["2027-01-26 to 2027-01-11 by [1,2,3]"]
+    expect move_since_baseline(lea) == "2027-01-26 to 2027-01-11 by [1,2,3]"
     _ = report(lea, 2, `{"started_on":"2027-01-07"}`)
-    expect move_since_baseline(lea) == "01-26 to 01-11 by [2,3]"
+    expect move_since_baseline(lea) == "2027-01-26 to 2027-01-11 by [2,3]"
   })
 }
 
@@ -505,11 +506,11 @@ test "going ahead of a removed link goes by its source's present dates, if it ha
     _ = lea.delete("/links/2")
     for (pour_days, chain) in [(5, "[2,3]"), (1, "[1,2,3]"), (2, "[2,3]")] {
       set_first_task(lea, pour_days)
-      expect move_since_baseline(lea) == "01-18 to 01-11 by {chain}"
+      expect move_since_baseline(lea) == "2027-01-18 to 2027-01-11 by {chain}"
     }
 
     expect lea.delete("/tasks/1").status() == 200
-    expect move_since_baseline(lea) == "01-18 to 01-11 by [1,2,3]"
+    expect move_since_baseline(lea) == "2027-01-18 to 2027-01-11 by [1,2,3]"
   })
 }
 
@@ -520,9 +521,9 @@ test "a task only goes ahead of a link to its finish by finishing" {
     plan_frame_after_forecast(lea, pour_project, "finish_to_finish")
     _ = report(lea, 2, `{"started_on":"2027-01-07"}`)
     _ = lea.delete("/links/2")
-    expect move_since_baseline(lea) == "01-13 to 01-11 by [1,2,3]"
+    expect move_since_baseline(lea) == "2027-01-13 to 2027-01-11 by [1,2,3]"
     _ = report(lea, 2, `{"finished_on":"2027-01-07"}`)
-    expect move_since_baseline(lea) == "01-13 to 01-07 by [2,3]"
+    expect move_since_baseline(lea) == "2027-01-13 to 2027-01-07 by [2,3]"
   })
 }
 
@@ -534,8 +535,8 @@ test "going ahead of a shortened link doesn't clear its source's own move" {
     _ = lea.put("/projects/1/baseline", "")
     _ = report(lea, 2, `{"started_on":"2027-01-07"}`)
     _ = set_lag(lea, 2, 6)
-    expect move_since_baseline(lea) == "01-25 to 01-11 by [2,3]"
+    expect move_since_baseline(lea) == "2027-01-25 to 2027-01-11 by [2,3]"
     set_first_task(lea, 4)
-    expect move_since_baseline(lea) == "01-25 to 01-11 by [1,2,3]"
+    expect move_since_baseline(lea) == "2027-01-25 to 2027-01-11 by [1,2,3]"
   })
 }

@@ -74,7 +74,7 @@ test "going part-time keeps the two days that were left" {
   with_server(() => {
     owner = begin_work(full_time, is_assigned: each(true, false))
     expect finish_of(1) == "2027-01-07" and finish_of(2) == "2027-01-07"
-    expect moves_in(owner.send(part_time)) == ["01-07 to 01-12 by [1,2]"]
+    expect moves_in(owner.send(part_time)) == ["2027-01-07 to 2027-01-12 by [1,2]"]
     expect finish_of(1) == "2027-01-12" and finish_of(2) == "2027-01-12"
     expect admin().get("/projects/1/schedule").text_at("finish") == "2027-01-12"
     expect admin().get("/tasks/1").text_at("started_on") == "2026-12-09"

@@ -15,10 +15,10 @@ test "each kind of link holds back the end that it names" {
     (later, first) = (enter_task(lea, project, 2), enter_task(lea, project, 3))
     _ = lea.patch("/tasks/{first}", `{"not_before":"2027-03-03"}`)
     for (kind, dates) in [
-      ("finish_to_start", "03-08 to 03-09, slack 0"),
-      ("start_to_start", "03-03 to 03-04, slack 1"),
-      ("finish_to_finish", "03-04 to 03-05, slack 0"),
-      ("start_to_finish", "03-02 to 03-03, slack 2"),
+      ("finish_to_start", "2027-03-08 to 2027-03-09, slack 0"),
+      ("start_to_start", "2027-03-03 to 2027-03-04, slack 1"),
+      ("finish_to_finish", "2027-03-04 to 2027-03-05, slack 0"),
+      ("start_to_finish", "2027-03-02 to 2027-03-03, slack 2"),
     ] {
       id = link(lea, first, later, kind).int_at("id")
       expect dates_of(lea, later) == dates
@@ -32,8 +32,8 @@ test "a milestone shares the last day of the task before it" {
   with_server(() => {
     lea = add_lead()
     ids = scenes.enter_chain(lea, start_project(lea), [5, 0, 1])
-    expect dates_of(lea, ids[1]) == "03-05 to 03-05, slack 0"
-    expect dates_of(lea, ids[2]) == "03-08 to 03-08, slack 0"
+    expect dates_of(lea, ids[1]) == "2027-03-05 to 2027-03-05, slack 0"
+    expect dates_of(lea, ids[2]) == "2027-03-08 to 2027-03-08, slack 0"
   })
 }
 
@@ -45,8 +45,8 @@ test "dates and slack follow links through other projects" {
     (pier, _) = (enter_task(max, bridge, 2), enter_task(max, bridge, 10))
     (ramp, _) = (enter_task(max, road, 2), enter_task(max, road, 7))
     expect link(max, stone, pier).status() == 201 and link(max, pier, ramp).status() == 201
-    expect dates_of(lea, ramp) == "03-05 to 03-08, slack 1"
-    expect dates_of(lea, stone) == "03-01 to 03-02, slack 1"
+    expect dates_of(lea, ramp) == "2027-03-05 to 2027-03-08, slack 1"
+    expect dates_of(lea, stone) == "2027-03-01 to 2027-03-02, slack 1"
     expect lea.get("/projects/{bridge}/schedule").int_at("tasks.size") == 2
     expect lea.get("/projects/{bridge}/links").int_at("items.size") == 2
   })
@@ -105,12 +105,6 @@ fn site_plan(starts_on: Str = "2040-01-02") -> TestClient {
   lea
 }
 
-// Returns a task's earliest dates in this year, as in "01-09 to 01-11".
-fn span_of(client: TestClient, id: Int, year: Int = 2040) -> Text {
-  task = client.get("/tasks/{id}")
-  "{task.text_at("earliest_start")} to {task.text_at("earliest_finish")}".replace("{year}-", "")
-}
-
 fn lags_in(client: TestClient, project: Int) -> List<Int> {
   scenes.ints_at(client.get("/projects/{project}/links"), "items", ".lag_days")
 }
@@ -119,16 +113,16 @@ test "a lag is 0 unless it's given, and counts weekends" {
   with_server(() => {
     lea = site_plan()
     cases: List<(Int?, Str)> = [
-      (none, "01-09 to 01-11"),
-      (2, "01-09 to 01-11"),
-      (3, "01-10 to 01-12"),
-      (7, "01-16 to 01-18"),
-      (1_000, "2042-10-03 to 2042-10-07"),
+      (none, "2040-01-09 to 2040-01-11, slack 0"),
+      (2, "2040-01-09 to 2040-01-11, slack 0"),
+      (3, "2040-01-10 to 2040-01-12, slack 0"),
+      (7, "2040-01-16 to 2040-01-18, slack 0"),
+      (1_000, "2042-10-03 to 2042-10-07, slack 0"),
     ]
 
     for (lag, dates) in cases {
       id = link(lea, pour, frame, lag: lag).int_at("id")
-      expect lags_in(lea, 1) == [lag else 0] and span_of(lea, frame) == dates
+      expect lags_in(lea, 1) == [lag else 0] and dates_of(lea, frame) == dates
       _ = lea.delete("/links/{id}")
     }
   })
@@ -140,17 +134,20 @@ test "a wait runs through days off, but the task that waits keeps to its working
     _ = link(lea, pour, frame, lag: 7)
     days = `{"weekdays":["mon","tue","wed","thu","fri"],"days_off":["2040-01-10","2040-01-16"]}`
     _ = lea.put("/projects/1/calendar", days)
-    expect span_of(lea, frame) == "01-17 to 01-19"
+    expect dates_of(lea, frame) == "2040-01-17 to 2040-01-19, slack 0"
   })
 }
 
 test "a milestone shares the last day of a wait, if that's a working day" {
   with_server(() => {
     lea = site_plan()
-    for (lag, dates) in [(7, "01-13 to 01-13"), (8, "01-16 to 01-16")] {
+    for (lag, dates) in [
+      (7, "2040-01-13 to 2040-01-13, slack 0"),
+      (8, "2040-01-16 to 2040-01-16, slack 0"),
+    ] {
       cured = enter_task(lea, 1, 0)
       _ = link(lea, pour, cured, lag: lag)
-      expect span_of(lea, cured) == dates
+      expect dates_of(lea, cured) == dates
     }
   })
 }
@@ -160,13 +157,13 @@ test "each kind of link has its wait, within a project or between two" {
     lea = site_plan()
     waiting = each(frame, enter_task(lea, start_project(lea, starts_on: "2040-01-02"), 3))
     for (kind, dates) in [
-      ("finish_to_start", "01-16 to 01-18"),
-      ("start_to_start", "01-11 to 01-13"),
-      ("finish_to_finish", "01-12 to 01-16"),
-      ("start_to_finish", "01-09 to 01-11"),
+      ("finish_to_start", "2040-01-16 to 2040-01-18, slack 0"),
+      ("start_to_start", "2040-01-11 to 2040-01-13, slack 0"),
+      ("finish_to_finish", "2040-01-12 to 2040-01-16, slack 0"),
+      ("start_to_finish", "2040-01-09 to 2040-01-11, slack 0"),
     ] {
       id = link(lea, pour, waiting, kind, lag: 9).int_at("id")
-      expect span_of(lea, waiting) == dates
+      expect dates_of(lea, waiting) == dates
       _ = lea.delete("/links/{id}")
     }
   })
@@ -177,18 +174,18 @@ test "a wait runs from an actual finish, and work may be reported during it" {
     lea = site_plan("2026-12-28")
     _ = report(lea, pour, `{"started_on":"2026-12-28","finished_on":"2027-01-01"}`)
     id = link(lea, pour, frame, lag: 2).int_at("id")
-    expect span_of(lea, frame, 2027) == "01-06 to 01-08"
+    expect dates_of(lea, frame) == "2027-01-06 to 2027-01-08, slack 0"
 
     _ = lea.delete("/links/{id}")
     _ = link(lea, pour, frame, lag: 10)
-    expect span_of(lea, frame, 2027) == "01-12 to 01-14"
+    expect dates_of(lea, frame) == "2027-01-12 to 2027-01-14, slack 0"
     expect report(lea, frame, `{"started_on":"2027-01-06"}`).status() == 200
-    expect span_of(lea, frame, 2027) == "01-06 to 01-08"
+    expect dates_of(lea, frame) == "2027-01-06 to 2027-01-08, slack 0"
 
     _ = link(lea, pour, frame, "finish_to_finish", lag: 10)
-    expect span_of(lea, frame, 2027) == "01-06 to 01-11"
+    expect dates_of(lea, frame) == "2027-01-06 to 2027-01-11, slack 0"
     expect report(lea, frame, `{"finished_on":"2027-01-06"}`).status() == 200
-    expect span_of(lea, frame, 2027) == "01-06 to 01-06"
+    expect dates_of(lea, frame) == "2027-01-06 to 2027-01-06, slack null"
   })
 }
 
@@ -263,7 +260,7 @@ test "a lag can't make a project finish after 2999" {
     lea = site_plan("2999-12-02")
     expect link(lea, pour, frame, lag: 30).text_at("code") == "too_late"
     id = link(lea, pour, frame).int_at("id")
-    expect span_of(lea, frame, 2999) == "12-09 to 12-11"
+    expect dates_of(lea, frame) == "2999-12-09 to 2999-12-11, slack 0"
     refused = set_lag(lea, id, 30)
     expect refused.status() == 409 and refused.text_at("code") == "too_late"
     expect lags_in(lea, 1) == [0]

@@ -23,17 +23,17 @@ test "reports move the tasks that follow, on the reporter's own calendar" {
     expect report(mo, dig, `{"started_on":"2027-03-01"}`).status() == 200
 
     skip_days(2)
-    expect dates_of(lea, dig) == "03-01 to 03-03, slack 0"
+    expect dates_of(lea, dig) == "2027-03-01 to 2027-03-03, slack 0"
     expect report(mo, dig, `{"days_left":2}`).status() == 200
-    expect dates_of(lea, dig) == "03-01 to 03-06, slack 0"
-    expect dates_of(lea, pour) == "03-08 to 03-08, slack 0"
+    expect dates_of(lea, dig) == "2027-03-01 to 2027-03-06, slack 0"
+    expect dates_of(lea, pour) == "2027-03-08 to 2027-03-08, slack 0"
 
     // Nobody has said that it's done, so it finishes on Mo's next working day at the soonest.
     skip_days(6)
-    expect dates_of(lea, dig) == "03-01 to 03-10, slack 0"
+    expect dates_of(lea, dig) == "2027-03-01 to 2027-03-10, slack 0"
     expect report(mo, dig, `{"finished_on":"2027-03-07"}`).status() == 200
-    expect dates_of(lea, dig) == "03-01 to 03-07, slack null"
-    expect dates_of(lea, pour) == "03-09 to 03-09, slack 0"
+    expect dates_of(lea, dig) == "2027-03-01 to 2027-03-07, slack null"
+    expect dates_of(lea, pour) == "2027-03-09 to 2027-03-09, slack 0"
   })
 }
 
@@ -84,7 +84,7 @@ test "no change moves an actual date" {
     _ = lea.patch("/tasks/{second}", `{"not_before":"2027-06-01"}`)
     _ = lea.patch("/projects/{project}", `{"starts_on":"2027-05-01"}`)
     _ = lea.put("/projects/{project}/calendar", `{"weekdays":["tue"],"days_off":[]}`)
-    expect dates_of(lea, second) == "02-27 to 02-28, slack null"
+    expect dates_of(lea, second) == "2027-02-27 to 2027-02-28, slack null"
     expect lea.get("/tasks/{second}").text_at("finished_on") == "2027-02-28"
   })
 }
@@ -124,6 +124,6 @@ test "the database itself refuses to move or delete an actual date"
     expect refusal_of("update task set started_on = null, finished_on = null").contains(rule)
     expect refusal_of("delete from task").contains("started_tasks_stay")
     expect refusal_of("update task set name = 'Renamed'") == "not refused"
-    expect dates_of(lea, id) == "02-25 to 02-26, slack null"
+    expect dates_of(lea, id) == "2027-02-25 to 2027-02-26, slack null"
   })
 }

@@ -16,11 +16,11 @@ test "only a project's lead adds, changes and deletes its tasks" {
         == 403
       expect other.patch("/tasks/{id}", `{"duration_days":9}`).status() == 403
       expect other.delete("/tasks/{id}").status() == 403
-      expect dates_of(other, id) == "03-01 to 03-02, slack 0"
+      expect dates_of(other, id) == "2027-03-01 to 2027-03-02, slack 0"
     }
 
     expect scenes.admin().patch("/tasks/{id}", `{"duration_days":3}`).status() == 200
-    expect dates_of(lea, id) == "03-01 to 03-03, slack 0"
+    expect dates_of(lea, id) == "2027-03-01 to 2027-03-03, slack 0"
     expect lea.delete("/tasks/{id}").status() == 200
     expect lea.get("/tasks/{id}").status() == 404
   })
@@ -57,11 +57,11 @@ test "a task that changes hands keeps the work that was left" {
     sick = `{"weekdays":["mon","tue","wed","thu","fri"],`
       + `"days_off":["2027-03-02","2027-03-03","2027-03-04","2027-03-05"]}`
     _ = mo.put("/accounts/{mo_id}/calendar", sick)
-    expect dates_of(lea, id) == "03-01 to 03-12, slack 0"
+    expect dates_of(lea, id) == "2027-03-01 to 2027-03-12, slack 0"
 
     for assignee in ["{max_id}", "null", "{mo_id}"] {
       expect lea.patch("/tasks/{id}", "\{\"assignee_id\":{assignee}}").status() == 200
-      expect dates_of(lea, id) == "03-01 to 03-12, slack 0"
+      expect dates_of(lea, id) == "2027-03-01 to 2027-03-12, slack 0"
     }
   })
 }
