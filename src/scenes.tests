@@ -51,7 +51,7 @@ pub fn add_account(name: Str, role: Str) -> (TestClient, Int) {
 
 pub fn add_lead(name: Str = "lea") -> TestClient { add_account(name, "lead").0 }
 
-fn created(reply: Reply) -> Int {
+pub fn created(reply: Reply) -> Int {
   expect reply.status() == 201
   reply.int_at("id")
 }

@@ -1,10 +1,8 @@
 import json
 import tasks
-import server/scenarios { TestClient }
-import ../scenes {
-  add_account, add_lead, dates_of, enter_task, link, report, set_lag, set_today, start_project,
-  with_server,
-}
+import server/scenarios
+import ../scenes { add_lead, dates_of, enter_task, link, set_lag, start_project, with_server }
+import ../site { Site }
 
 with scenarios
 
@@ -93,25 +91,15 @@ test "when leads link their projects in a ring at once, just one is refused" {
 
 // ## Waiting time
 
-const pour = 1
-const frame = 2
+const today: Str = "2027-01-06"
 
-// Enters project 1 with Pour and Frame, which aren't linked yet, and returns its lead.
-fn site_plan(starts_on: Str = "2040-01-02") -> TestClient {
-  lea = add_lead()
-  project = start_project(lea, starts_on: starts_on)
-  set_today("2027-01-06")
-  for days in [5, 3] { _ = enter_task(lea, project, days) }
-  lea
-}
-
-fn lags_in(client: TestClient, project: Int) -> List<Int> {
-  scenes.ints_at(client.get("/projects/{project}/links"), "items", ".lag_days")
+fn lags_in(site: Site, project: Int = 1) -> List<Int> {
+  scenes.ints_at(site.lead().get("/projects/{project}/links"), "items", ".lag_days")
 }
 
 test "a lag is 0 unless it's given, and counts weekends" {
   with_server(() => {
-    lea = site_plan()
+    var site = Site.with_pour_and_frame("2040-01-02", today)
     cases: List<(Int?, Str)> = [
       (none, "2040-01-09 to 2040-01-11, slack 0"),
       (2, "2040-01-09 to 2040-01-11, slack 0"),
@@ -121,89 +109,89 @@ test "a lag is 0 unless it's given, and counts weekends" {
     ]
 
     for (lag, dates) in cases {
-      id = link(lea, pour, frame, lag: lag).int_at("id")
-      expect lags_in(lea, 1) == [lag else 0] and dates_of(lea, frame) == dates
-      _ = lea.delete("/links/{id}")
+      _ = site.link("Pour", "Frame", lag: lag)
+      expect lags_in(site) == [lag else 0] and site.dates_of("Frame") == dates
+      _ = site.unlink("Pour", "Frame")
     }
   })
 }
 
 test "a wait runs through days off, but the task that waits keeps to its working days" {
   with_server(() => {
-    lea = site_plan()
-    _ = link(lea, pour, frame, lag: 7)
+    var site = Site.with_pour_and_frame("2040-01-02", today)
+    _ = site.link("Pour", "Frame", lag: 7)
     days = `{"weekdays":["mon","tue","wed","thu","fri"],"days_off":["2040-01-10","2040-01-16"]}`
-    _ = lea.put("/projects/1/calendar", days)
-    expect dates_of(lea, frame) == "2040-01-17 to 2040-01-19, slack 0"
+    _ = site.lead().put("/projects/1/calendar", days)
+    expect site.dates_of("Frame") == "2040-01-17 to 2040-01-19, slack 0"
   })
 }
 
 test "a milestone shares the last day of a wait, if that's a working day" {
   with_server(() => {
-    lea = site_plan()
-    for (lag, dates) in [
-      (7, "2040-01-13 to 2040-01-13, slack 0"),
-      (8, "2040-01-16 to 2040-01-16, slack 0"),
+    var site = Site.with_pour_and_frame("2040-01-02", today)
+    for (milestone, lag, dates) in [
+      ("Set", 7, "2040-01-13 to 2040-01-13, slack 0"),
+      ("Cured", 8, "2040-01-16 to 2040-01-16, slack 0"),
     ] {
-      cured = enter_task(lea, 1, 0)
-      _ = link(lea, pour, cured, lag: lag)
-      expect dates_of(lea, cured) == dates
+      site.add(milestone, 0)
+      _ = site.link("Pour", milestone, lag: lag)
+      expect site.dates_of(milestone) == dates
     }
   })
 }
 
 test "each kind of link has its wait, within a project or between two" {
   with_server(() => {
-    lea = site_plan()
-    waiting = each(frame, enter_task(lea, start_project(lea, starts_on: "2040-01-02"), 3))
+    var site = Site.with_pour_and_frame("2040-01-02", today, is_pour_apart: each(false, true))
     for (kind, dates) in [
       ("finish_to_start", "2040-01-16 to 2040-01-18, slack 0"),
       ("start_to_start", "2040-01-11 to 2040-01-13, slack 0"),
       ("finish_to_finish", "2040-01-12 to 2040-01-16, slack 0"),
       ("start_to_finish", "2040-01-09 to 2040-01-11, slack 0"),
     ] {
-      id = link(lea, pour, waiting, kind, lag: 9).int_at("id")
-      expect dates_of(lea, waiting) == dates
-      _ = lea.delete("/links/{id}")
+      _ = site.link("Pour", "Frame", kind, lag: 9)
+      expect site.dates_of("Frame") == dates
+      _ = site.unlink("Pour", "Frame", kind)
     }
   })
 }
 
 test "a wait runs from an actual finish, and work may be reported during it" {
   with_server(() => {
-    lea = site_plan("2026-12-28")
-    _ = report(lea, pour, `{"started_on":"2026-12-28","finished_on":"2027-01-01"}`)
-    id = link(lea, pour, frame, lag: 2).int_at("id")
-    expect dates_of(lea, frame) == "2027-01-06 to 2027-01-08, slack 0"
+    var site = Site.with_pour_and_frame("2026-12-28", today)
+    _ = site.report("Pour", `{"started_on":"2026-12-28","finished_on":"2027-01-01"}`)
+    _ = site.link("Pour", "Frame", lag: 2)
+    expect site.dates_of("Frame") == "2027-01-06 to 2027-01-08, slack 0"
 
-    _ = lea.delete("/links/{id}")
-    _ = link(lea, pour, frame, lag: 10)
-    expect dates_of(lea, frame) == "2027-01-12 to 2027-01-14, slack 0"
-    expect report(lea, frame, `{"started_on":"2027-01-06"}`).status() == 200
-    expect dates_of(lea, frame) == "2027-01-06 to 2027-01-08, slack 0"
+    _ = site.unlink("Pour", "Frame")
+    _ = site.link("Pour", "Frame", lag: 10)
+    expect site.dates_of("Frame") == "2027-01-12 to 2027-01-14, slack 0"
+    expect site.report("Frame", `{"started_on":"2027-01-06"}`).status() == 200
+    expect site.dates_of("Frame") == "2027-01-06 to 2027-01-08, slack 0"
 
-    _ = link(lea, pour, frame, "finish_to_finish", lag: 10)
-    expect dates_of(lea, frame) == "2027-01-06 to 2027-01-11, slack 0"
-    expect report(lea, frame, `{"finished_on":"2027-01-06"}`).status() == 200
-    expect dates_of(lea, frame) == "2027-01-06 to 2027-01-06, slack null"
+    _ = site.link("Pour", "Frame", "finish_to_finish", lag: 10)
+    expect site.dates_of("Frame") == "2027-01-06 to 2027-01-11, slack 0"
+    expect site.report("Frame", `{"finished_on":"2027-01-06"}`).status() == 200
+    expect site.dates_of("Frame") == "2027-01-06 to 2027-01-06, slack null"
   })
 }
 
 test "another lag doesn't make a second link of the same kind" {
   with_server(() => {
-    lea = site_plan()
-    _ = link(lea, pour, frame, lag: 3)
-    refused = link(lea, pour, frame, lag: 7)
+    var site = Site.with_pour_and_frame("2040-01-02", today)
+    _ = site.link("Pour", "Frame", lag: 3)
+    refused = site.link("Pour", "Frame", lag: 7)
     expect refused.status() == 409 and refused.text_at("code") == "already_linked"
-    expect lags_in(lea, 1) == [3]
+    expect lags_in(site) == [3]
   })
 }
 
 test "a change of lag keeps the link, and replies with what it made late" {
   with_server(() => {
-    lea = site_plan()
+    var site = Site.with_pour_and_frame("2040-01-02", today)
+    lea = site.lead()
     _ = lea.patch("/projects/1", `{"due_on":"2040-01-13"}`)
-    id = link(lea, pour, frame).int_at("id")
+    id = site.link("Pour", "Frame").int_at("id")
     longer = set_lag(lea, id, 7)
     expect longer.status() == 200
     expect longer.body
@@ -211,7 +199,7 @@ test "a change of lag keeps the link, and replies with what it made late" {
     expect lea.get("/projects/1/links").json_at("items")
       == `[{"id":1,"from_task_id":1,"to_task_id":2,"kind":"finish_to_start","lag_days":7}]`
 
-    expect lea.patch("/links/{id}", "\{}").status() == 200 and lags_in(lea, 1) == [7]
+    expect lea.patch("/links/{id}", "\{}").status() == 200 and lags_in(site) == [7]
     expect set_lag(lea, id, 2).json_at("late_changes")
       == `[{"project_id":1,"task_id":null,"was":5,"now":0}]`
   })
@@ -219,26 +207,29 @@ test "a change of lag keeps the link, and replies with what it made late" {
 
 test "only the lead of the task that waits, or an admin, can change a lag" {
   with_server(() => {
-    (lea, max) = (add_lead(), add_lead("max"))
-    ((mo, mo_id), (sam, _)) = (add_account("mo", "member"), add_account("sam", "sponsor"))
-    _ = enter_task(lea, start_project(lea), 5)
-    _ = enter_task(max, start_project(max), 3, mo_id)
-    id = link(max, pour, frame).int_at("id")
-    for other in [lea, mo, sam] { expect set_lag(other, id, 7).status() == 403 }
-    expect lags_in(lea, 1) == [0]
+    var site = Site.new()
+    site.add_project("max")
+    site.add_person("mo")
+    site.add_person("sam", "sponsor")
+    site.add("Pour", 5)
+    site.add("Frame", 3, project: 2, assignee: "mo")
+    id = site.link("Pour", "Frame").int_at("id")
+    for other in ["lea", "mo", "sam"] { expect set_lag(site.client(other), id, 7).status() == 403 }
+    expect lags_in(site) == [0]
 
-    expect set_lag(max, id, 7).status() == 200 and lags_in(lea, 1) == [7]
-    expect set_lag(scenes.admin(), id, 9).status() == 200 and lags_in(lea, 2) == [9]
-    expect set_lag(max, 99, 7).status() == 404
+    expect set_lag(site.client("max"), id, 7).status() == 200 and lags_in(site) == [7]
+    expect set_lag(scenes.admin(), id, 9).status() == 200 and lags_in(site, project: 2) == [9]
+    expect set_lag(site.client("max"), 99, 7).status() == 404
   })
 }
 
 test "a lag has to be a whole number from 0 to 1,000, and is all that a PATCH takes" {
   with_server(() => {
-    lea = site_plan()
-    id = link(lea, pour, frame, "start_to_start", lag: 3).int_at("id")
+    var site = Site.with_pour_and_frame("2040-01-02", today)
+    lea = site.lead()
+    id = site.link("Pour", "Frame", "start_to_start", lag: 3).int_at("id")
     for lag in ["-1", "1001", "1.5", `"7"`, "null"] {
-      new = json.object().put("from_task_id", pour).put("to_task_id", frame)
+      new = json.object().put("from_task_id", site.id("Pour")).put("to_task_id", site.id("Frame"))
       for refused in [
         lea.post("/links", new.raw("lag_days", lag).finish()),
         lea.patch("/links/{id}", json.object().raw("lag_days", lag).finish()),
@@ -251,28 +242,29 @@ test "a lag has to be a whole number from 0 to 1,000, and is all that a PATCH ta
       expect lea.patch("/links/{id}", body).status() == 400
     }
 
-    expect lags_in(lea, 1) == [3]
+    expect lags_in(site) == [3]
   })
 }
 
 test "a lag can't make a project finish after 2999" {
   with_server(() => {
-    lea = site_plan("2999-12-02")
-    expect link(lea, pour, frame, lag: 30).text_at("code") == "too_late"
-    id = link(lea, pour, frame).int_at("id")
-    expect dates_of(lea, frame) == "2999-12-09 to 2999-12-11, slack 0"
-    refused = set_lag(lea, id, 30)
+    var site = Site.with_pour_and_frame("2999-12-02", today)
+    expect site.link("Pour", "Frame", lag: 30).text_at("code") == "too_late"
+    _ = site.link("Pour", "Frame")
+    expect site.dates_of("Frame") == "2999-12-09 to 2999-12-11, slack 0"
+    refused = site.set_lag("Pour", "Frame", 30)
     expect refused.status() == 409 and refused.text_at("code") == "too_late"
-    expect lags_in(lea, 1) == [0]
+    expect lags_in(site) == [0]
   })
 }
 
 test "two lags that each fit by 2999, but not together, can't both be set at once" {
   with_server(() => {
-    lea = site_plan("2999-12-02")
-    roof = enter_task(lea, 1, 1)
-    ids = [link(lea, pour, frame).int_at("id"), link(lea, frame, roof).int_at("id")]
-    statuses = tasks.map_index(2, i => set_lag(lea, ids[i], 14).status())
-    expect statuses.sorted() == [200, 409] and lags_in(lea, 1).sorted() == [0, 14]
+    var site = Site.with_pour_and_frame("2999-12-02", today)
+    site.add("Roof", 1)
+    links = [("Pour", "Frame"), ("Frame", "Roof")]
+    for (from, to) in links { _ = site.link(from, to) }
+    statuses = tasks.map(links, ((from, to)) => site.set_lag(from, to, 14).status())
+    expect statuses.sorted() == [200, 409] and lags_in(site).sorted() == [0, 14]
   })
 }
