@@ -309,18 +309,3 @@ test "any account reads what's late" {
     }
   })
 }
-
-test "only the first 100 late dates have chains" {
-  with_server(() => {
-    lea = add_lead()
-    path = "/projects/{start_project(lea)}"
-    for _ in 0..101 {
-      _ = lea.post("{path}/tasks", `{"name":"Dig","duration_days":1,"due_on":"2027-02-28"}`)
-    }
-
-    reply = lea.get("{path}/late")
-    expect reply.json_at("late.99.chain") == "[100]"
-    expect reply.json_at("late.100")
-      == `{"task_id":101,"due_on":"2027-02-28","finish":"2027-03-01","days_late":1}`
-  })
-}

@@ -119,6 +119,14 @@ pub fn Site.unlink(self, from: Str, to: Str, kind: Str = usual_kind) -> Reply {
   @lead_of(to).delete("/links/{@link_id(from, to, kind)}")
 }
 
+// ## Baselines
+
+pub fn Site.save_baseline(self, project: Int = 1) {
+  expect @lead(project).put("/projects/{project}/baseline", "").status() == 204
+}
+
+pub fn Site.get_chain(self, task: Str) -> Reply { @lead().get("/tasks/{@id(task)}/chain") }
+
 // ## Reading replies
 
 pub fn Site.name_of(self, id: Int) -> Text {

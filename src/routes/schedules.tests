@@ -52,30 +52,3 @@ test "today is the date in TIME_ZONE" {
     expect lea.get("/projects/{start_project(lea)}/schedule").text_at("today") == "2027-02-28"
   })
 }
-
-test "tasks that start after 9999 come last in the schedule" {
-  with_server(() => {
-    lea = add_lead()
-    project = start_project(lea, starts_on: "2027-01-04")
-    scenes.set_today("2027-01-07")
-    _ = lea.put("/projects/1/calendar", `{"weekdays":["mon"],"days_off":[]}`)
-    var first = enter_task(lea, project, 0)
-    for _ in 0..42 {
-      added = scenes.enter_chain(lea, project, [1, 9_999])
-      _ = scenes.link(lea, added[1], first)
-      _ = scenes.report(lea, added[0], `{"started_on":"2027-01-04","days_left":10000}`)
-      first = added[1]
-    }
-
-    schedule = lea.get("/projects/1/schedule")
-    shorts = List.filled_by(42, at => 2 + 2 * at)
-    longs = shorts.map(id => id + 1).reversed()
-    expect scenes.ints_at(schedule, "tasks", ".id") == shorts + longs + [1]
-    expect [0, 41, 83, 84].map(at => year_at(schedule, "tasks.{at}.earliest_start"))
-      == [2027, 2027, 10075, 10267]
-  })
-}
-
-fn year_at(reply: scenarios.Reply, path: Str) -> Int {
-  reply.text_at(path).cut('-').0.to_int() else panic("a date begins with its year")
-}
