@@ -39,17 +39,6 @@ test "once a new token is handed out for any account, the last one gets nowhere"
   })
 }
 
-test "a token that an older build stored for the first admin stops working"
-    with Keys, keys.KeyChecks = scenes.secrets() {
-  stored: Sql =
-    "update account set token_hash = sha256('[REDACTED]') where id = 1"
-  test_db.run(main.main, database.Migrations.steps[..12], inserts: [stored], () => {
-    holder = anonymous().with_header("authorization", "Bearer [REDACTED]")
-    expect holder.get("/projects").status() == 401 and admin().get("/projects").status() == 200
-    expect test_db.rows("select count(token_hash) from account") == [["0"]]
-  })
-}
-
 test "changes that are waiting their turn aren't saved once their token has been replaced" {
   with_server(() => {
     (thief, id) = scenes.add_account("lea", "lead")

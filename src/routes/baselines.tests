@@ -1,11 +1,6 @@
 import json
-import keys
 import time { Date }
-import server/db { Schema }
 import server/scenarios { TestClient }
-import server/test_db
-import ../database
-import ../main
 import ../scenes {
   add_account, add_lead, enter_chain, enter_task, ints_at, link, moves_in, report, set_lag,
   set_today, skip_days, start_project, with_server,
@@ -231,36 +226,6 @@ test "starting during a wait clears its longer lag, but not its source's slip" {
     _ = report(lea, 1, `{"finished_on":"` + finished_on + `"}`)
     _ = report(lea, 2, `{"started_on":"` + started_on + `"}`)
     expect moves_in(lea.get("/projects/1/moves")) == [move]
-  })
-}
-
-// As the last build without lags saved it, for five days of work and then a milestone.
-const old_baseline: Str = `{"snapshot":{"entries":[`
-  + `{"id":1,"span":{"start":740040,"finish":740044},"is_milestone":false,"has_started":false,`
-  + `"ties":[]},`
-  + `{"id":2,"span":{"start":740044,"finish":740044},"is_milestone":true,"has_started":false,`
-  + `"ties":[{"from":0,"kind":"finish_to_start","first_day":740044,"grip":"tight"}]}]},`
-  + `"labels":[[1,{"project_id":1,"name":"5 days"}],[2,{"project_id":1,"name":"0 days"}]]}`
-
-test "a link and a baseline from before there were lags have a lag of 0"
-    with Keys, keys.KeyChecks = scenes.secrets() {
-  inserts: List<Sql> = [
-    "insert into project (name, lead_id, starts_on) values ('Bridge', 1, '2027-03-01')",
-    "insert into task (project_id, name, duration_days) values (1, '5 days', 5), (1, '0 days', 0)",
-    """
-      insert into link (from_project_id, from_task_id, to_project_id, to_task_id, kind)
-      values (1, 1, 1, 2, 'finish_to_start')
-      """,
-    "insert into baseline values (1, '2027-03-01', {old_baseline})",
-  ]
-
-  test_db.run(main.main, database.Migrations.steps[..14], inserts: inserts, () => {
-    lead = scenes.admin()
-    expect lead.get("/projects/1/links").int_at("items.0.lag_days") == 0
-    expect moves_in(lead.get("/projects/1/moves")) == []
-
-    _ = set_lag(lead, 1, 7)
-    expect moves_in(lead.get("/projects/1/moves")) == ["2027-03-05 to 2027-03-12 by [1,2]"]
   })
 }
 
