@@ -106,13 +106,15 @@ pub fn report(client: TestClient, task_id: Int, body: Str) -> Reply {
   client.post("/tasks/{task_id}/progress", body)
 }
 
-// Returns each milestone that moved, as in "2027-03-01 to 2027-03-02 by [1,2]".
-pub fn moves_in(reply: Reply) -> List<Text> {
-  List.filled_by(reply.int_at("moved_milestones.size"), i => {
-    at = "moved_milestones.{i}"
-    chain = ints_at(reply, "{at}.chain")
-    expect chain.last() == reply.int_at("{at}.task_id")
-    (was, now) = (reply.text_at("{at}.was"), reply.text_at("{at}.now"))
-    "{was} to {now} by {reply.json_at("{at}.chain")}"
+// The calendar that each person and project begins with.
+pub const office: Str = `{"weekdays":["mon","tue","wed","thu","fri"],"days_off":[]}`
+
+// Returns that calendar with each day from `first` to `last` off.
+pub fn leave(first: Str, last: Str) -> Text {
+  (some(from), some(to)) = (Date.parse(first), Date.parse(last)) else panic("both are dates")
+  days_off = List.filled_by(to.day_number() - from.day_number() + 1, at => {
+    from.plus_days(at) else panic("it's between the two")
   })
+
+  office.replace("[]", json.encode(days_off))
 }

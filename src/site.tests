@@ -91,6 +91,11 @@ pub fn Site.set_days(self, task: Str, days: Int) -> Reply {
   @patch(task, json.object().put("duration_days", days).finish())
 }
 
+pub fn Site.assign(self, task: Str, person: Str?) {
+  id = person.map(name => @people[name].id)
+  expect @patch(task, json.object().raw("assignee_id", json.encode(id)).finish()).status() == 200
+}
+
 pub fn Site.delete(self, task: Str) -> Reply { @lead_of(task).delete("/tasks/{@id(task)}") }
 
 pub fn Site.report(self, task: Str, body: Str) -> Reply {
@@ -126,6 +131,18 @@ pub fn Site.save_baseline(self, project: Int = 1) {
 }
 
 pub fn Site.get_chain(self, task: Str) -> Reply { @lead().get("/tasks/{@id(task)}/chain") }
+
+// Returns project 1's moves since its baseline. Each milestone's own route has to give its chain
+// too.
+pub fn Site.moves(self) -> List<Text> {
+  reply = @lead().get("/projects/1/moves")
+  for i, id in ints_at(reply, "moved_milestones", ".task_id") {
+    expect ints_at(@get_chain(@name_of(id)), "chain", ".id")
+      == ints_at(reply, "moved_milestones.{i}.chain")
+  }
+
+  @moves_in(reply)
+}
 
 // ## Reading replies
 

@@ -1,12 +1,11 @@
 import json
 import tasks
 import server/scenarios { Reply, TestClient }
-import ../scenes { add_account, add_lead, admin, start_project, with_server }
+import ../scenes { add_account, add_lead, admin, office, start_project, with_server }
 import ../site { Site }
 
 with scenarios
 
-const office: Str = `{"weekdays":["mon","tue","wed","thu","fri"],"days_off":[]}`
 const weekends: Str = `{"weekdays":["sat","sun"],"days_off":["2027-03-06","2027-03-13"]}`
 
 test "a person's calendar is theirs or an admin's to set" {
