@@ -277,6 +277,20 @@ test "a late milestone is listed with the work that's holding it now" {
   })
 }
 
+test "finished work leaves a late milestone's chain, though its wait is still running" {
+  with_server(() => {
+    var site = Site.with_pour_and_frame("2026-12-28", today: "2027-01-07")
+    site.add("Done", 0)
+    _ = site.link("Pour", "Frame", lag: 20)
+    _ = site.link("Frame", "Done")
+    _ = site.patch("Done", due_by("2027-01-20"))
+    _ = site.report("Pour", `{"started_on":"2026-12-28"}`)
+    expect late_in(site) == ["Done: 2027-01-20 to 2027-02-01 (12) by Pour, Frame, Done"]
+    _ = site.report("Pour", `{"finished_on":"2027-01-07"}`)
+    expect late_in(site) == ["Done: 2027-01-20 to 2027-02-01 (12) by Frame, Done"]
+  })
+}
+
 test "the most days late comes first, then the project's own date, then the lowest id" {
   with_server(() => {
     site = plan_two_branches()

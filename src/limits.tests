@@ -125,3 +125,32 @@ test "only the first 100 late dates have chains" {
       == `{"task_id":101,"due_on":"2027-02-28","finish":"2027-03-01","days_late":1}`
   })
 }
+
+test "only the first 100 moved milestones have chains, counting across projects that aren't linked" {
+  with_server(() => {
+    var site = Site.new("2040-01-02", today: "2027-01-07")
+    site.add_project()
+    site.add_person("mo")
+    var expected = List<Text>()
+    for (project, work, days, was, now) in [
+      (1, "Dig", 10, "2040-01-13", "2040-01-16"),
+      (2, "Pour", 2, "2040-01-03", "2040-01-04"),
+    ] {
+      site.add(work, days, project, assignee: "mo")
+      for count in 1..=60 {
+        milestone = "{work} done {count}"
+        site.add(milestone, 0, project)
+        _ = site.link(work, milestone)
+        var move = json.object().put("task_id", site.id(milestone)).put("was", was).put("now", now)
+        if expected.size < 100 {
+          move = move.put("chain", [site.id(work), site.id(milestone)])
+        }
+
+        expected.push(move.finish())
+      }
+    }
+
+    reply = site.set_calendar("mo", scenes.leave("2040-01-03", "2040-01-03"))
+    expect reply.json_at("moved_milestones") == "[{expected.join(",")}]"
+  })
+}

@@ -1,13 +1,47 @@
-// These tests find each route by themselves, including any that are added later.
+import keys { FakeKeys }
 import server/access_test { Customer }
 import server/request_search
-import server/scenarios
+import server/scenarios { anonymous }
 import server/test_db
 import ./scenes { add_account, enter_chain, enter_task, link, report, start_project }
 
 with scenarios
 
 fn with_server(scene: fn()) { scenes.with_server(scene) }
+
+test "the server won't start with a missing or short ADMIN_TOKEN, or an unknown TIME_ZONE" {
+  cases: List<(Str?, Str, Str?)> = [
+    (none, "UTC", "ADMIN_TOKEN"),
+    ("just 15 bytes..", "UTC", "ADMIN_TOKEN"),
+    ("just 16 bytes...", "Mars/Olympus", "TIME_ZONE"),
+    ("just 16 bytes...", "UTC", none),
+  ]
+
+  (token, zone, bad_setting) = each(cases)
+  var secrets: List<(Str, [u8])> = [("DATABASE_URL", "".bytes)]
+  if token is some(text) { secrets.push(("ADMIN_TOKEN", text.bytes)) }
+  with Keys, KeyChecks = FakeKeys.with_keys(secrets) {
+    test_db.run(main, database.Migrations.steps, autostart: false, () => {
+      since = scenarios.checkpoint()
+      scenarios.start(["TIME_ZONE={zone}"])
+      if bad_setting is some(name) {
+        expect since.exit_codes() == [2] and since.was_logged(name)
+      } else {
+        expect scenarios.becomes_true(10s, () => anonymous().get("/healthz").end is :status(200))
+      }
+    })
+  }
+}
+
+test "the health check needs no token, but reading a plan does" {
+  with_server(() => {
+    expect anonymous().get("/healthz").status() == 200
+    expect anonymous().get("/projects").status() == 401
+  })
+}
+
+// ## Every route
+// These tests find each route by themselves, including any that are added later.
 
 // A lead, their team and a project that's underway.
 fn set_up_team(name: Str) -> Customer {

@@ -2,6 +2,7 @@
 // clock. The clock starts on Monday 2027-03-01.
 import json
 import keys { FakeKeys }
+import sql
 import time { Date }
 import server/db { Schema }
 import server/scenarios { Reply, TestClient, as_user, day, kill, start, wait }
@@ -19,6 +20,15 @@ pub fn secrets() -> FakeKeys {
 pub fn with_server(settings: [Str] = [], scene: fn()) {
   with Keys, KeyChecks = secrets() {
     test_db.run(main.main, database.Migrations.steps, settings: settings, scene)
+  }
+}
+
+// Runs a statement on the server's database, for rows that no request could leave there.
+pub fn run_sql(statement: sql.Statement) {
+  with Keys, KeyChecks = secrets() {
+    with db.Pool = db.new_pool(), db.Db = test_db.of_scene() {
+      db.transaction(tx => tx.execute(statement))
+    }
   }
 }
 

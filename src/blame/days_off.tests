@@ -64,15 +64,32 @@ test "a slip that ends within a shutdown isn't blamed" {
   })
 }
 
+// The baseline has Dig at 3 days, ending within mo's leave.
+fn plan_dig_into_leave() -> Site {
+  site = plan_pour_for_mo()
+  _ = site.set_calendar("mo", leave("2040-01-04", "2040-01-27"))
+  expect site.set_days("Dig", 3).status() == 200
+  site.save_baseline()
+  site
+}
+
 test "a day that's made up within a leave isn't credited when the leave is canceled" {
   with_server(() => {
-    site = plan_pour_for_mo()
-    _ = site.set_calendar("mo", leave("2040-01-04", "2040-01-27"))
-    expect site.set_days("Dig", 3).status() == 200
-    site.save_baseline()
+    site = plan_dig_into_leave()
     expect site.set_days("Dig", 2).status() == 200
     _ = site.set_calendar("mo", scenes.office)
     expect site.moves() == ["2040-02-01 to 2040-01-06 by Pour, Done"]
+  })
+}
+
+test "a baseline that has no record of the leave credits the day that was made up" {
+  with_server(() => {
+    site = plan_dig_into_leave()
+    newer_fields = `"(idle_days|has_finished)":[a-z0-9]+,`
+    scenes.run_sql("update baseline set content = regexp_replace(content, {newer_fields}, '', 'g')")
+    expect site.set_days("Dig", 2).status() == 200
+    _ = site.set_calendar("mo", scenes.office)
+    expect site.moves() == ["2040-02-01 to 2040-01-06 by Dig, Pour, Done"]
   })
 }
 

@@ -138,6 +138,24 @@ test "going ahead of a removed link goes by its source's present dates, if it ha
   })
 }
 
+test "a chain has no present dates for a source whose project has been unlinked" {
+  with_server(() => {
+    site = plan_wait("2027-01-07", is_pour_apart: true)
+    _ = site.report("Frame", started_today)
+    _ = site.unlink("Pour", "Frame")
+    _ = site.set_days("Pour", 1)
+
+    shown = site.get_chain("Done")
+    expect site.names_at(shown, "chain", ".id") == "Pour, Frame, Done"
+    expect shown.text_at("chain.0.was.finish") == "2027-01-13"
+    expect shown.json_at("chain.0.now") == "null"
+    for step in ["chain.1", "chain.2"] {
+      expect shown.text_at("{step}.was.finish") == "2027-01-18"
+      expect shown.text_at("{step}.now.finish") == "2027-01-11"
+    }
+  })
+}
+
 test "a task only goes ahead of a link to its finish by finishing" {
   (kind, is_pour_apart) = ("finish_to_finish", each(false, true))
   with_server(() => {

@@ -89,6 +89,17 @@ test "when leads link their projects in a ring at once, just one is refused" {
   })
 }
 
+test "a project's links are listed a page at a time" {
+  with_server(() => {
+    lea = add_lead()
+    _ = scenes.enter_chain(lea, start_project(lea), [1, 1, 1, 1])
+    first = lea.get("/projects/1/links?limit=2")
+    expect scenes.ints_at(first, "items", ".id") == [1, 2]
+    last = lea.get("/projects/1/links?limit=2&after={first.text_at("next")}")
+    expect scenes.ints_at(last, "items", ".id") == [3] and not last.body.contains("next")
+  })
+}
+
 // ## Waiting time
 
 const today: Str = "2027-01-06"

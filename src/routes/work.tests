@@ -2,6 +2,7 @@ import server/scenarios
 import ../scenes {
   add_account, add_lead, dates_of, enter_task, report, skip_days, start_project, with_server,
 }
+import ../site { Site }
 
 with scenarios
 
@@ -45,6 +46,17 @@ test "a task's fields are checked" {
   })
 }
 
+test "a name's limit counts characters, and not bytes" {
+  with_server(() => {
+    lea = add_lead()
+    path = "/projects/{start_project(lea)}/tasks"
+    task = json.object().put("duration_days", 1)
+    expect lea.post(path, task.put("name", "é".repeat(200)).finish()).status() == 201
+    refused = lea.post(path, task.put("name", "é".repeat(201)).finish())
+    expect refused.status() == 400 and refused.text_at("field") == "name"
+  })
+}
+
 test "a task that changes hands keeps the work that was left" {
   with_server(() => {
     (lea, (mo, mo_id), (_, max_id)) =
@@ -63,6 +75,28 @@ test "a task that changes hands keeps the work that was left" {
       expect lea.patch("/tasks/{id}", "\{\"assignee_id\":{assignee}}").status() == 200
       expect dates_of(lea, id) == "2027-03-01 to 2027-03-12, slack 0"
     }
+  })
+}
+
+test "once a task has changed hands, only its new assignee's days to come can move it" {
+  (days_off, finish) = each(
+    (List<(Str, Str)>(), "2027-01-15"),
+    ([("mo", "2027-01-05")], "2027-01-15"),
+    ([("mo", "2027-01-05"), ("max", "2027-01-05")], "2027-01-15"),
+    ([("mo", "2027-01-05"), ("max", "2027-01-08")], "2027-01-18"),
+  )
+
+  with_server(() => {
+    var site = Site.new("2027-01-04", today: "2027-01-07")
+    for member in ["mo", "max"] { site.add_person(member) }
+    site.add("Dig", 10, assignee: "mo")
+    _ = site.report("Dig", `{"started_on":"2027-01-04"}`)
+    site.assign("Dig", "max")
+    for (member, day) in days_off {
+      expect site.set_calendar(member, scenes.leave(day, day)).status() == 200
+    }
+
+    expect site.get("Dig").text_at("earliest_finish") == finish
   })
 }
 
