@@ -2,7 +2,9 @@
 import random
 import ./actions
 import ./core/calendar { day_of }
-import ./core/chains { Side }
+import ./core/chains
+import ./core/milestones
+import ./core/sides { Side }
 import ./core/task { End }
 import ./forecast
 import ./linked { LinkRow, Linked, PersonRow, ProjectRow, TaskRow }
@@ -234,7 +236,7 @@ fn check_since(edit history: List<(Outlook, Side)>, model: Model) {
   (after, new_side) = (Outlook.of(model), side_of(model))
   for (before, old_side) in history {
     origin = day_of(date_of(0))
-    expect chains.moved_milestones(old_side, new_side)
+    expect milestones.moved(old_side, new_side)
         .map(move => (move.id, move.was - origin, move.now - origin))
       == moves_between(before, after)
     for id, _ in model.tasks {

@@ -6,7 +6,9 @@ import time { Date }
 import server/db { Tx }
 import server/row_ids
 import ./core/calendar
-import ./core/chains { Side }
+import ./core/chains
+import ./core/milestones
+import ./core/sides { Side }
 import ./dates
 import ./fields
 import ./forecast { Forecast }
@@ -56,11 +58,11 @@ pub fn Moves.add_change(edit self, before: Forecast, after: Forecast) {
   claim succeeds
 
   (old_side, new_side) = (Side.of(before.snapshot()), Side.of(after.snapshot()))
-  for move in chains.moved_milestones(old_side, new_side) { @add(move, old_side, new_side) }
+  for move in milestones.moved(old_side, new_side) { @add(move, old_side, new_side) }
   @late_changes += lateness.changes(before, after)
 }
 
-pub fn Moves.add(edit self, move: chains.Move, before: Side, after: Side) {
+pub fn Moves.add(edit self, move: milestones.Move, before: Side, after: Side) {
   chain = if @moved_milestones.size < max_chains {
     chains.responsible_for(move.id, before, after).map(step => step.id)
   } else {

@@ -5,156 +5,12 @@
 // snapshots swapped: its chain is the one that used to hold the task back.
 part causes
 
-import ./calendar { Day }
-import ./plan { Kind, LagDays, Link, Plan }
+import ./calendar
+import ./plan { Kind, Link, Plan }
+import ./sides { Side, has_link, has_wait }
 import ./slack
 import ./snapshot { Entry, Snapshot, Tie }
 import ./task { End, Span, Task }
-
-// A snapshot whose tasks and links can be looked up by the tasks' ids. `unlinked` has the dates of
-// tasks that still exist, but whose projects have left it. They only serve to judge going ahead.
-pub type Side {
-  pub readonly entries: List<Entry>,
-  pub readonly unlinked: Map<Int, Span>,
-  positions: Map<Int, Size>,
-  lags: Map<(Int, Int, Kind), LagDays>,
-}
-  claim every at, entry in @entries {
-    @positions.get(entry.id) == at and every tie in entry.ties { tie.from < at }
-  }
-  claim every id, at in @positions { at < @entries.size and @entries[at].id == id }
-  claim every from: Int, to: Int, kind: Kind, days: Int {
-    (@lags.get((from, to, kind)) is some(lag) and lag >= days)
-      == has_wait(@entries, from, to, kind, days)
-  }
-
-// Whether the tasks with these ids have a link of this kind.
-pub spec fn has_link(entries: [Entry], from: Int, to: Int, kind: Kind) -> Bool {
-  has_wait(entries, from, to, kind, 0)
-}
-
-// Whether they have one whose lag is at least this many days.
-pub spec fn has_wait(entries: [Entry], from: Int, to: Int, kind: Kind, days: Int) -> Bool {
-  any entry in entries {
-    entry.id == to and any tie in entry.ties {
-      tie.kind == kind
-        and tie.lag_days >= days
-        and tie.from < entries.size
-        and entries[tie.from].id == from
-    }
-  }
-}
-
-pub fn Side.of(take taken: Snapshot, take unlinked: Map<Int, Span> = Map()) -> Side {
-  claim result.entries == taken.entries and result.unlinked == unlinked
-
-  Side {
-    positions: positions_in(taken.entries),
-    lags: lags_in(taken),
-    entries: taken.entries,
-    unlinked,
-  }
-}
-
-fn positions_in(entries: [Entry]) -> Map<Int, Size> {
-  claim every at, entry in entries { result.get(entry.id) == at }
-  claim every id, at in result { at < entries.size and entries[at].id == id }
-
-  var positions = Map<Int, Size>()
-  for at, entry in entries {
-    if positions.put(entry.id, at) is not none { panic("no two tasks have the same id") }
-  }
-
-  positions
-}
-
-fn lags_in(taken: Snapshot) -> Map<(Int, Int, Kind), LagDays> {
-  claim every from: Int, to: Int, kind: Kind, days: Int {
-    (result.get((from, to, kind)) is some(lag) and lag >= days)
-      == has_wait(taken.entries, from, to, kind, days)
-  }
-
-  var lags = Map<(Int, Int, Kind), LagDays>()
-  for at, entry in taken.entries {
-    invariant every from: Int, to: Int, kind: Kind {
-      if lags.get((from, to, kind)) is some(lag) { has_wait(taken.entries, from, to, kind, lag) }
-    }
-
-    for count, tie in entry.ties {
-      invariant every done in taken.entries[..at] {
-        every each in done.ties {
-          lags.get((taken.entries[each.from].id, done.id, each.kind)) is some(lag)
-            and lag >= each.lag_days
-        }
-      }
-
-      invariant every done in entry.ties[..count] {
-        lags.get((taken.entries[done.from].id, entry.id, done.kind)) is some(lag)
-          and lag >= done.lag_days
-      }
-
-      key = (taken.entries[tie.from].id, entry.id, tie.kind)
-      lags[key] = max(lags.get(key) else tie.lag_days, tie.lag_days)
-    }
-  }
-
-  lags
-}
-
-// The task with this id, if it's on this side.
-pub spec fn Side.find(self, id: Int) -> Entry? {
-  claim if result is some(entry) { entry.id == id and @entries.has(entry) }
-  claim every entry in @entries { entry.id != id or result == entry }
-
-  @entries[try @positions.get(id)]
-}
-
-pub fn Side.span_of(self, id: Int) -> Span? {
-  claim result == @find(id)?.span
-
-  @entries[try @positions.get(id)].span
-}
-
-// The same, even if the task's project has been unlinked.
-pub fn Side.known_span(self, id: Int) -> Span? {
-  claim result == (@find(id)?.span else @unlinked.get(id))
-
-  @span_of(id) else @unlinked.get(id)
-}
-
-pub data Move { id: Int, was: Day, now: Day }
-
-// Returns the milestones that are on both sides with different dates, soonest first.
-pub fn moved_milestones(before: Side, after: Side) -> List<Move> {
-  // Each has moved, and has its real dates.
-  claim every move in result {
-    before.find(move.id) is some(was)
-      and after.find(move.id) is some(now)
-      and now.is_milestone
-      and move.was == was.span.finish
-      and move.now == now.span.finish
-      and move.was != move.now
-  }
-
-  // None is missed.
-  claim every now in after.entries {
-    if now.is_milestone
-        and before.find(now.id) is some(was)
-        and was.span.finish != now.span.finish {
-      any move in result { move.id == now.id }
-    }
-  }
-
-  claim every i in 1..result.size { result[i - 1].now <= result[i].now }
-
-  moves = after.entries.filter_map(entry => {
-    was = (try before.span_of(entry.id)).finish
-    if not entry.is_milestone or was == entry.span.finish { return none }
-    Move { id: entry.id, was, now: entry.span.finish }
-  })
-
-  moves.sorted_by(move => (move.now, move.id))
-}
 
 // `link` leads to the next step, and is none on the last.
 pub data Step { id: Int, link: Kind? }
@@ -309,7 +165,7 @@ fn trace_back(id: Int, late: Side, early: Side) -> List<Step> {
   claim is_chain_to(id, result, late, early)
   claim terminates
 
-  var at = late.positions.get(id) else panic("the task is on the late side")
+  var at = late.position_of(id) else panic("the task is on the late side")
   var end = End.finish, steps: List<Step> = [Step { id, link: none }]
   while pushed_by(late.entries[at], end, late, early) is some(tie) {
     invariant steps[steps.size - 1].id == late.entries[at].id and steps[steps.size - 1].end() == end
@@ -352,7 +208,7 @@ fn days_pushed(entry: Entry, tie: Tie, source: Entry, early: Side) -> Int? {
   is_source_late = is_late(source, tie.kind.from_end, early)
 
   // A new task has no date to be pushed past, and only passes on a delay that it directly follows.
-  other_at = early.positions.get(entry.id)
+  other_at = early.position_of(entry.id)
     else return if tie.grip is :tight and is_source_late { 0 } else { none }
 
   other = early.entries[other_at]
@@ -360,7 +216,7 @@ fn days_pushed(entry: Entry, tie: Tie, source: Entry, early: Side) -> Int? {
   days = min(tie.first_day, entry.span.at(end)) - other.span.at(end)
   if days <= 0 { return none }
 
-  other_lag = early.lags.get((source.id, entry.id, tie.kind))
+  other_lag = early.lag_of(source.id, entry.id, tie.kind)
   other_day = early.known_span(source.id)?.at(from)
   has_gone_ahead = entry.span.at(end) < source.span.at(from) + tie.lag_days
   if tie.grip is :loose and not has_gone_ahead { return none }

@@ -1,3 +1,4 @@
+import ./milestones
 import ./model { Few, Sketch, Soon, State, Wait }
 
 // A task's id is its position.
@@ -78,7 +79,8 @@ test "a task that slips within its slack isn't blamed, nor one that's on time" {
   before = [taking(1), taking(1), taking(3, [0]), taking(0, [0, 2])]
   after = [taking(5), taking(1), taking(5, [0]), taking(0, [0, 2])]
   expect chain_of(3, before, after) == [2, 3]
-  expect moved_milestones(side_of(before), side_of(after)) == [Move { id: 3, was: 13, now: 15 }]
+  expect milestones.moved(side_of(before), side_of(after))
+    == [milestones.Move { id: 3, was: 13, now: 15 }]
 }
 
 test "a milestone that comes forward names the task that used to hold it" {

@@ -8,8 +8,10 @@ import server/db { Tx }
 import server/http { SignedIn }
 import server/verbs { Verbs }
 import ../access { Bearer, Editor }
-import ../core/chains { Side }
+import ../core/chains
+import ../core/milestones
 import ../core/plan { Kind }
+import ../core/sides { Side }
 import ../core/snapshot { Snapshot }
 import ../core/task { Span }
 import ../dates
@@ -101,7 +103,7 @@ fn show_moves(_: SignedIn<Bearer>, edit tx: Tx, id: Int) -> MovesView {
   found = forecast.load(edit tx, [id])
   (before, after) = sides(edit tx, saved.content.value, found)
   var own = Moves {}
-  for move in chains.moved_milestones(before, after) {
+  for move in milestones.moved(before, after) {
     if found.rows[found.position_of(move.id)].project_id == id { own.add(move, before, after) }
   }
 
