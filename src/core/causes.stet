@@ -152,8 +152,8 @@ pub proof fn a_slip_that_cost_no_working_day_is_not_blamed(
 pub spec fn keeps_to(side: Side, from: Int, to: Int, kind: Kind) -> Bool {
   source = side.find(from) else return false
   entry = side.find(to) else return false
-  room = entry.span.at(kind.to_end) - source.span.at(kind.from_end)
-  not has_wait(side.entries, from, to, kind, room + 1)
+  days_between = entry.span.at(kind.to_end) - source.span.at(kind.from_end)
+  not cuts_wait_short(side.entries, from, to, kind, days_between)
 }
 
 // A link that has been shortened or removed isn't credited with a move that came from going ahead
@@ -200,9 +200,9 @@ pub proof fn an_overlap_lets_nobody_off(late: Version, early: Side, at: Size, ti
   claim not is_origin(Step { id: entry.id, link: none }, late.side, early)
 }
 
-// Whether the link is holding the task up: the end that it holds is still a forecast, and is as
-// soon as the link allows.
-pub spec fn is_holding(tie: Tie, work: Task, span: Span) -> Bool {
+// Whether the end that the link holds is still a forecast, and is as soon as the link allows. Its
+// source may have finished.
+pub spec fn sets_forecast(tie: Tie, work: Task, span: Span) -> Bool {
   work.is_held_to(tie.first_day, tie.kind.to_end, span)
 }
 
@@ -224,7 +224,7 @@ pub proof fn a_chain_follows_what_holds_a_task(
   require entry.ties.has(followed) and is_most_to_blame(followed, entry, end, late.side, early)
   require entry.ties.has(other) and may_blame(other, entry, end, late.side, early)
 
-  claim if is_holding(other, work, entry.span) { is_holding(followed, work, entry.span) }
+  claim if sets_forecast(other, work, entry.span) { sets_forecast(followed, work, entry.span) }
 
   calendar.ranks_are_in_order(work.calendar)
 }

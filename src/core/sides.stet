@@ -37,6 +37,18 @@ pub spec fn has_wait(entries: [Entry], from: Int, to: Int, kind: Kind, days: Int
   }
 }
 
+// Whether they have one whose lag is longer than the days between its two ends, so that the task
+// that waits has gone ahead. Lags are whole days, so that's a lag of at least one more.
+pub spec fn cuts_wait_short(
+  entries: [Entry],
+  from: Int,
+  to: Int,
+  kind: Kind,
+  days_between: Int,
+) -> Bool {
+  has_wait(entries, from, to, kind, days_between + 1)
+}
+
 pub fn Side.of(take taken: Snapshot, take unlinked: Map<Int, Span> = Map()) -> Side {
   claim result.entries == taken.entries and result.unlinked == unlinked
 
