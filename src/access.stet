@@ -161,7 +161,7 @@ pub fn own_projects(editor: Editor) -> sql.Writable<Projects, sql.Everyone> {
 fn Editor.can_act_as(self, account_id: Int) -> Bool { @id == account_id or @role is :admin }
 
 // The right to change one person's calendar, and to settle the work that's counted on it.
-pub check CalendarOwner { account_id: Int }
+pub check CalendarOwner { pub readonly account_id: Int }
 
 pub fn Editor.as_calendar_owner(self, account_id: Int) -> CalendarOwner {
   if not @can_act_as(account_id) { fail error.forbidden("that's someone else's calendar") }

@@ -131,7 +131,7 @@ pub fn of(stored: Linked, today: Day) -> Forecast {
 
   rows = in_link_order(stored)
   positions = positions_in(rows)
-  var nodes = unlinked_nodes(rows, stored)
+  var nodes = nodes_without_links(rows, stored)
   add_links(edit nodes, stored.links, positions)
 
   whole = Plan { nodes, today }
@@ -159,7 +159,7 @@ fn due_dates_of(projects: [ProjectRow]) -> Map<Int, Day> {
 }
 
 // Tasks that have the same calendar share one copy of it.
-fn unlinked_nodes(rows: [TaskRow], stored: Linked) -> List<Node> {
+fn nodes_without_links(rows: [TaskRow], stored: Linked) -> List<Node> {
   claim result.size == rows.size
   claim every at, node in result { node.links.is_empty() and stands_for(node, rows[at], stored) }
 

@@ -54,6 +54,18 @@ fn check_count(things: Literal, count: Int, most: Int) {
   }
 }
 
+// Reads the group of each of these projects, which needn't be linked, and visits it once. Only one
+// group is in memory at a time.
+pub fn each_group<E>(edit tx: Tx, project_ids: [Int], visit: fn(edit Tx, take Linked) fails E) {
+  var done = Set<Int>()
+  for id in project_ids {
+    if done.has(id) { continue }
+    group = load(edit tx, [id])
+    for project in group.projects { done.add(project.id) }
+    visit(edit tx, group)
+  }
+}
+
 // Reads these projects, and every other that a run of links in either direction leads to.
 pub fn load(edit tx: Tx, project_ids: [Int]) -> Linked {
   // Postgres expects the search to find millions of rows, and would compile it on every call, which
