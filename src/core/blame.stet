@@ -212,3 +212,32 @@ fn days_behind(entry: Entry, end: End, early: Side) -> Int? {
 fn is_ahead(span: Span, source: Span, kind: Kind, lag: LagDays) -> Bool {
   span.at(kind.to_end) < source.at(kind.from_end) + lag
 }
+
+// Returns the id of each past link's source, if the end that it held back has happened early. Only
+// these sources' present dates can matter once they're unlinked. `went_ahead_since` is all that
+// reads such dates, and it needs the end to have happened. And unless that was early, the link cost
+// the task nothing, so it isn't to blame either way.
+pub fn sources_of_early_work(past: Side, present: Side) -> List<Int> {
+  claim every entry in past.entries {
+    every tie in entry.ties {
+      if present.find(entry.id) is some(now)
+          and now.has_happened(tie.kind.to_end)
+          and days_lost(tie, entry, present) > 0 {
+        result.has(past.entries[tie.from].id)
+      }
+    }
+  }
+
+  var ids = List<Int>()
+  for entry in past.entries {
+    now = present.entries[present.position_of(entry.id) else continue]
+    for tie in entry.ties {
+      end = tie.kind.to_end
+      if now.has_happened(end) and now.span.at(end) < entry.span.at(end) {
+        ids.push(past.entries[tie.from].id)
+      }
+    }
+  }
+
+  ids
+}

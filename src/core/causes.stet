@@ -14,8 +14,9 @@ pub spec fn Version.is_sound(self) -> Bool {
 pub proof fn a_schedule_is_sound(whole: Plan, ids: [Int], unlinked: Map<Int, Span>) {
   require ids.size == whole.nodes.size
   claim if slack.schedule(whole) returns found {
-    if Side.of(Snapshot.of(whole, ids, found.earliest), unlinked) returns side {
+    if Side.of(Snapshot.of(whole, ids, found.earliest)) returns side {
       Version { whole, dates: found.earliest, side }.is_sound()
+        and Version { whole, dates: found.earliest, side: side.with_unlinked(unlinked) }.is_sound()
     }
   }
 }

@@ -49,15 +49,22 @@ pub spec fn cuts_wait_short(
   has_wait(entries, from, to, kind, days_between + 1)
 }
 
-pub fn Side.of(take taken: Snapshot, take unlinked: Map<Int, Span> = Map()) -> Side {
-  claim result.entries == taken.entries and result.unlinked == unlinked
+pub fn Side.of(take taken: Snapshot) -> Side {
+  claim result.entries == taken.entries and result.unlinked.is_empty()
 
   Side {
     positions: positions_in(taken.entries),
     lags: lags_in(taken),
     entries: taken.entries,
-    unlinked,
+    unlinked: Map(),
   }
+}
+
+pub fn Side.with_unlinked(take self, take spans: Map<Int, Span>) -> Side {
+  claim result.entries == (old self).entries and result.unlinked == spans
+
+  @unlinked = spans
+  self
 }
 
 fn positions_in(entries: [Entry]) -> Map<Int, Size> {

@@ -8,15 +8,14 @@ import server/db { Tx }
 import server/http { SignedIn }
 import server/verbs { Verbs }
 import ../access { Bearer, Editor }
+import ../comparison
 import ../core/chains
 import ../core/milestones
 import ../core/plan { Kind }
 import ../core/sides { Side }
 import ../core/snapshot { Snapshot }
-import ../core/task { Span }
 import ../dates
 import ../forecast { Forecast }
-import ../linked
 import ../moves { MovedMilestone, Moves }
 
 pub fn add_routes(edit router: http.Router<Bearer>) {
@@ -54,43 +53,8 @@ fn save_baseline(editor: Editor, edit tx: Tx, id: Int) {
     """)
 }
 
-fn sides(edit tx: Tx, baseline: Baseline, found: Forecast) -> (Side, Side) {
-  (Side.of(baseline.snapshot), Side.of(found.snapshot(), unlinked_dates(edit tx, baseline, found)))
-}
-
-// Removing a link can unlink its source's project, but going ahead of that link is still judged by
-// the source's present dates. Each such group of projects is worked out by itself, so that only one
-// is in memory at a time.
-fn unlinked_dates(edit tx: Tx, baseline: Baseline, found: Forecast) -> Map<Int, Span> {
-  var spans = Map<Int, Span>(), done = Set.of(found.project_ids)
-  for id in sources_of_early_work(baseline.snapshot, found) {
-    project_id = baseline.labels[id].project_id
-    if done.has(project_id) { continue }
-    apart = forecast.of(linked.load(edit tx, [project_id]), found.plan.today)
-    for at, row in apart.rows {
-      if baseline.labels.has(row.id) { spans[row.id] = apart.schedule.earliest[at] }
-    }
-
-    done.extend(apart.project_ids)
-  }
-
-  spans
-}
-
-// Returns the id of each saved link's source, if the end that it held back has happened early.
-fn sources_of_early_work(saved: Snapshot, found: Forecast) -> List<Int> {
-  var ids = List<Int>()
-  for entry in saved.entries {
-    progress = found.plan.nodes[found.positions.get(entry.id) else continue].task.progress
-    for tie in entry.ties {
-      end = tie.kind.to_end
-      if progress.actual(end) is some(day) and day < entry.span.at(end) {
-        ids.push(saved.entries[tie.from].id)
-      }
-    }
-  }
-
-  ids
+fn Baseline.compare(self, edit tx: Tx, found: Forecast) -> (Side, Side) {
+  comparison.with_baseline(edit tx, @snapshot, found, id => @labels[id].project_id)
 }
 
 data MovesView is Json { baseline_saved_on: Date, moved_milestones: List<MovedMilestone> }
@@ -101,7 +65,7 @@ fn show_moves(_: SignedIn<Bearer>, edit tx: Tx, id: Int) -> MovesView {
     else fail error.conflict("the project's lead hasn't saved a baseline", code: "no_baseline")
 
   found = forecast.load(edit tx, [id])
-  (before, after) = sides(edit tx, saved.content.value, found)
+  (before, after) = saved.content.value.compare(edit tx, found)
   var own = Moves {}
   for move in milestones.moved(before, after) {
     if found.rows[found.position_of(move.id)].project_id == id { own.add(move, before, after) }
@@ -123,7 +87,7 @@ fn show_chain(_: SignedIn<Bearer>, edit tx: Tx, id: Int) -> ChainView {
   saved = find_baseline(edit tx, project_id)
   baseline = saved?.content.value else Baseline {}
   found = forecast.load(edit tx, [project_id])
-  (before, after) = sides(edit tx, baseline, found)
+  (before, after) = baseline.compare(edit tx, found)
   labels = labels_in(found)
   chain = chains.responsible_for(id, before, after).map(step => {
     label = labels.get(step.id) else baseline.labels.get(step.id) else panic("it's on one side")
