@@ -6,7 +6,7 @@ import ./access { CalendarOwner, Lead }
 import ./core/settling { Change }
 import ./dates
 import ./forecast { Forecast }
-import ./lateness
+import ./limits
 import ./linked { Linked, TaskRow }
 import ./moves { Moves }
 import ./recorded { Recorded }
@@ -36,18 +36,17 @@ pub fn set_for_person(edit tx: Tx, owner: CalendarOwner, sent: WorkingDays) -> M
     """)
 
   today = dates.today()
-  var found = Moves {}
+  var tally = moves.Tally()
   linked.each_group(edit tx, project_ids, (group_tx, group) => {
     before = forecast.of(group, today)
     settled = settle(edit group_tx, owner.tasks(), before, change, row => row.assignee_id == id)
     after = forecast.of(with_calendar(group, id, sent, settled), today)
-    moves.check_finishes(before, after)
-    found.add_change(before, after)
+    limits.check_finishes(before, after)
+    tally.add(before, after)
   })
 
   tx.must_change(owner.set_calendar(sent))
-  found.late_changes = lateness.in_order(found.late_changes)
-  found
+  tally.reply()
 }
 
 // Returns the rows as they'll be once the person's calendar and the settled progress are saved.

@@ -72,15 +72,15 @@ fn first_due(found: Forecast, row: TaskRow) -> Day? {
 pub data LateChange { project_id: Int, task_id: Int?, was: Int, now: Int }
 pub LateChange is Json { writes_null = true }
 
-// Returns each `days_late` that differs. One that isn't there counts as 0.
+// Returns each `days_late` that differs, in no order. One that isn't there counts as 0.
 pub fn changes(before: Forecast, after: Forecast) -> List<LateChange> {
   (old_days, new_days) = (days_late_in(before), days_late_in(after))
   keys = old_days.keys() + new_days.keys().filter(key => not old_days.has(key))
-  in_order(keys.filter_map(key => {
+  keys.filter_map(key => {
     (was, now) = (old_days.get(key) else 0, new_days.get(key) else 0)
     if was == now { return none }
     LateChange { project_id: key.0, task_id: key.1, was, now }
-  }))
+  })
 }
 
 pub fn in_order(changed: [LateChange]) -> List<LateChange> {

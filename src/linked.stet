@@ -1,5 +1,4 @@
 // Reads all that some projects' dates depend on.
-import error
 import json { Json }
 import sql { Row }
 import time { Date }
@@ -38,20 +37,6 @@ pub data Linked {
   people: List<PersonRow>,
   tasks: List<TaskRow>,
   links: List<LinkRow>,
-}
-
-// Each request works out a whole group of linked projects, so a group has limits.
-pub fn Linked.check_size(self) {
-  check_count("projects", @projects.size, most: 200)
-  check_count("assignees", @people.size, most: 1_000)
-  check_count("tasks", @tasks.size, most: 10_000)
-  check_count("links", @links.size, most: 30_000)
-}
-
-fn check_count(things: Literal, count: Int, most: Int) {
-  if count > most {
-    fail error.conflict("linked projects can have at most {most} {things}", code: "too_large")
-  }
 }
 
 // Reads the group of each of these projects, which needn't be linked, and visits it once. Only one

@@ -16,7 +16,7 @@ import ../core/sides { Side }
 import ../core/snapshot { Snapshot }
 import ../dates
 import ../forecast { Forecast }
-import ../moves { MovedMilestone, Moves }
+import ../moves { MovedMilestone }
 
 pub fn add_routes(edit router: http.Router<Bearer>) {
   router.change("PUT /projects/:id/baseline", save_baseline)
@@ -66,12 +66,13 @@ fn show_moves(_: SignedIn<Bearer>, edit tx: Tx, id: Int) -> MovesView {
 
   found = forecast.load(edit tx, [id])
   (before, after) = saved.content.value.compare(edit tx, found)
-  var own = Moves {}
-  for move in milestones.moved(before, after) {
-    if found.rows[found.position_of(move.id)].project_id == id { own.add(move, before, after) }
-  }
+  own = milestones.moved(before, after)
+    .filter(move => found.rows[found.position_of(move.id)].project_id == id)
 
-  MovesView { baseline_saved_on: saved.saved_on, moved_milestones: own.moved_milestones }
+  MovesView {
+    baseline_saved_on: saved.saved_on,
+    moved_milestones: moves.with_chains(own, before, after),
+  }
 }
 
 data SpanView { start: Text, finish: Text }

@@ -8,7 +8,7 @@ import ../core/holding
 import ../dates
 import ../forecast
 import ../lateness
-import ../moves
+import ../limits
 
 pub fn add_routes(edit router: http.Router<Bearer>) {
   router.query("GET /projects/:id/late", show_late)
@@ -28,16 +28,13 @@ fn show_late(_: SignedIn<Bearer>, edit tx: Tx, id: Int) -> LateView {
   held_by = holding.holders(found.plan, found.schedule.earliest, ids)
   var late = List<MissView>()
   for (missed, last) in lateness.misses(found, id) {
+    chain = limits.chain_at(late.size, () => holding.chain_to(last, held_by).map(at => ids[at]))
     late.push(MissView {
       task_id: missed.task_id,
       due_on: dates.shown(missed.due_on),
       finish: dates.shown(missed.finish),
       days_late: missed.days_late(),
-      chain: if late.size < moves.max_chains {
-        some(holding.chain_to(last, held_by).map(at => ids[at]))
-      } else {
-        none
-      },
+      chain: if chain is none { none } else { some(chain) },
     })
   }
 

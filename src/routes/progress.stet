@@ -9,6 +9,7 @@ import ../core/calendar { day_of }
 import ../core/reports { DaysLeft, Refusal, Report }
 import ../fields { PlanDate }
 import ../forecast
+import ../linked
 import ../moves { Moves }
 import ../recorded { Recorded }
 
@@ -35,7 +36,10 @@ fn report_progress(editor: Editor, edit tx: Tx, id: Int, sent: SentReport) -> Mo
   }
 
   tx.must_change(reporter.record(Recorded.of(progress)))
-  moves.since_report(edit tx, before)
+
+  // A report says what's happening, so no limit can refuse it.
+  after = forecast.of(linked.load(edit tx, before.project_ids), before.plan.today)
+  moves.between(before, after)
 }
 
 fn explained(refusal: Refusal) -> error.Error {
