@@ -1,5 +1,9 @@
 // Small plans to generate, and a slow scheduler for them, which tries one day after another. It's
 // written from README.md's words, and calls none of the real scheduler.
+//
+// It checks this folder's functions by themselves, on plans at one moment that needn't have come
+// from any requests. They're a test's parameters, so one that fails is shrunk to a small example.
+// ../drawn/plain.tests is a model of the whole service, which is drawn from a seed and can't be.
 import ./calendar { Calendar, Day, Week }
 import ./plan { Kind, Link, Node, Plan }
 import ./task { Progress, Span, Task, Underway }

@@ -1,8 +1,12 @@
-// The whole service as plain lists, with a search that puts tasks off a day at a time. It's written
-// from README.md and NOTES.md, calls none of the real code, and needs the tasks in no order.
+// A slow model of the whole service, as plain lists, with a search that puts tasks off a day at a
+// time. It's written from README.md and NOTES.md, calls none of the real code, and needs the tasks
+// in no order.
+//
+// It has ids, projects, people and due dates, and changes over time, so it checks what the server
+// stores, loads and replies. ../core/model.tests is a smaller one, for the scheduler alone.
 import time { Date }
-import ./core/plan { Kind }
-import ./working_days { Weekday }
+import ../core/plan { Kind }
+import ../working_days { Weekday }
 
 // Days since Monday 2027-03-01, when a test's clock starts.
 pub type Day = Int

@@ -1,8 +1,8 @@
 // All that people can do to the plain model, and a way to draw a run of it.
 import random { Rng }
-import ./core/plan { Kind }
+import ../core/plan { Kind }
 import ./plain { Calendar, Day, Link, Model, Task }
-import ./working_days { Weekday }
+import ../working_days { Weekday }
 
 pub data Report { started_on: Day? = none, finished_on: Day? = none, days_left: Int? = none }
 

@@ -7,12 +7,12 @@ import server/db { Schema }
 import server/scenarios { Reply, TestClient }
 import server/test_db
 import ./actions { Action }
-import ./blame { Outlook }
-import ./core/plan { Kind }
-import ./database
-import ./main
+import ./judge { Outlook }
+import ../core/plan { Kind }
+import ../database
+import ../main
 import ./plain { Calendar, Link, Model, date_of }
-import ./scenes { add_account, add_lead, ints_at, start_project, with_server }
+import ../scenes { add_account, add_lead, ints_at, start_project, with_server }
 
 with scenarios
 
@@ -173,11 +173,11 @@ data ShownMoves is Json { moved_milestones: List<ShownMove> }
 // The reply has each milestone of these projects that has moved, and no other.
 fn check_moves(reply: Reply, projects: [Int], before: Outlook, after: Outlook) {
   shown = json.decode<ShownMoves>(reply.body).moved_milestones
-  moves = blame.moves_between(before, after)
+  moves = judge.moves_between(before, after)
     .filter(((id, _, _)) => projects.has(after.model.tasks[id].project))
   expect shown.map(move => (move.task_id, move.was, move.now)).sorted()
     == moves.map(((id, was, now)) => (id, date_of(was), date_of(now))).sorted()
-  for move in shown { blame.check_chain(move.chain, move.task_id, before, after) }
+  for move in shown { judge.check_chain(move.chain, move.task_id, before, after) }
 }
 
 data ShownChange { project_id: Int, task_id: Int?, was: Int, now: Int }
@@ -242,7 +242,7 @@ fn check_baseline(reader: TestClient, project: Int, saved: Outlook, model: Model
   for id, task in model.tasks {
     if task.project != project { continue }
     steps = json.decode<ShownChain>(reader.get("/tasks/{id}/chain").body).chain
-    blame.check_chain(steps.map(step => step.id), id, saved, now)
+    judge.check_chain(steps.map(step => step.id), id, saved, now)
     for at, step in steps {
       expect step.was == span_in(saved, step.id) and step.now == span_in(now, step.id)
       next = steps.get(at + 1) else continue
