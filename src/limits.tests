@@ -1,10 +1,11 @@
 // Plans that reach the limits, or that reports have carried past them. test/largest.py has the
 // limits on size.
 import json
-import server/scenarios
+import random
+import server/scenarios { Reply }
 import ./scenes {
-  add_account, add_lead, dates_of, enter_chain, enter_task, link, report, set_today, start_project,
-  with_server,
+  add_account, add_lead, dates_of, enter_chain, enter_task, link, report, run_sql, set_today,
+  start_project, with_server,
 }
 import ./site { Site }
 
@@ -106,6 +107,54 @@ test "tasks that start after 9999 come last in the schedule" {
 
     starts = [0, 41, 83, 84].map(at => schedule.text_at("tasks.{at}.earliest_start"))
     expect starts.map(date => date.cut('-').0.to_int()) == [2027, 2027, 10075, 10267]
+  })
+}
+
+// Adds a line of tasks to project 1, in the order of these ids. Each even one is a milestone, and
+// each odd one takes 10,000 days. They go straight into the tables, so no limit applies.
+fn add_long_line(ids: [Int]) {
+  run_sql("""
+    insert into task (id, project_id, name, duration_days, due_on)
+    select id, 1, 'Long', id % 2 * 10000, '2027-03-01' from unnest({ids}::int8[]) id
+    """)
+
+  run_sql("""
+    insert into link (from_project_id, from_task_id, to_project_id, to_task_id, kind)
+    select 1, a, 1, b, 'finish_to_start'
+    from unnest({ids[..ids.size - 1]}::int8[], {ids[1..]}::int8[]) pair (a, b)
+    """)
+}
+
+// Returns the date and the id of each item in a list. The date is its year, month and day.
+fn dated_ids(reply: Reply, list: Str, date: Str, id: Str) -> List<(List<Int>, Int)> {
+  json.parse(reply.body).at(list).items().map(item => {
+    parts = item.at(date).text().split('-').map(part => part.to_int() else panic("it's a number"))
+    (parts, item.at(id).int())
+  })
+}
+
+test "each list that goes by date keeps its order, however many digits the years have" (seed: u32) {
+  set_time_limit(5m)
+  with_server(() => {
+    var rng = random.new(seed)
+    lead = add_lead()
+    _ = start_project(lead)
+    _ = lead.put("/projects/1/calendar", `{"weekdays":["mon"],"days_off":[]}`)
+
+    // 100 tasks run past 9999, and 1,100 past 99999.
+    var ids = List.filled_by([10, 100, 1_100][rng.below(3)], at => at + 1)
+    rng.shuffle(edit ids)
+    add_long_line(ids)
+    _ = lead.put("/projects/1/baseline", "")
+    scenarios.move_clock(scenarios.day)
+
+    tasks = dated_ids(lead.get("/projects/1/schedule"), "tasks", "earliest_start", "id")
+    expect tasks.size == ids.size and tasks.is_sorted()
+    moved = dated_ids(lead.get("/projects/1/moves"), "moved_milestones", "now", "task_id")
+    expect moved.size == ids.size / 2 and moved.is_sorted()
+    late = dated_ids(lead.get("/projects/1/late"), "late", "finish", "task_id")
+    expect late.size == ids.size
+      and late.map(((finish, id)) => (finish, -id)).reversed().is_sorted()
   })
 }
 

@@ -15,6 +15,8 @@ pub fn date_of(day: Day) -> Date {
   Date { year: 2027, month: 3, day: 1 }.plus_days(day) else panic("a test's days are near")
 }
 
+pub fn maybe_date(day: Day?) -> Date? { date_of(try day) }
+
 pub data Calendar {
   weekdays: List<Weekday> = [:mon, :tue, :wed, :thu, :fri],
   days_off: List<Day> = [],

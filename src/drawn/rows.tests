@@ -5,7 +5,7 @@ import ../forecast
 import ../linked { LinkRow, Linked, PersonRow, ProjectRow, TaskRow }
 import ../recorded { Recorded }
 import ../working_days { WorkingDays }
-import ./plain { Calendar, Model, date_of }
+import ./plain { Calendar, Model, date_of, maybe_date }
 
 fn days_in(own: Calendar) -> WorkingDays {
   WorkingDays { weekdays: own.weekdays, days_off: own.days_off.map(day => date_of(day)) }
@@ -24,11 +24,11 @@ fn row_of(id: Int, task: plain.Task) -> TaskRow {
     name: "Task",
     duration_days: task.duration,
     assignee_id: task.assignee,
-    not_before: task.not_before.map(day => date_of(day)),
-    due_on: task.due_on.map(day => date_of(day)),
+    not_before: maybe_date(task.not_before),
+    due_on: maybe_date(task.due_on),
     recorded: Recorded {
-      started_on: task.started_on.map(day => date_of(day)),
-      finished_on: task.finished_on.map(day => date_of(day)),
+      started_on: maybe_date(task.started_on),
+      finished_on: maybe_date(task.finished_on),
       counted_from: estimate.map(((day, _)) => date_of(day)),
       days_left: estimate?.1,
     },
@@ -40,7 +40,7 @@ pub fn side_of(model: Model) -> Side {
     projects: model.projects.map((id, project) => ProjectRow {
       id,
       starts_on: date_of(project.starts_on),
-      due_on: project.due_on.map(day => date_of(day)),
+      due_on: maybe_date(project.due_on),
       days: days_in(project.calendar),
     }),
     people: model.people.map((id, own) => PersonRow { id, days: days_in(own) }),

@@ -1,11 +1,6 @@
-import keys
 import sql
 import tasks
-import server/db { Schema }
 import server/scenarios
-import server/test_db
-import ../database
-import ../main
 import ../scenes {
   add_account, add_lead, dates_of, enter_chain, enter_task, report, skip_days, start_project,
   with_server,
@@ -105,16 +100,12 @@ test "of two starts that are reported at once, one is kept and the other refused
 
 // Returns what the log would say of a write that the database refuses.
 fn refusal_of(statement: sql.Statement) -> Text {
-  with db.Pool = db.new_pool(), db.Db = test_db.of_scene() {
-    db.transaction(tx => tx.execute(statement)) catch e { return e.operator_message() }
-  }
-
+  scenes.run_sql(statement) catch e { return e.operator_message() }
   "not refused"
 }
 
-test "the database itself refuses to move or delete an actual date"
-    with Keys, keys.KeyChecks = scenes.secrets() {
-  test_db.run(main.main, database.Migrations.steps, () => {
+test "the database itself refuses to move or delete an actual date" {
+  with_server(() => {
     lea = add_lead()
     id = enter_task(lea, start_project(lea), 2)
     _ = report(lea, id, `{"started_on":"2027-02-25","finished_on":"2027-02-26"}`)
