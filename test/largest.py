@@ -1,56 +1,33 @@
 #!/usr/bin/env python3
 """Runs the largest linked groups that the limits allow through every route of the built server.
 
-The rows are put in with psql, since entering them one request at a time takes too long.
+The rows are put in with psql, since entering them one request at a time takes too long. The checks
+share that one plan and run in order, so each says what it needs of the others and leaves for them.
 """
 import datetime
 import json
-import os
-import subprocess
 import time
-import urllib.error
-import urllib.request
 from concurrent.futures import ThreadPoolExecutor
 
-TOKEN = "the-admins-token-for-this-script"
+from harness import running_server, send, sql
+
 TASKS, LINKS, PROJECTS, PEOPLE = 10_000, 30_000, 200, 1_000
 WEEK = ["mon", "tue", "wed", "thu", "fri", "sat", "sun"]
 
 
 def call(method, path, body=None, status=200):
-    data = None if body is None else json.dumps(body).encode()
-    headers = {"authorization": f"Bearer {TOKEN}", "content-type": "application/json"}
-    request = urllib.request.Request(os.environ["URL"] + path, data, headers, method=method)
-    began = time.monotonic()
-    try:
-        reply = urllib.request.urlopen(request, timeout=60)
-    except urllib.error.HTTPError as refusal:
-        reply = refusal
-    text = reply.read()
-    print(f"{time.monotonic() - began:5.2f} s {len(text):>9} bytes  {method} {path}")
-    assert reply.status == status, (method, path, reply.status, text[:300])
+    text, seconds = send(method, path, body, status)
+    print(f"{seconds:5.2f} s {len(text):>9} bytes  {method} {path}")
     return json.loads(text) if text else None
-
-
-def sql(statements):
-    command = ["psql", os.environ["DATABASE_URL"], "-q", "-v", "ON_ERROR_STOP=1"]
-    subprocess.run(command, input=statements.encode(), check=True)
-
-
-def wait_for_server():
-    for _ in range(300):
-        try:
-            return urllib.request.urlopen(os.environ["URL"] + "/healthz")
-        except OSError:
-            time.sleep(0.1)
-    raise SystemExit("the server didn't start")
 
 
 def fill():
     """Makes one chain through every project, one task and one link short of the limits.
 
-    Project 1 has most of the tasks. The second half of them are milestones, every name is as long
-    as it can be, every calendar has all the days off that it can, and everything is late.
+    The chain runs in the order of the tasks' ids, and link n joins task n to the next. Task 1 is in
+    project 200, and project 1 has most of the tasks, at the end. Project 201 is empty and unlinked.
+    The second half of the tasks are milestones, every name is as long as it can be, every calendar
+    has all the days off that it can, and everything is late.
     """
     days_off = "array(select date '2100-01-01' + 3 * n + i from generate_series(1, 1000) n)"
     sql(f"""
@@ -74,6 +51,10 @@ def fill():
 
 
 def check_limits():
+    """Passes each limit by one.
+
+    Needs the plan as it was filled. Returns the last task and link that fit, and leaves them in.
+    """
     task = {"name": "x", "duration_days": 1}
     outsider = call("POST", f"/projects/{PROJECTS + 1}/tasks", task, 201)["id"]
     outward = {"from_task_id": 1, "to_task_id": outsider}
@@ -91,6 +72,11 @@ def check_limits():
 
 
 def check_routes(spare_task, spare_link):
+    """Sends the main requests to a plan that's at its limits.
+
+    Leaves room for one task again, task 1 underway and holding nothing up, and account 2 and
+    project 1 working on Mondays and Tuesdays.
+    """
     end = TASKS - 1
     loop = call("POST", "/links", {"from_task_id": end, "to_task_id": 1}, 409)["loop"]
     assert [loop[0]["id"], loop[1]["id"], loop[-1]["id"]] == [end, 1, end]
@@ -122,6 +108,10 @@ def check_routes(spare_task, spare_link):
 
 
 def check_due_dates():
+    """Reads and changes what's late.
+
+    Needs task 1 underway, so that chains begin at task 2, and the spare task gone.
+    """
     end = TASKS - 1
     late = call("GET", "/projects/1/late")["late"]
     assert len(late) == TASKS - PROJECTS + 1
@@ -140,7 +130,10 @@ def check_due_dates():
 
 
 def check_lags():
-    """Changes one lag. Then every link gets the longest, which no run of requests could do."""
+    """Changes one lag. Then every link gets the longest, which no run of requests could do.
+
+    Needs task 1 underway, and the spare task gone. Leaves every lag at 0 again.
+    """
     end = TASKS - 1
     moved = call("PATCH", "/links/2", {"lag_days": 1_000})["moved_milestones"]
     assert len(moved) == end - TASKS // 2
@@ -158,7 +151,10 @@ def check_lags():
 
 
 def check_report_over_the_limits():
-    """No request makes a group too large, but a report has to be accepted even in one that is."""
+    """No request makes a group too large, but a report has to be accepted even in one that is.
+
+    Needs task 1 underway and holding nothing up, and room for just one task, which it leaves.
+    """
     sql("""
         insert into task (project_id, name, duration_days)
         select 1, 'extra', 1 from generate_series(1, 2)
@@ -169,6 +165,10 @@ def check_report_over_the_limits():
 
 
 def check_many_at_once():
+    """Reads and changes the plan from twelve threads.
+
+    Needs tasks 2 to 12 unstarted, since it changes their durations.
+    """
     def act(n):
         if n % 2:
             return call("GET", "/projects/1/schedule")
@@ -179,7 +179,11 @@ def check_many_at_once():
 
 
 def check_settling():
-    """Changes a calendar on which nearly every task is underway: a project's, then a person's."""
+    """Changes a calendar on which nearly every task is underway: a project's, then a person's.
+
+    Needs every lag at 0, and both calendars on Mondays and Tuesdays. Leaves every task underway,
+    which can't be undone.
+    """
     today = datetime.date.fromisoformat(call("GET", f"/projects/{PROJECTS}/schedule")["today"])
     start = today - datetime.timedelta(1400)
     days_off = [str(start - datetime.timedelta(1 + n)) for n in range(1000)]
@@ -197,7 +201,11 @@ def check_settling():
 
 
 def check_unlinked_sources():
-    """A milestone goes ahead of a task in every other project, and then they're all unlinked."""
+    """A milestone goes ahead of a task in every other project, and then they're all unlinked.
+
+    Needs room for one task, and the other projects' tasks unfinished. It takes the chain apart, so
+    it comes last.
+    """
     added = call("POST", "/projects/1/tasks", {"name": "x", "duration_days": 0}, 201)["id"]
     sql(f"""
         delete from link where from_project_id <> to_project_id;
@@ -216,18 +224,13 @@ def check_unlinked_sources():
 
 # It's about noon for the server, so its date doesn't change while this runs.
 zone = f"Etc/GMT{time.gmtime().tm_hour - 12:+d}"
-settings = {"ADMIN_TOKEN": TOKEN, "TIME_ZONE": zone}
-server = subprocess.Popen([os.environ["PROGRAM"]], env={**os.environ, **settings})
-try:
-    wait_for_server()
+with running_server(TIME_ZONE=zone):
     fill()
-    check_routes(*check_limits())
+    spare_task, spare_link = check_limits()
+    check_routes(spare_task, spare_link)
     check_due_dates()
     check_lags()
     check_report_over_the_limits()
     check_many_at_once()
     check_settling()
     check_unlinked_sources()
-finally:
-    server.terminate()
-    server.wait()
