@@ -1,5 +1,5 @@
 # Notes
-README.md explains the words that are used here, and says what's proved and what's tested.
+README.md explains the words that are used here.
 
 ## Rules that always hold
 **Dates and slack**
@@ -57,9 +57,10 @@ README.md explains the words that are used here, and says what's proved and what
 
 ### Links
 - A lead may link to another's task without asking. Until the link is removed, both projects share the limits below.
-- Two tasks may have one link of each kind, whatever the lags. A PATCH that leaves out `lag_days` changes nothing.
+- Two tasks may have one link of each kind, whatever the lags.
+- `lag_days` is from 0, the default, to 1,000, and a PATCH that leaves it out changes nothing. A wait runs from an actual date as it does from a forecast, and needs no reports.
 - Any loop of tasks is refused, even one whose kinds of link could be kept together. The shortest is shown.
-- A link can't hold back a start or a finish that has already happened, so work may be reported out of order.
+- A link can't hold back a start or a finish that has already happened, so work may be reported out of order, or during a wait.
 - Deleting a task deletes its links. It's refused while a task in another project waits for it.
 
 ### Reports
@@ -69,15 +70,22 @@ README.md explains the words that are used here, and says what's proved and what
 
 ### Calendars
 - One person's tasks may overlap.
-- Once a task has changed hands, a change to its last assignee's calendar no longer affects it, even for days gone by.
+- A milestone stays on a working day of its own calendar, even where that costs days. After work that ends on a Saturday, one on a Monday to Friday calendar is on Monday, and the next task starts on Tuesday.
+- When a calendar changes, a past day that's newly listed as off gives that day's work back to each task that's underway on it. This goes by the old weekdays.
+- Then, if the weekdays have changed, or a past day off that the task had skipped is dropped, its days gone by are settled: the days that were left, at least one, are counted from today on the new calendar. A change of assignee settles them too.
+- No later change of calendar, the last assignee's or the new one's, affects days that were settled. A start that's reported late is counted on the calendar as it stands at that report.
 - A task has skipped a day off if that's on one of the old weekdays, before today, and no earlier than the day that its work is counted from: its start, its last `days_left` or the day it was last settled. Dropping any other day off settles nothing.
 
 ### Due dates
-- A due date may be a past day or a day off, and may be set on finished work.
-- A link carries no due date back once either of the two ends that it joins has happened.
+- A due date may be a past day or a day off, and may be set on finished work. A PATCH with null clears it.
+- `days_late` goes by the finish, forecast or actual. It's 0 if the date is met, and null without a due date or a finish.
+- `late_changes` has each `days_late` that a request changed, in any project. Null, or a task that isn't there, counts as 0. There and in `late`, `task_id` is null for a project's own date.
+- The due dates that depend on a task are its own and its project's, and the same for each task that waits on it, however indirectly, in any project. A link carries none back once either of the two ends that it joins has happened.
+- `needed_by` is one of the task's working days. It ignores today, `starts_on` and `not_before`, so it may be in the past. It and `due_slack_days` are null if no due date depends on the task.
+- For both slacks, an unstarted task slips as a whole, start and finish together. A finished task has neither, and no `needed_by`.
 - If several due dates set a task's `needed_by`, `needed_for` may name any of their tasks.
 - Finished work keeps its `days_late`, and can be in `late_changes`, but isn't in `late`. Nor is a project whose tasks have all finished.
-- A chain in `late` goes back through links whose two ends are both forecasts, where the held end is on the first working day that the link allows. A project's ends at an unfinished task that has its finish. Wherever there's a choice of task, it takes the lowest id.
+- A chain in `late` goes back through links whose two ends are both forecasts, where the held end is on the first working day that the link allows. So it leaves out finished work whose wait is still running. A project's ends at an unfinished task that has its finish. Wherever there's a choice of task, it takes the lowest id.
 
 ### The order of lists
 - A schedule lists its tasks by earliest start, and then by id, whatever the year.
@@ -93,4 +101,4 @@ README.md explains the words that are used here, and says what's proved and what
 - A name has up to 200 characters, a task up to 10,000 working days, and a calendar up to 1,000 days off.
 - A reply has chains for its first 100 moved milestones, or the first 100 due dates in `late`. The rest have no `chain` field.
 - Dates are entered in the years 1900 to 2999, and a change that would make a project finish after 2999 is refused. One that's past 2999 already can be changed in any way that doesn't make it finish later.
-- If reports carry a forecast past 9999, its year is shown with more digits, as in 10000-01-03. Working back through such a plan can put `needed_by` before the year 0, which is shown with a minus sign, as in -0001-12-31.
+- A progress report is never refused as `too_late` or `too_large`. If reports carry a forecast past 9999, its year is shown with more digits, as in 10000-01-03. Working back through such a plan can put `needed_by` before the year 0, which is shown with a minus sign, as in -0001-12-31.
